@@ -1,0 +1,66 @@
+// One van's stops in a round. Only a plan that a van could really drive can be built.
+import ./town { Place }
+import ./traffic { Obstruction }
+
+// By 8:05 there are trams all over the town.
+pub const shift_start = 5
+pub const shift_end = 35
+const blocks_per_minute = 3
+const minutes_to_park = 1
+
+pub type ShiftMinute = Int where shift_start <= it <= shift_end
+pub type Stay = Int where 1 <= it <= shift_end - shift_start
+pub type Parking = rails | bay
+
+// What a driver asks for. With no `start`, the stop begins as soon as the van can get there.
+pub data Request { place: Place, parking: Parking, minutes: Stay, start: ShiftMinute? = none }
+
+pub data Stop { place: Place, parking: Parking, start: ShiftMinute, end: ShiftMinute }
+  where start < end
+
+pub type Refusal = already_stopped_there | cannot_arrive_before(Int) | would_end_at(Int)
+
+pub type Plan { pub readonly stops: List<Stop> = [] }
+  // The van has time to drive from each stop to the next.
+  claim every next in 1..@stops.size {
+    @stops[next - 1].end + driving_minutes(@stops[next - 1].place, @stops[next].place)
+      <= @stops[next].start
+  }
+  // It's never at two stops at once, and never calls twice at a place, to be paid there again.
+  claim every later in 0..@stops.size {
+    every earlier in 0..later {
+      @stops[earlier].end < @stops[later].start and @stops[earlier].place != @stops[later].place
+    }
+  }
+
+pub fn Plan.new() -> Plan { Plan {} }
+
+fn driving_minutes(from: Place, to: Place) -> Int {
+  minutes_to_park + town.blocks_between(from, to).ceil_div(blocks_per_minute)
+}
+
+// A van may begin its shift anywhere.
+pub fn Plan.earliest_arrival(self, place: Place) -> Int {
+  last = @stops.last() else return shift_start
+  last.end + driving_minutes(last.place, place)
+}
+
+// Adds a stop after the others.
+pub fn Plan.add(edit self, request: Request) {
+  Request { place, parking, minutes, .. } = request
+  if @stops.any(stop => stop.place == place) { fail Refusal.already_stopped_there }
+  earliest = @earliest_arrival(place)
+  start: Int = request.start else earliest
+  if start < earliest { fail Refusal.cannot_arrive_before(earliest) }
+  end = start + minutes
+  if end > shift_end { fail Refusal.would_end_at(end) }
+  @stops.push(Stop { place, parking, start, end })
+}
+
+// Removes the last stop, and returns false if there was none.
+pub fn Plan.undo(edit self) -> Bool { @stops.pop() is not none }
+
+pub fn Plan.obstructions(self) -> List<Obstruction> {
+  on_rails = @stops.filter(stop => stop.parking == :rails)
+  on_rails.map(stop => Obstruction { place: stop.place, start: stop.start, end: stop.end })
+}
