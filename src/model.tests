@@ -1,0 +1,119 @@
+// A plain model of a round, to check the fines against. It moves trams and passengers together, and
+// counts the people who are under way in each minute. It shares only the map with the real code.
+import random
+import ./blame
+import ./day { Day }
+import ./helpers { plan_of }
+import ./passengers { Connection }
+import ./plan { Parking, Request, Stop }
+import ./town { Line, Place }
+
+data Car { line: Line, enters: Int, step: Int }
+
+fn Car.place(self) -> Place? { @line.route().get(@step) }
+
+fn Car.track(self) -> Text {
+  if @place() is some(place) { place.name } else { "{@line} {@step}" }
+}
+
+type Whereabouts = aboard(Int) | waiting(Connection) | walking(Int) | home
+
+data Group { people: Int, sets_off: Int, connection: Connection?, at: Whereabouts }
+
+fn first_cars() -> List<Car> {
+  var cars = List<Car>()
+  for minute in 0..45 {
+    for (line, phase) in [(Line.red, 1), (Line.gold, 1), (Line.green, 2), (Line.blue, 4)] {
+      if minute % 5 == phase { cars.push(Car { line, enters: minute, step: -minute }) }
+    }
+  }
+
+  cars
+}
+
+fn first_groups(today: Day, cars: [Car]) -> List<Group> {
+  var groups = List<Group>()
+  for index, car in cars {
+    empty = Group { people: 0, sets_off: car.enters, connection: none, at: :aboard(index) }
+    for line, people in today.riders {
+      if line == car.line { groups.push(Group { ..empty, people }) }
+    }
+
+    for connection, people in today.changers {
+      if connection.from == car.line and car.enters < 35 {
+        groups.push(Group { ..empty, people, connection })
+      }
+    }
+  }
+
+  groups
+}
+
+fn move_cars(edit cars: List<Car>, stops: [Stop], minute: Int) {
+  var closed = Set.of(cars.map(car => car.track()))
+  for stop in stops {
+    if stop.parking == :rails and stop.start <= minute < stop.end { closed.add(stop.place.name) }
+  }
+
+  for edit car in cars {
+    if closed.add(Car { ..car, step: car.step + 1 }.track()) { car.step += 1 }
+  }
+}
+
+fn Group.move(edit self, cars: [Car]) {
+  match @at {
+    :aboard(index) => {
+      car = cars[index]
+      if @connection is some(change) and car.place() == change.junction {
+        route = change.onto.route()
+        step = route.find(change.junction) else panic("not a junction")
+        is_tram_coming = cars.any(next => next.line == change.onto and next.step < step)
+        @at = if is_tram_coming { :waiting(change) } else { :walking(3 * route[step + 1..].size) }
+        @connection = none
+      } else if car.place() == car.line.route().last() {
+        @at = :home
+      }
+    }
+    :waiting(change) => {
+      here = cars.find_where(car => car.line == change.onto and car.place() == change.junction)
+      if here is some(index) { @at = :aboard(index) }
+    }
+    :walking(left) => @at = if left == 1 { :home } else { :walking(left - 1) }
+    :home => {}
+  }
+}
+
+fn modeled_minutes(today: Day, stops: [Stop]) -> Int {
+  var cars = first_cars(), groups = first_groups(today, cars), minute = 0, total = 0
+  while groups.any(group => group.at != :home) {
+    total += groups
+      .filter(group => group.at != :home and group.sets_off <= minute)
+      .sum(group => group.people)
+    minute += 1
+    move_cars(edit cars, stops, minute)
+    for edit group in groups { group.move(cars) }
+  }
+
+  total
+}
+
+type ShortStay = Int where 1 <= it <= 14
+
+test "fines agree with the model" (seed: u32, vans: [[(Place, Parking, ShortStay); 3]; 3]) {
+  var rng = random.new(seed)
+  today = day.draw(edit rng)
+  plans = vans.map(stops => plan_of(stops.map(((place, parking, minutes)) => Request {
+    place,
+    parking,
+    minutes,
+  })))
+
+  settled = blame.settle(today, plans)
+  with_all = modeled_minutes(today, plans.flat_map(planned => planned.stops))
+  expect settled.minutes == with_all
+  for van, account in settled.accounts {
+    others = plans[..van] + plans[van + 1..]
+    extra = with_all - modeled_minutes(today, others.flat_map(planned => planned.stops))
+    expect account.fine == if extra > 0 { extra } else { 0 }
+  }
+}
