@@ -12,7 +12,7 @@ expect fines(red_day(), []).is_empty()
 // Red is due at Joiner at 8:08, 8:13 and so on.
 test "a van alone pays for each minute that it holds each passenger" {
   account = account_if_alone(red_day(), plan_of([rails(:joiner, 6)]))
-  expect (account.earned, account.fine, account.net()) == (120, 30, 90)
+  expect (account.earned, account.fine, account.net()) == (80, 30, 50)
 }
 
 test "four minutes fit between two trams, and five never do" {

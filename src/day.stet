@@ -8,6 +8,9 @@ import ./town { Line, Place }
 
 const orders_per_day = 6
 
+// Every stop begins with this. Without it, the best plan is always to dodge between the trams.
+pub const unloading_minutes = 2
+
 // From the rails, a parcel takes one minute to deliver. From the bay it takes `bay_minutes`.
 pub data Order { place: Place, parcels: u8, pay: u8, bay_minutes: u8 } where bay_minutes >= 1
 
@@ -18,13 +21,13 @@ pub fn draw(edit rng: Rng) -> Day {
   shops = rng.sample(Place.all.filter(place => not place.is_junction()), orders_per_day)
   orders = shops.sorted_by(place => Int(place)).map(place => Order {
     place,
-    parcels: u8(rng.between(6, 12)),
-    pay: u8(rng.between(10, 24)),
-    bay_minutes: u8(rng.between(2, 3)),
+    parcels: u8(rng.between(5, 10)),
+    pay: u8(rng.between(25, 60)),
+    bay_minutes: u8(rng.between(2, 4)),
   })
 
-  riders = Map.of(Line.all, line => (line, u8(rng.between(3, 10))))
-  changers = Map.of(Connection.all, connection => (connection, u8(rng.between(1, 4))))
+  riders = Map.of(Line.all, line => (line, u8(rng.between(3, 8))))
+  changers = Map.of(Connection.all, connection => (connection, u8(rng.between(1, 3))))
   Day { orders, riders, changers }
 }
 
@@ -62,7 +65,8 @@ pub fn Day.delivery(self, stop: Stop) -> Delivery {
     :bay => order.bay_minutes
   }
 
-  parcels = min((stop.end - stop.start) / minutes_each, Int(order.parcels))
+  walking_minutes = max(stop.end - stop.start - unloading_minutes, 0)
+  parcels = min(walking_minutes / minutes_each, Int(order.parcels))
   Delivery { parcels, pay: parcels * order.pay }
 }
 

@@ -1,14 +1,15 @@
 import ./helpers { bay, plan_of, rails, red_day }
 import ./traffic
 
-test "the rails deliver a parcel a minute, until the order is filled" {
-  expect red_day().earnings(plan_of([rails(:joiner, 5)])) == 100
+test "after unloading, the rails deliver a parcel a minute, until the order is filled" {
+  expect red_day().earnings(plan_of([rails(:joiner, each(1, 2))])) == 0
+  expect red_day().earnings(plan_of([rails(:joiner, 5)])) == 60
   expect red_day().earnings(plan_of([rails(:joiner, 30)])) == 160
-  expect red_day().earnings(plan_of([rails(:joiner, 8), rails(:deli, 6)])) == 220
+  expect red_day().earnings(plan_of([rails(:joiner, 8), rails(:deli, 6)])) == 160
 }
 
 test "from the bay, only whole walks count" {
-  expect red_day().earnings(plan_of([bay(:joiner, 2)])) == 0
+  expect red_day().earnings(plan_of([bay(:joiner, 4)])) == 0
   expect red_day().earnings(plan_of([bay(:joiner, 8)])) == 40
 }
 
