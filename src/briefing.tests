@@ -1,0 +1,27 @@
+import ./helpers { bay, plan_of, rails, red_day }
+
+expect map(red_day()).contains("8x$20")
+expect times(:blue).contains("  Elm     8:05  8:10  8:15  8:20  8:25  8:30\n")
+
+test "the orders say when trams are due, and who is on them" {
+  var today = red_day()
+  today.changers[:red_to_blue] = 2
+  expect orders(today) == """
+    Orders
+      Shop    Parcels  Each  From the bay  Trams due
+      Deli          6   $10  2 min each    8:07, 8:12... Red
+      Joiner        8   $20  3 min each    8:08, 8:13... Red
+    On each tram
+      Red  10 ride to the end, and 2 more for Blue at Elm
+
+    """
+}
+
+test "a forecast lists the stops, and the fine of a van alone" {
+  expect forecast(red_day(), plan_of([rails(:joiner, 6), bay(:deli, 4)])) == """
+      8:05-8:11  Joiner  rails  4 parcels  $80
+      8:14-8:18  Deli    bay    1 parcel   $10
+    That earns $90. With no other van about, your fine would be $30.
+
+    """
+}
