@@ -1,5 +1,4 @@
 // Who is on the trams, and how long their journeys take in a run.
-import ./timetable { Tram }
 import ./town { Line, Place }
 import ./traffic { Run }
 
@@ -26,11 +25,6 @@ fn end_of_line(run: Run, tram: Int) -> Int {
   run.arrival(tram, run.trams[tram].line.route().size - 1)
 }
 
-// The indexes of a line's trams, in the order that they run.
-fn trams_on(line: Line, trams: [Tram]) -> List<Int> {
-  List.filled_by(trams.size, index => index).filter(index => trams[index].line == line)
-}
-
 fn journey(run: Run, party: Party) -> Journey {
   connection = party.connection
     else return Journey { ends: end_of_line(run, party.tram), has_missed_connection: false }
@@ -40,7 +34,7 @@ fn journey(run: Run, party: Party) -> Journey {
   due_off = run.trams[party.tram].enters() + off_step
 
   // They take the first tram that comes, which may be a late one that they were never due to catch.
-  onward = trams_on(connection.onto, run.trams)
+  onward = run.trams_on(connection.onto)
   planned = onward.find_where(tram => run.trams[tram].enters() + on_step > due_off)
   caught = onward.find_where(tram => run.arrival(tram, on_step) > gets_off) else {
     blocks_left = connection.onto.route().size - 1 - on_step

@@ -1,3 +1,4 @@
+import ./timetable { Tram }
 import ./traffic { Obstruction }
 
 // Red is due at Elm at 8:03 and ends at 8:08. The Blues are due there at 8:05 and 8:10, and end

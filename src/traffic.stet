@@ -1,6 +1,6 @@
 // Runs the trams through the town a minute at a time, held up by vans and by each other.
 import ./timetable { Spot, Tram }
-import ./town { Place }
+import ./town { Line, Place }
 
 // A van on the rails. No tram can reach `place` at a minute in `start..end`.
 pub data Obstruction { place: Place, start: Int, end: Int }
@@ -66,4 +66,9 @@ pub fn Run.spot(self, tram: Int, minute: Int) -> Spot { @trams[tram].spot(@steps
 pub fn Run.delay(self, tram: Int) -> Int {
   last_step = @trams[tram].line.route().size - 1
   @arrival(tram, last_step) - (@trams[tram].enters() + last_step)
+}
+
+// The indexes of a line's trams, in the timetable's order.
+pub fn Run.trams_on(self, line: Line) -> List<Int> {
+  List.filled_by(@trams.size, index => index).filter(index => @trams[index].line == line)
 }

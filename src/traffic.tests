@@ -1,5 +1,4 @@
 import ./timetable
-import ./town { Line }
 
 fn tram(line: Line, turn: u8) -> Tram { Tram { line, turn } }
 

@@ -1,0 +1,101 @@
+// What everyone is told once a round has been run.
+import ./blame { Settlement }
+import ./briefing
+import ./day { Day }
+import ./passengers
+import ./plan { Plan }
+import ./town { Line, Place }
+import ./traffic { Run }
+import ./wording { columns, indented, money }
+
+// The names, the plans and the settlement's accounts are in the same order.
+pub data Report { today: Day, names: List<Text>, plans: List<Plan>, settlement: Settlement }
+
+pub fn Report.text(self) -> Text {
+  "Stops\n{@stops()}Delays\n{@delays()}Earnings and fines\n{@accounts()}{@remarks()}"
+}
+
+fn Report.stops(self) -> Text {
+  var rows = List<List<Text>>()
+  for van, name in @names {
+    if @plans[van].stops.is_empty() { rows.push([name, "none"]) }
+    for index, stop in @plans[van].stops {
+      label: List<Text> = [if index == 0 { name } else { "" }]
+      rows.push(label + briefing.stop_cells(@today, stop))
+    }
+  }
+
+  columns(rows)
+}
+
+fn Report.delays(self) -> Text {
+  run = blame.run_with(@plans)
+  var lines = Line.all.filter_map(line => late_trams(run, line))
+  if lines.is_empty() { return indented(["Every tram kept its timetable."]) }
+
+  for junction in Place.all.filter(place => place.is_junction()) {
+    minutes = minutes_blocked(run, junction)
+    if minutes > 0 {
+      lines.push("Held trams blocked {junction.title} junction for {minutes} min.")
+    }
+  }
+
+  missed = passengers.missed_connections(run, @today.parties())
+  if missed > 0 {
+    lines.push("{missed.with_noun("passenger", "passengers")} missed a connection.")
+  }
+
+  on_time = blame.passenger_minutes(@today, [])
+  lines.push("Journeys took {@settlement.minutes} passenger minutes, against {on_time} on time.")
+  indented(lines)
+}
+
+fn late_trams(run: Run, line: Line) -> Text? {
+  delays = run.trams_on(line).map(tram => run.delay(tram)).filter(delay => delay > 0)
+  worst = try delays.max()
+  if delays.size == 1 { return "1 {line.title} tram ran {worst} min late." }
+  "{delays.size} {line.title} trams ran up to {worst} min late."
+}
+
+// How long trams stood still on a place.
+fn minutes_blocked(run: Run, place: Place) -> Int {
+  var total = 0
+  for minute in 1..run.steps.size {
+    for tram in 0..run.trams.size {
+      is_held = run.steps[minute][tram] == run.steps[minute - 1][tram]
+      if is_held and run.spot(tram, minute) == :in_town(place) { total += 1 }
+    }
+  }
+
+  total
+}
+
+fn Report.accounts(self) -> Text {
+  var rows: List<List<Text>> = [["Driver", "Earned", "Minutes with van", "without", "Fine", "Net"]]
+  for van, account in @settlement.accounts {
+    rows.push([
+      @names[van],
+      money(account.earned),
+      "{@settlement.minutes}",
+      "{account.minutes_without}",
+      money(account.fine),
+      money(account.net()),
+    ])
+  }
+
+  columns(rows, [:left, :right, :right, :right, :right, :right])
+}
+
+// Says how the other vans changed each fine, which is how players learn to hide.
+fn Report.remarks(self) -> Text {
+  var lines = List<Text>()
+  for van, name in @names {
+    fine = @settlement.accounts[van].fine
+    alone = blame.account_if_alone(@today, @plans[van]).fine
+    if fine == alone { continue }
+    deed = if fine < alone { "hid behind another van" } else { "made a jam worse" }
+    lines.push("{name} {deed}: alone, the fine would have been {money(alone)}.")
+  }
+
+  indented(lines)
+}

@@ -1,0 +1,45 @@
+import ./helpers { bay, plan_of, rails, red_day }
+import ./plan { Request }
+
+fn report_of(today: Day, ann: [Request], bob: [Request]) -> Text {
+  plans: List<Plan> = [plan_of(ann), plan_of(bob)]
+  Report { today, names: ["ann", "bob"], plans, settlement: blame.settle(today, plans) }.text()
+}
+
+test "a report has stops, delays, earnings and fines" {
+  expect report_of(red_day(), [rails(:joiner, 5), bay(:deli, 6)], [rails(:joiner, 6)]) == """
+    Stops
+      ann  8:05-8:10  Joiner  rails  3 parcels  $60
+           8:13-8:19  Deli    bay    2 parcels  $20
+      bob  8:05-8:11  Joiner  rails  4 parcels  $80
+    Delays
+      1 Red tram ran 3 min late.
+      Journeys took 660 passenger minutes, against 630 on time.
+    Earnings and fines
+      Driver  Earned  Minutes with van  without  Fine  Net
+      ann        $80               660      660    $0  $80
+      bob        $80               660      650   $10  $70
+      ann hid behind another van: alone, the fine would have been $20.
+      bob hid behind another van: alone, the fine would have been $30.
+
+    """
+}
+
+test "a quiet round says so" {
+  text = report_of(red_day(), [bay(:deli, 30)], [])
+  expect text.contains("  bob  none\nDelays\n  Every tram kept its timetable.\nEarnings")
+}
+
+// Red reaches Elm at 8:08, and would be at Florist at 8:09.
+expect report_of(red_day(), [rails(:florist, 6)], []).contains("blocked Elm junction for 2 min.")
+
+test "a report counts missed connections" {
+  var today = red_day()
+  today.changers[:red_to_blue] = 2
+  expect report_of(today, [rails(:deli, 5)], []).contains("2 passengers missed a connection.")
+}
+
+test "a gap between trams isn't safe once a rival has made them late" {
+  text = report_of(red_day(), [rails(:inn, 4)], [rails(:joiner, 4, 9)])
+  expect text.contains("bob made a jam worse: alone, the fine would have been $0.")
+}
