@@ -1,0 +1,143 @@
+// One room's game: its drivers, their secret plans, and the round that they're in.
+import random { Rng }
+import ./blame
+import ./briefing
+import ./command { Action, View }
+import ./day { Day }
+import ./plan { Plan }
+import ./report { Report }
+import ./wording { columns, money }
+
+pub const max_drivers = 8
+const rounds_per_game = 5
+
+data Driver { name: Text, plan: Plan = Plan(), is_done: Bool = false, total: Int = 0 }
+
+// The reply goes to the driver who acted, and then the announcement to everyone in the room.
+pub data Output { reply: Text = "", announcement: Text = "" }
+
+pub type JoinRefusal = name_taken | room_full
+
+pub type Game { rng: Rng, today: Day, round: Int = 1, drivers: List<Driver> = [] }
+
+pub fn Game.new(seed: u64) -> Game {
+  var rng = random.new(seed)
+  today = day.draw(edit rng)
+  Game { rng, today }
+}
+
+pub fn Game.players(self) -> List<Text> { @drivers.map(driver => driver.name) }
+
+fn Game.seat_of(self, name: Str) -> Int {
+  @drivers.find_where(driver => driver.name == name) else panic("only a driver who joined can act")
+}
+
+// A driver may join at any time, and takes part in the round that's being planned.
+pub fn Game.join(edit self, name: Str) -> Output {
+  if @drivers.any(driver => driver.name == name) { fail JoinRefusal.name_taken }
+  if @drivers.size >= max_drivers { fail JoinRefusal.room_full }
+  @drivers.push(Driver { name })
+  Output {
+    reply: "\n{briefing.map(@today)}\n{@opening()}",
+    announcement: "{name} joins. Driving: {@players().join(", ")}.\n",
+  }
+}
+
+pub fn Game.leave(edit self, name: Str) -> Output {
+  @drivers.remove(@seat_of(name))
+  var announcement = "{name} leaves.\n"
+  if @is_everyone_done() { announcement.add(@run_round()) }
+  Output { announcement }
+}
+
+pub fn Game.act(edit self, name: Str, action: Action) -> Output {
+  seat = @seat_of(name)
+  match action {
+    :show(view) => Output { reply: @view(seat, view) }
+    :park(request) => {
+      @drivers[seat].plan.add(request) catch reason {
+        return Output { reply: briefing.refusal(reason) }
+      }
+
+      Output { reply: @view(seat, :plan) }
+    }
+    :undo => {
+      if not @drivers[seat].plan.undo() { return Output { reply: "There's nothing to undo.\n" } }
+      Output { reply: @view(seat, :plan) }
+    }
+    :done => @finish_planning(seat)
+  }
+}
+
+fn Game.view(self, seat: Int, view: View) -> Text {
+  match view {
+    :map => briefing.map(@today)
+    :orders => briefing.orders(@today)
+    :timetable(line) => briefing.times(line)
+    :plan => briefing.forecast(@today, @drivers[seat].plan)
+    :who => "Round {@round} of {rounds_per_game}\n{@standings()}{@waiting_for()}"
+  }
+}
+
+fn Game.opening(self) -> Text {
+  "=== Round {@round} of {rounds_per_game} ===\n{briefing.orders(@today)}"
+    + "Add stops, as in `rails {@today.orders[0].place} 7`, and then type `done`. Or try `help`.\n"
+}
+
+fn Game.standings(self) -> Text {
+  ranked = @drivers.sorted_by(driver => -driver.total)
+  columns(ranked.map(driver => [driver.name, money(driver.total)]), [:left, :right])
+}
+
+fn Game.waiting_for(self) -> Text {
+  planning = @drivers.filter(driver => not driver.is_done).map(driver => driver.name)
+  "Waiting for {planning.join(", ")}.\n"
+}
+
+fn Game.finish_planning(edit self, seat: Int) -> Output {
+  // Otherwise a `done` that arrived just after a round had run would throw away the next one.
+  if @drivers[seat].plan.stops.is_empty() { return Output { reply: "Add a stop first.\n" } }
+  if @drivers[seat].is_done { return Output { reply: @waiting_for() } }
+
+  @drivers[seat].is_done = true
+  news = "{@drivers[seat].name} is done."
+  if @is_everyone_done() { return Output { announcement: "{news}\n{@run_round()}" } }
+  Output { announcement: "{news} {@waiting_for()}" }
+}
+
+fn Game.is_everyone_done(self) -> Bool {
+  not @players().is_empty() and @drivers.all(driver => driver.is_done)
+}
+
+// Settles the round and opens the next, and returns what to tell everyone.
+fn Game.run_round(edit self) -> Text {
+  finished = @settle()
+  var text = "\n=== Report of round {@round} ===\n{finished.text()}Totals\n{@standings()}"
+  if @round < rounds_per_game {
+    @round += 1
+  } else {
+    text.add("\n*** {@verdict()} A new game begins. ***\n")
+    @round = 1
+    for edit driver in @drivers { driver.total = 0 }
+  }
+
+  @today = day.draw(edit @rng)
+  "{text}\n{@opening()}"
+}
+
+// Pays and fines each driver, and clears their plans.
+fn Game.settle(edit self) -> Report {
+  plans = @drivers.map(driver => driver.plan)
+  settlement = blame.settle(@today, plans)
+  for seat, edit driver in @drivers {
+    driver = Driver { name: driver.name, total: driver.total + settlement.accounts[seat].net() }
+  }
+
+  Report { today: @today, names: @drivers.map(driver => driver.name), plans, settlement }
+}
+
+fn Game.verdict(self) -> Text {
+  best = @drivers.map(driver => driver.total).max() else panic("a round is only run with drivers")
+  winners = @drivers.filter(driver => driver.total == best).map(driver => driver.name)
+  "{winners.join(" and ")} {if winners.size == 1 { "wins" } else { "tie" }} with {money(best)}!"
+}

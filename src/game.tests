@@ -1,0 +1,82 @@
+import ./helpers { bay, rails, red_day }
+import ./plan { Request }
+
+fn game_of(names: [Str]) -> Game {
+  var game = Game { ..Game(1), today: red_day() }
+  for name in names { _ = game.join(name) }
+  game
+}
+
+// Plans one stop, says `done`, and returns what everyone is told.
+fn Game.submit(edit self, name: Str, request: Request) -> Text {
+  _ = @act(name, :park(request))
+  @act(name, :done).announcement
+}
+
+fn Game.totals(self) -> List<Int> { @drivers.map(driver => driver.total) }
+
+test "a round runs when the last driver is done, and each is paid their own net" {
+  var game = game_of(["ann", "bob"])
+  expect game.submit("ann", rails(:joiner, 5)) == "ann is done. Waiting for bob.\n"
+  expect game.act("ann", :done) == Output { reply: "Waiting for bob.\n" }
+  told = game.submit("bob", rails(:joiner, 6))
+  expect told.contains("Totals\n  bob  $70\n  ann  $60\n\n=== Round 2 of 5 ===\n")
+  expect game.drivers == [Driver { name: "ann", total: 60 }, Driver { name: "bob", total: 70 }]
+  expect game.today != red_day()
+}
+
+test "a plan can change until the round runs" {
+  var game = game_of(["ann", "bob"])
+  _ = game.submit("ann", rails(:joiner, 6))
+  _ = game.act("ann", :undo)
+  _ = game.submit("bob", rails(:joiner, 6))
+  expect game.totals() == [0, 50]
+}
+
+test "an empty plan can't be handed in or undone" {
+  var game = game_of(["ann", "bob"])
+  expect game.act("ann", :done) == Output { reply: "Add a stop first.\n" }
+  expect game.act("ann", :undo) == Output { reply: "There's nothing to undo.\n" }
+}
+
+test "a room refuses a name twice, and a ninth driver" {
+  var game = game_of(["a", "b", "c", "d", "e", "f", "g", "h"])
+  expect game.join("a") fails :name_taken
+  expect game.join("i") fails :room_full
+  _ = game.leave("c")
+  expect game.join("i").announcement == "i joins. Driving: a, b, d, e, f, g, h, i.\n"
+}
+
+test "a driver who leaves takes their van, and isn't waited for" {
+  var game = game_of(["ann", "bob", "cat"])
+  _ = game.act("ann", :park(rails(:joiner, 6)))
+  _ = game.submit("bob", rails(:joiner, 6))
+  _ = game.submit("cat", bay(:deli, 4))
+  expect game.leave("ann").announcement.contains("Report of round 1")
+  expect game.totals() == [50, 10]
+}
+
+test "after five rounds the richest wins, and a new game begins" {
+  (bob_minutes, verdict) = each((4, "ann wins with $100!"), (6, "ann and bob tie with $100!"))
+  var game = game_of(["ann", "bob"])
+  for round in 1..=5 {
+    game.today = red_day()
+    _ = game.submit("ann", bay(:deli, 6))
+    expect game.submit("bob", bay(:deli, bob_minutes)).contains(verdict) == (round == 5)
+  }
+
+  expect game.round == 1 and game.totals() == [0, 0]
+}
+
+test "nothing that a rival is told depends on my plan" (steps: List<(Request?, Action)>) {
+  // Ann plans in one game and not in the other. Cat is never done, so the round doesn't run.
+  var busy = game_of(["ann", "bob", "cat"]), idle = game_of(["ann", "bob", "cat"])
+  for (secret, probe) in steps {
+    change: Action = if secret is some(request) { :park(request) } else { :undo }
+    expect busy.act("ann", change).announcement == ""
+    expect busy.act("bob", probe) == idle.act("bob", probe)
+  }
+
+  expect busy.join("dan") == idle.join("dan")
+  expect busy.leave("ann") == idle.leave("ann")
+}
