@@ -1,6 +1,8 @@
 // These tests run the real main on a simulated network and clock, so a wait takes no time and a
 // race can be repeated.
-import server/scenarios { checkpoint, send_sigterm, write_bytes }
+import tasks
+import server/scenarios { checkpoint, close, send_sigterm, write_bytes }
+import ./help
 
 fn with_server(scenario: fn()) {
   scenarios.run(main, settings: ["--listen", "127.0.0.1:8090"], scenario)
@@ -13,9 +15,86 @@ fn send(connection: Str, text: Str) -> Text {
 
 fn receive(connection: Str) -> Text { send(connection, "") }
 
+// Each player's connection has their name, and is left with nothing to read.
+fn join_all(names: [Str]) {
+  for name in names { _ = send(name, "join {name}\n") }
+  for name in names { _ = receive(name) }
+}
+
+test "two players plan in secret, and get the same report" with scenarios {
+  with_server(() => {
+    join_all(["ann", "bob"])
+    _ = send("cat", "join ann attic\n")
+    expect send("ann", "rails florist 9\r\n").starts_with("  8:05-8:14  Florist  rails")
+    expect receive("bob") == ""
+    expect send("ann", "done\n").starts_with("ann is done. Waiting for bob.\n")
+    expect not send("bob", "plan\nwho\n").contains("Florist")
+
+    _ = send("bob", "rails f 9\n")
+    report = send("bob", "done\n")
+    expect report.contains("ann hid behind") and report.contains("bob hid behind")
+    expect receive("ann") == report
+    expect receive("cat") == ""
+  })
+}
+
+test "a visitor may read the rules, and is dropped for a line that isn't a command" with scenarios {
+  with_server(() => {
+    expect send("ann", "rules\n") == help.greeting + help.rules
+    expect send("ann", "\ndone\n") == "Type `join NAME` first.\n"
+    expect send("ann", "join\n") == "Type join NAME, or join NAME ROOM.\n"
+    reply = write_bytes("ann", "EHLO there\njoin ann\n", 1s)
+    expect reply.is_closed() and not reply.bytes().contains("Round")
+  })
+}
+
+test "a player's mistakes don't end their game" with scenarios {
+  with_server(() => {
+    join_all(["ann"])
+    expect send("ann", "honk\n") == "That isn't a command. Try `help`.\n"
+    expect send("ann", "{"x".repeat(5000)}\n") == "That line is too long.\n"
+    expect send("ann", "join bob\n") == "You've already joined.\n"
+    expect send("ann", "bay z 9 at 8:30\n")
+      == "That would take until 8:39, and the shift ends at 8:35.\n"
+    expect send("ann", "help\n") == help.commands
+    expect send("ann", "quit\n") == "Goodbye.\n"
+  })
+}
+
+test "hanging up frees the name, and doesn't stall the round" with scenarios {
+  with_server(() => {
+    join_all(["ann", "bob"])
+    _ = send("ann", "bay deli 5\ndone\n")
+    close("bob")
+    expect receive("ann").starts_with("bob leaves.\n\n=== Report of round 1")
+    expect send("bob", "join bob\n").contains("Round 2 of 5")
+  })
+}
+
+test "of players who ask for one name at once, just one gets it" with scenarios {
+  with_server(() => {
+    replies = simulate(only: [], () => tasks.map_index(3, i => send("client-{i}", "join ann\n")))
+    expect replies.count(reply => reply.contains("ann joins")) == 1
+    expect replies.count(reply => reply.contains("That name is taken")) == 2
+  })
+}
+
+test "players who are done at once get one report, with all of their stops" with scenarios {
+  with_server(() => {
+    names = ["ann", "bob", "cat"]
+    join_all(names)
+    replies = simulate(only: [], () => tasks.map(names, name => send(name, "rails zoo 6\ndone\n")))
+    for index, name in names {
+      told = replies[index] + receive(name)
+      expect told.count("=== Report") == 1
+      expect names.all(driver => told.contains("{driver}  8:05-8:11  Zoo"))
+    }
+  })
+}
+
 test "a shutdown says goodbye, and doesn't wait for an idle player" with scenarios {
   with_server(() => {
-    expect send("ann", "map\n").contains("Cinema====Deli")
+    expect send("ann", "join ann\n").contains("Cinema====Deli")
     since = checkpoint()
     send_sigterm()
     expect receive("ann") == "The server is shutting down. Goodbye.\n"

@@ -1,23 +1,120 @@
-// Handles one connection: it reads each line, parses it, and sends the reply.
+// Handles one connection: it reads each line, and sends the replies and the news from the room.
 import net
+import shared_state
 import tasks
 import server/listener
-import ./street_map
+import ./command { Command, Mistake }
+import ./help
+import ./lobby { Player, Shared }
 
 const max_line_size = 512
+const player_idle_timeout = 30m
 
 pub const options: listener.Options = listener.Options {
+  idle_timeout: 5m,  // This is time enough to read the rules before joining.
   shutdown_timeout: 4s,
   files_per_connection: 0,
+  memory_per_connection: 3 * lobby.max_outbox_size,
   limits: tasks.Limits { cpu: :per_slice(10s), memory: 8 << 20 },
 }
 
+// However the connection ends, its Membership is dropped, and that takes the player out of the
+// room.
+unique type Membership { player: Player } cleanup leave(player)
+
+fn leave(player: Player) {
+  shared_state.change(Shared, (state, tx) => state.leave(edit tx, player))
+}
+
+fn join(player: Player) -> Membership {
+  seed = Random.bytes(8).load_le64(0)
+  shared_state.change(Shared, (state, tx) => state.join(edit tx, player, seed))
+  Membership { player }
+}
+
 pub fn handle_connection(edit connection: listener.Connection) {
+  connection.send(help.greeting)
+  if admit(edit connection) is some(membership) { play(edit connection, membership.player) }
+  connection.send("Goodbye.\n")
+}
+
+// Talks to a visitor until they join. Returns none if the connection should end instead.
+fn admit(edit connection: listener.Connection) -> Membership? {
   loop {
     connection.mark_idle()  // A shutdown doesn't wait for a connection that is between requests.
     line = connection.read_line(max_line_size)
-    if line != "map" { return connection.send("That isn't a command.\n") }
-    connection.send(street_map.draw(Map()))
+    given = command.parse(line) catch mistake {
+      if mistake is :misused(advice) {
+        connection.send("{advice}\n")
+        continue
+      }
+
+      // The client may be speaking some other protocol.
+      connection.send("That isn't a command. Connect again, and type `join NAME`.\n")
+      return none
+    }
+
+    match given {
+      :join(name, room) => {
+        return join(Player { room, name }) catch refusal {
+          connection.send(match refusal {
+            :name_taken => "That name is taken in this room.\n"
+            :room_full => "That room is full. Name another: join NAME ROOM.\n"
+          })
+
+          continue
+        }
+      }
+      :play(_) => connection.send("Type `join NAME` first.\n")
+      :help => connection.send(help.commands)
+      :rules => connection.send(help.rules)
+      :quit => return none
+      :blank => {}
+    }
+  }
+}
+
+// Returns when the player quits, or falls too far behind.
+fn play(edit connection: listener.Connection, player: Player) {
+  connection.idle_timeout = player_idle_timeout
+  loop {
+    outbox = shared_state.change(Shared, (state, _) => state.take_output(player))
+    connection.send(outbox.text)
+    if outbox.is_last { return }
+
+    given = next_command(edit connection, player) else continue
+    match given {
+      :join(_, _) => connection.send("You've already joined.\n")
+      :play(action) =>
+        shared_state.change(Shared, (state, tx) => state.act(edit tx, player, action))
+      :help => connection.send(help.commands)
+      :rules => connection.send(help.rules)
+      :quit => return
+      :blank => {}
+    }
+  }
+}
+
+// Returns none if there's news to send first, or if the line was a mistake, which it answers.
+fn next_command(edit connection: listener.Connection, player: Player) -> Command? {
+  connection.mark_idle()
+  line = connection.read_line_or(
+    max_line_size,
+    player.notify(),
+    () => shared_state.read(Shared, state => state.has_output(player)),
+  ) catch :too_long {
+    connection.skip_line()
+    connection.send("That line is too long.\n")
+    return none
+  }
+
+  command.parse(try line) catch mistake {
+    connection.send(match mistake {
+      :not_a_command => "That isn't a command. Try `help`.\n"
+      :misused(advice) => "{advice}\n"
+    })
+
+    return none
   }
 }
 

@@ -13,8 +13,7 @@ fn main() {
   if Exec.stream(server, :output)?.next() is none { panic("the server didn't start") }
 
   client = net.connect("127.0.0.1", port)
-  client.add("map\n".bytes)
-  if not (client.next() else []).contains("Cinema") { panic("no map") }
+  if not (client.next() else []).contains("FIVE MINUTES") { panic("no greeting") }
 
   // On Windows, :term is a kill.
   stopped = exec.stop(server, :term, 10s)

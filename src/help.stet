@@ -1,0 +1,40 @@
+// The pages that explain the game.
+
+pub const greeting = """
+  BACK IN FIVE MINUTES
+  Deliver parcels, block trams, and pay for exactly the delay that you add.
+  Type `join NAME` to play, or `rules` to learn how.
+
+  """
+
+pub const commands = """
+  join NAME [ROOM]               play, in the depot or in a room that you name
+  rails PLACE MINUTES [at TIME]  add a stop on the rails: rails deli 7
+  bay PLACE MINUTES [at TIME]    add a stop in the loading bay: bay z 8 at 8:20
+  undo                           take back your last stop
+  plan                           your stops, and your fine if you drove alone
+  done                           say that you're ready for the round to run
+  map, orders                    the town, and today's parcels and passengers
+  timetable LINE                 when the red, blue, green or gold trams are due
+  who                            the drivers' totals, and who is still planning
+  rules, help, quit
+  A place's first letter is enough.
+
+  """
+
+pub const rules = """
+  You drive a van from 8:05 to 8:35. All drivers have the same orders to fill,
+  and plan their stops in secret. The richest after five rounds wins.
+
+  STOPS  Start anywhere, and call at each place once at most. Driving takes a
+    minute for every three blocks, and one more to park. Unloading takes two.
+    Then from the rails you deliver a parcel a minute. The loading bay is in
+    nobody's way, but it's a longer walk.
+  TRAMS  They come every five minutes, move one place a minute, and can't pass a
+    van or each other. One that's held on a [junction] blocks the other line,
+    and late passengers miss their connections.
+  FINES  The round is run with every van, and again without yours. You pay $1
+    for each passenger minute that your van added, and never less than $0.
+  HINT   If a tram would have been stuck anyway, it isn't your fault.
+
+  """

@@ -1,0 +1,72 @@
+// The state that all connections share: a game for each room, and an outbox for each player. A
+// change runs on a draft, so if it fails or panics, the state stays as it was.
+import shared_state { SharedState, Table, Tx, Visitor }
+import tasks
+import ./command { Action }
+import ./game { Game, Output }
+
+pub const max_outbox_size = 64 << 10  // A player who falls further behind is disconnected.
+const output_added = tasks.Notify.new()
+
+pub data Player { room: Text, name: Text }
+
+// This is woken when the player has something new to be sent.
+pub fn Player.notify(self) -> tasks.Notify { output_added.derive_from_text("{@room} {@name}") }
+
+// What a player has yet to be sent. If `is_last` is set, their connection ends after that.
+pub data Outbox { text: Text = "", is_last: Bool = false }
+
+pub shared port Shared = SharedState<Lobby>
+
+pub type Lobby { games: Table<Text, Game> = Table(), outboxes: Table<Player, Outbox> = Table() }
+
+fn Lobby.visit_tables(edit self, edit visitor: Visitor) {
+  @games.visit(edit visitor)
+  @outboxes.visit(edit visitor)
+}
+
+pub fn new() -> SharedState<Lobby> { shared_state.new(Lobby {}, Lobby.visit_tables) }
+
+// A room lasts while it has players, so there are never more rooms than connections.
+pub fn Lobby.join(edit self, edit tx: Tx, player: Player, seed: u64) {
+  if not @games.has(player.room) { @games.put(player.room, Game(seed)) }
+  output = @games.at_to_edit(player.room).join(player.name)
+  @outboxes.put(player, Outbox {})
+  @deliver(edit tx, player, output)
+}
+
+pub fn Lobby.leave(edit self, edit tx: Tx, player: Player) {
+  output = @games.at_to_edit(player.room).leave(player.name)
+  @outboxes.remove(player)
+  @announce(edit tx, player.room, output.announcement)
+  if @games.at(player.room).players().is_empty() { @games.remove(player.room) }
+}
+
+pub fn Lobby.act(edit self, edit tx: Tx, player: Player, action: Action) {
+  output = @games.at_to_edit(player.room).act(player.name, action)
+  @deliver(edit tx, player, output)
+}
+
+pub fn Lobby.has_output(self, player: Player) -> Bool { @outboxes.at(player).text != "" }
+
+pub fn Lobby.take_output(edit self, player: Player) -> Outbox {
+  replace(edit @outboxes.at_to_edit(player), Outbox {})
+}
+
+fn Lobby.deliver(edit self, edit tx: Tx, player: Player, output: Output) {
+  @tell(edit tx, player, output.reply)
+  @announce(edit tx, player.room, output.announcement)
+}
+
+fn Lobby.announce(edit self, edit tx: Tx, room: Str, text: Str) {
+  for name in @games.at(room).players() { @tell(edit tx, Player { room, name }, text) }
+}
+
+fn Lobby.tell(edit self, edit tx: Tx, player: Player, text: Str) {
+  if text.is_empty() { return }
+  edit outbox = @outboxes.at_to_edit(player)
+  if outbox.is_last { return }
+  outbox.is_last = outbox.text.size + text.size > max_outbox_size
+  outbox.text.add(if outbox.is_last { "You fell too far behind.\n" } else { text })
+  tx.wake_all(player.notify())
+}
