@@ -10,6 +10,7 @@ import ./wording { columns, money }
 
 pub const max_drivers = 8
 const rounds_per_game = 5
+const last_call_seconds = 20
 
 data Driver { name: Text, plan: Plan = Plan(), is_done: Bool = false, total: Int = 0 }
 
@@ -18,12 +19,23 @@ pub data Output { reply: Text = "", announcement: Text = "" }
 
 pub type JoinRefusal = name_taken | room_full
 
-pub type Game { rng: Rng, today: Day, round: Int = 1, drivers: List<Driver> = [] }
+// How many seconds the others have, once one driver is done. It's well under a player's idle
+// timeout, so that nobody is dropped for waiting.
+pub type Countdown = Int where 1 <= it <= 1200
 
-pub fn Game.new(seed: u64) -> Game {
+pub type Game {
+  countdown: Countdown,
+  rng: Rng,
+  today: Day,
+  round: Int = 1,
+  drivers: List<Driver> = [],
+  seconds_left: Int? = none,
+}
+
+pub fn Game.new(seed: u64, countdown: Countdown) -> Game {
   var rng = random.new(seed)
   today = day.draw(edit rng)
-  Game { rng, today }
+  Game { countdown, rng, today }
 }
 
 pub fn Game.players(self) -> List<Text> { @drivers.map(driver => driver.name) }
@@ -37,8 +49,9 @@ pub fn Game.join(edit self, name: Str) -> Output {
   if @drivers.any(driver => driver.name == name) { fail JoinRefusal.name_taken }
   if @drivers.size >= max_drivers { fail JoinRefusal.room_full }
   @drivers.push(Driver { name })
+  warning = if @is_counting_down() { @waiting_for() } else { "" }
   Output {
-    reply: "\n{briefing.map(@today)}\n{@opening()}",
+    reply: "\n{briefing.map(@today)}\n{@opening()}{warning}",
     announcement: "{name} joins. Driving: {@players().join(", ")}.\n",
   }
 }
@@ -46,7 +59,13 @@ pub fn Game.join(edit self, name: Str) -> Output {
 pub fn Game.leave(edit self, name: Str) -> Output {
   @drivers.remove(@seat_of(name))
   var announcement = "{name} leaves.\n"
-  if @is_everyone_done() { announcement.add(@run_round()) }
+  if @is_everyone_done() {
+    announcement.add(@run_round())
+  } else if @is_counting_down() and not @drivers.any(driver => driver.is_done) {
+    @seconds_left = none
+    announcement.add("The countdown is off.\n")
+  }
+
   Output { announcement }
 }
 
@@ -67,6 +86,16 @@ pub fn Game.act(edit self, name: Str, action: Action) -> Output {
     }
     :done => @finish_planning(seat)
   }
+}
+
+pub fn Game.is_counting_down(self) -> Bool { @seconds_left is not none }
+
+// Takes a second off the countdown, and returns what to tell everyone.
+pub fn Game.tick(edit self) -> Text {
+  seconds = (@seconds_left else return "") - 1
+  if seconds == 0 { return "Time's up.\n{@run_round()}" }
+  @seconds_left = seconds
+  if seconds == last_call_seconds { @waiting_for() } else { "" }
 }
 
 fn Game.view(self, seat: Int, view: View) -> Text {
@@ -91,7 +120,8 @@ fn Game.standings(self) -> Text {
 
 fn Game.waiting_for(self) -> Text {
   planning = @drivers.filter(driver => not driver.is_done).map(driver => driver.name)
-  "Waiting for {planning.join(", ")}.\n"
+  limit = if @seconds_left is some(seconds) { ", for {seconds} s at most" } else { "" }
+  "Waiting for {planning.join(", ")}{limit}.\n"
 }
 
 fn Game.finish_planning(edit self, seat: Int) -> Output {
@@ -102,6 +132,7 @@ fn Game.finish_planning(edit self, seat: Int) -> Output {
   @drivers[seat].is_done = true
   news = "{@drivers[seat].name} is done."
   if @is_everyone_done() { return Output { announcement: "{news}\n{@run_round()}" } }
+  if not @is_counting_down() { @seconds_left = @countdown }
   Output { announcement: "{news} {@waiting_for()}" }
 }
 
@@ -121,6 +152,7 @@ fn Game.run_round(edit self) -> Text {
     for edit driver in @drivers { driver.total = 0 }
   }
 
+  @seconds_left = none
   @today = day.draw(edit @rng)
   "{text}\n{@opening()}"
 }

@@ -2,7 +2,7 @@ import ./helpers { bay, rails, red_day }
 import ./plan { Request }
 
 fn game_of(names: [Str]) -> Game {
-  var game = Game { ..Game(1), today: red_day() }
+  var game = Game { ..Game(1, 60), today: red_day() }
   for name in names { _ = game.join(name) }
   game
 }
@@ -17,8 +17,9 @@ fn Game.totals(self) -> List<Int> { @drivers.map(driver => driver.total) }
 
 test "a round runs when the last driver is done, and each is paid their own net" {
   var game = game_of(["ann", "bob"])
-  expect game.submit("ann", rails(:joiner, 5)) == "ann is done. Waiting for bob.\n"
-  expect game.act("ann", :done) == Output { reply: "Waiting for bob.\n" }
+  expect game.submit("ann", rails(:joiner, 5))
+    == "ann is done. Waiting for bob, for 60 s at most.\n"
+  expect game.act("ann", :done) == Output { reply: "Waiting for bob, for 60 s at most.\n" }
   told = game.submit("bob", rails(:joiner, 6))
   expect told.contains("Totals\n  bob  $70\n  ann  $60\n\n=== Round 2 of 5 ===\n")
   expect game.drivers == [Driver { name: "ann", total: 60 }, Driver { name: "bob", total: 70 }]
@@ -54,6 +55,28 @@ test "a driver who leaves takes their van, and isn't waited for" {
   _ = game.submit("cat", bay(:deli, 4))
   expect game.leave("ann").announcement.contains("Report of round 1")
   expect game.totals() == [50, 10]
+}
+
+test "the first `done` starts a countdown that rivals can't extend" {
+  var game = game_of(["ann", "bob", "cat"])
+  expect game.tick() == "" and not game.is_counting_down()
+  _ = game.submit("ann", bay(:deli, 4))
+  for _ in 0..39 { expect game.tick() == "" }
+  expect game.tick() == "Waiting for bob, cat, for 20 s at most.\n"
+  _ = game.submit("bob", bay(:deli, 4))
+  _ = game.leave("bob")
+  expect game.join("bob").reply.ends_with("Waiting for cat, bob, for 20 s at most.\n")
+  _ = game.act("cat", :park(bay(:deli, 6)))
+  for _ in 0..19 { expect game.tick() == "" }
+  expect game.tick().starts_with("Time's up.\n")
+  expect game.totals() == [10, 20, 0] and not game.is_counting_down()
+}
+
+test "the countdown stops if all who were done have left" {
+  var game = game_of(["ann", "bob"])
+  _ = game.submit("ann", bay(:deli, 4))
+  expect game.leave("ann").announcement == "ann leaves.\nThe countdown is off.\n"
+  expect not game.is_counting_down()
 }
 
 test "after five rounds the richest wins, and a new game begins" {

@@ -3,7 +3,7 @@
 import shared_state { SharedState, Table, Tx, Visitor }
 import tasks
 import ./command { Action }
-import ./game { Game, Output }
+import ./game { Countdown, Game, Output }
 
 pub const max_outbox_size = 64 << 10  // A player who falls further behind is disconnected.
 const output_added = tasks.Notify.new()
@@ -18,18 +18,24 @@ pub data Outbox { text: Text = "", is_last: Bool = false }
 
 pub shared port Shared = SharedState<Lobby>
 
-pub type Lobby { games: Table<Text, Game> = Table(), outboxes: Table<Player, Outbox> = Table() }
+pub type Lobby {
+  countdown: Countdown,
+  games: Table<Text, Game> = Table(),
+  outboxes: Table<Player, Outbox> = Table(),
+}
 
 fn Lobby.visit_tables(edit self, edit visitor: Visitor) {
   @games.visit(edit visitor)
   @outboxes.visit(edit visitor)
 }
 
-pub fn new() -> SharedState<Lobby> { shared_state.new(Lobby {}, Lobby.visit_tables) }
+pub fn new(countdown: Countdown) -> SharedState<Lobby> {
+  shared_state.new(Lobby { countdown }, Lobby.visit_tables)
+}
 
 // A room lasts while it has players, so there are never more rooms than connections.
 pub fn Lobby.join(edit self, edit tx: Tx, player: Player, seed: u64) {
-  if not @games.has(player.room) { @games.put(player.room, Game(seed)) }
+  if not @games.has(player.room) { @games.put(player.room, Game(seed, @countdown)) }
   output = @games.at_to_edit(player.room).join(player.name)
   @outboxes.put(player, Outbox {})
   @deliver(edit tx, player, output)
@@ -45,6 +51,29 @@ pub fn Lobby.leave(edit self, edit tx: Tx, player: Player) {
 pub fn Lobby.act(edit self, edit tx: Tx, player: Player, action: Action) {
   output = @games.at_to_edit(player.room).act(player.name, action)
   @deliver(edit tx, player, output)
+}
+
+fn Lobby.tick(edit self, edit tx: Tx, room: Str) {
+  edit running = @games.get_to_edit(room) else return  // Its last player has just left.
+  announcement = running.tick()
+  @announce(edit tx, room, announcement)
+}
+
+// Runs every room's countdown until the server stops.
+pub fn keep_time() {
+  while tasks.sleep(1s) is :woke {
+    rooms = shared_state.read(
+      Shared,
+      state => state.games.keys_where((_, running) => running.is_counting_down()),
+    )
+    for room in rooms {
+      tasks.isolated(
+        () => shared_state.change(Shared, (state, tx) => state.tick(edit tx, room))
+      ) catch why {
+        Log.line("a room's countdown failed: {why}")
+      }
+    }
+  }
 }
 
 pub fn Lobby.has_output(self, player: Player) -> Bool { @outboxes.at(player).text != "" }

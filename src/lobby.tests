@@ -2,7 +2,7 @@ const ann = Player { room: "depot", name: "ann" }
 const bob = Player { room: "depot", name: "bob" }
 
 test "nothing is kept of a room once its last player has left" {
-  var lobby = Lobby {}, tx = Tx.for_test()
+  var lobby = Lobby { countdown: 60 }, tx = Tx.for_test()
   for player in [ann, bob] { lobby.join(edit tx, player, 1) }
   lobby.leave(edit tx, ann)
   expect lobby.games.size() == 1
@@ -11,7 +11,7 @@ test "nothing is kept of a room once its last player has left" {
 }
 
 test "an outbox that nobody empties stops growing, and ends its connection" {
-  var lobby = Lobby {}, tx = Tx.for_test()
+  var lobby = Lobby { countdown: 60 }, tx = Tx.for_test()
   lobby.join(edit tx, ann, 1)
   for _ in 0..200 { lobby.announce(edit tx, "depot", "x".repeat(1000)) }
   outbox = lobby.take_output(ann)

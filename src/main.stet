@@ -1,4 +1,4 @@
-// back-in-five --listen HOST:PORT
+// back-in-five --listen HOST:PORT [--countdown SECONDS]
 //
 // Serves Back in Five Minutes, a game of vans and trams, to line-by-line TCP clients.
 
@@ -6,17 +6,19 @@ import cli
 import net
 import tasks
 import server/listener
+import ./game
 import ./lobby { Shared }
 import ./talk
 
 data Options is cli.Cli {
-  listen: net.Address,  // where players connect
+  listen: net.Address,              // where players connect
+  countdown: game.Countdown = 120,  // how many seconds the others have, once one driver is done
 }
 
 // The exit code is 2 for a bad option, and 1 for any other failure.
 fn main() {
-  Options { listen: address } = cli.read<Options>("back-in-five")
-  with Shared = lobby.new() {
+  Options { listen: address, countdown } = cli.read<Options>("back-in-five")
+  with Shared = lobby.new(countdown) {
     has_listened = listener.serve(
       address.host,
       address.port,
@@ -24,6 +26,7 @@ fn main() {
       port => Console.line("listening on {address.line_with_port(port)}"),
       connection => talk.handle_connection(edit connection),
       talk.send_goodbye,
+      background: lobby.keep_time,
     )
     if not has_listened { tasks.quit(1) }
   }

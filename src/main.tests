@@ -1,7 +1,7 @@
 // These tests run the real main on a simulated network and clock, so a wait takes no time and a
 // race can be repeated.
 import tasks
-import server/scenarios { checkpoint, close, send_sigterm, write_bytes }
+import server/scenarios { checkpoint, close, send_sigterm, wait, write_bytes }
 import ./help
 
 fn with_server(scenario: fn()) {
@@ -27,7 +27,7 @@ test "two players plan in secret, and get the same report" with scenarios {
     _ = send("cat", "join ann attic\n")
     expect send("ann", "rails florist 9\r\n").starts_with("  8:05-8:14  Florist  rails")
     expect receive("bob") == ""
-    expect send("ann", "done\n").starts_with("ann is done. Waiting for bob.\n")
+    expect send("ann", "done\n") == "ann is done. Waiting for bob, for 120 s at most.\n"
     expect not send("bob", "plan\nwho\n").contains("Florist")
 
     _ = send("bob", "rails f 9\n")
@@ -68,6 +68,22 @@ test "hanging up frees the name, and doesn't stall the round" with scenarios {
     close("bob")
     expect receive("ann").starts_with("bob leaves.\n\n=== Report of round 1")
     expect send("bob", "join bob\n").contains("Round 2 of 5")
+  })
+}
+
+test "a silent rival holds the round up for two minutes, and in the end is dropped" with scenarios {
+  with_server(() => {
+    join_all(["ann", "bob"])
+    _ = send("ann", "bay deli 5\ndone\n")
+    wait(118s)
+    expect receive("ann") == "Waiting for bob, for 20 s at most.\n"
+    wait(3s)
+    expect receive("ann").starts_with("Time's up.\n\n=== Report of round 1")
+
+    _ = send("ann", "who\n")
+    wait(29m)
+    expect receive("ann") == "bob leaves.\n"
+    expect receive("bob").ends_with("You've been quiet for too long. Goodbye.\n")
   })
 }
 
