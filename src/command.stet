@@ -3,7 +3,7 @@ import ./plan { Parking, Request, ShiftMinute, Stay }
 import ./town { Line }
 
 // What a driver can do inside a game.
-pub type Action = show(View) | park(Request) | undo | done
+pub type Action = show(View) | park(Request) | undo | done | say(Text)
 pub type View = map | orders | timetable(Line) | plan | who
 
 pub type Command = join(name: Text, room: Text) | play(Action) | help | rules | quit | blank
@@ -14,8 +14,9 @@ const default_room = "depot"
 const max_name_size = 12
 
 pub fn parse(line: [u8]) -> Command {
-  text = (line.utf8() else fail Mistake.not_a_command).lower_ascii()
-  words = text.words().list()
+  text = line.utf8() else fail Mistake.not_a_command
+  lower_case = text.lower_ascii()
+  words = lower_case.words().list()
   match words {
     [] => :blank
     ["help"] => :help
@@ -34,6 +35,7 @@ pub fn parse(line: [u8]) -> Command {
     ["bay", ..] => :play(:park(parse_request(:bay, words[1..])))
     ["undo"] => :play(:undo)
     ["done"] => :play(:done)
+    ["say", ..] => :play(:say(parse_speech(text.trim()["say".size..].trim())))
     else => fail Mistake.not_a_command
   }
 }
@@ -45,6 +47,15 @@ fn parse_name(word: Str) -> Text {
   }
 
   word
+}
+
+// With a control character, a message could overwrite its sender's name on a rival's screen.
+fn parse_speech(text: Str) -> Text {
+  if text.is_empty() or text.char_list().any(char => char.is_unsafe_to_print()) {
+    fail Mistake.misused("Type say, and then some plain text.")
+  }
+
+  text
 }
 
 fn parse_request(parking: Parking, words: [Str]) -> Request {

@@ -6,6 +6,7 @@ expect parse("join ann2 attic") == :join("ann2", "attic")
 expect parse("  RAILS  Deli 7 ") == :play(:park(rails(:deli, 7)))
 expect parse("bay d 7 at 12") == :play(:park(bay(:deli, 7, 12)))
 expect parse("timetable gold") == :play(:show(:timetable(:gold)))
+expect parse(" SAY  Café, 8:10? ") == :play(:say("Café, 8:10?"))
 expect parse(" ") == :blank
 expect parse("honk") fails :not_a_command
 expect parse([0xff]) fails :not_a_command
@@ -16,6 +17,9 @@ test "a misused command gets advice" {
     "join ann:",
     "join abcdefghijklm",
     "join ann my room",
+    "say",
+    "say hi\rbob leaves.",
+    "say \u{1b}[2J",
     "timetable",
     "timetable pink",
     "rails deli",
@@ -39,5 +43,5 @@ test "every stop can be typed" (request: Request) {
 }
 
 test "no line makes the parser panic" (rest: List<u8>) {
-  _ = parse(concat([each("", "join ", "rails ", "bay d 5 at "), rest])) catch _ {}
+  _ = parse(concat([each("", "join ", "say ", "rails ", "bay d 5 at "), rest])) catch _ {}
 }

@@ -85,6 +85,7 @@ pub fn Game.act(edit self, name: Str, action: Action) -> Output {
       Output { reply: @view(seat, :plan) }
     }
     :done => @finish_planning(seat)
+    :say(speech) => Output { announcement: "<{name}> {speech}\n" }
   }
 }
 

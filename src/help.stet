@@ -17,6 +17,7 @@ pub const commands = """
   map, orders                    the town, and today's parcels and passengers
   timetable LINE                 when the red, blue, green or gold trams are due
   who                            the drivers' totals, and who is still planning
+  say TEXT                       talk to the room; you needn't tell the truth
   rules, help, quit
   A place's first letter is enough.
 

@@ -87,6 +87,20 @@ test "a silent rival holds the round up for two minutes, and in the end is dropp
   })
 }
 
+test "the room hears what's said, and a flood is slowed" with scenarios {
+  with_server(() => {
+    join_all(["ann", "bob"])
+    expect send("ann", "say Deli at 8:05?\n") == "<ann> Deli at 8:05?\n"
+    expect receive("bob") == "<ann> Deli at 8:05?\n"
+
+    _ = send("ann", "say beep\n".repeat(100))
+    at_first = receive("bob").count("beep")
+    expect 30 <= at_first < 35
+    wait(15s)
+    expect receive("bob").count("beep") == 100 - at_first
+  })
+}
+
 test "of players who ask for one name at once, just one gets it" with scenarios {
   with_server(() => {
     replies = simulate(only: [], () => tasks.map_index(3, i => send("client-{i}", "join ann\n")))

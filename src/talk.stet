@@ -1,5 +1,6 @@
 // Handles one connection: it reads each line, and sends the replies and the news from the room.
 import net
+import rate_limit { Bucket, BucketLimit }
 import shared_state
 import tasks
 import server/listener
@@ -9,6 +10,9 @@ import ./lobby { Player, Shared }
 
 const max_line_size = 512
 const player_idle_timeout = 30m
+
+// A faster player is slowed, so that they can't flood a rival's outbox or keep the server busy.
+const command_pace = BucketLimit { n: 5, per: 1s, burst: 30 }
 
 pub const options: listener.Options = listener.Options {
   idle_timeout: 5m,  // This is time enough to read the rules before joining.
@@ -77,12 +81,14 @@ fn admit(edit connection: listener.Connection) -> Membership? {
 // Returns when the player quits, or falls too far behind.
 fn play(edit connection: listener.Connection, player: Player) {
   connection.idle_timeout = player_idle_timeout
+  var allowance = Bucket.full(command_pace, Clock.monotonic())
   loop {
     outbox = shared_state.change(Shared, (state, _) => state.take_output(player))
     connection.send(outbox.text)
     if outbox.is_last { return }
 
     given = next_command(edit connection, player) else continue
+    wait_for_turn(edit connection, edit allowance)
     match given {
       :join(_, _) => connection.send("You've already joined.\n")
       :play(action) =>
@@ -92,6 +98,13 @@ fn play(edit connection: listener.Connection, player: Player) {
       :quit => return
       :blank => {}
     }
+  }
+}
+
+fn wait_for_turn(edit connection: listener.Connection, edit allowance: Bucket) {
+  while allowance.try_take(command_pace, Clock.monotonic()) is :wait(pause) {
+    connection.flush()
+    if tasks.sleep(pause) is not :woke { fail listener.EndReason.draining }
   }
 }
 
