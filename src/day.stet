@@ -2,7 +2,7 @@
 // same.
 import random { Rng }
 import ./passengers { Connection, Party }
-import ./plan { Plan, Stop }
+import ./plan { Parking, Plan, Stop }
 import ./timetable
 import ./town { Line, Place }
 
@@ -11,8 +11,15 @@ const orders_per_day = 6
 // Every stop begins with this. Without it, the best plan is always to dodge between the trams.
 pub const unloading_minutes = 2
 
-// From the rails, a parcel takes one minute to deliver. From the bay it takes `bay_minutes`.
+// `pay` is for each parcel.
 pub data Order { place: Place, parcels: u8, pay: u8, bay_minutes: u8 } where bay_minutes >= 1
+
+pub fn Order.minutes_per_parcel(self, parking: Parking) -> Int {
+  match parking {
+    :rails => 1
+    :bay => @bay_minutes
+  }
+}
 
 // Each tram carries its line's `riders` to the end, and the `changers` to their junction.
 pub data Day { orders: List<Order>, riders: Map<Line, u8>, changers: Map<Connection, u8> }
@@ -60,13 +67,8 @@ pub fn Day.delivery(self, stop: Stop) -> Delivery {
   }
 
   order = @order_at(stop.place) else return Delivery { parcels: 0, pay: 0 }
-  minutes_each: Int = match stop.parking {
-    :rails => 1
-    :bay => order.bay_minutes
-  }
-
   walking_minutes = max(stop.end - stop.start - unloading_minutes, 0)
-  parcels = min(walking_minutes / minutes_each, Int(order.parcels))
+  parcels = min(walking_minutes / order.minutes_per_parcel(stop.parking), Int(order.parcels))
   Delivery { parcels, pay: parcels * order.pay }
 }
 

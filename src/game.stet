@@ -4,6 +4,7 @@ import ./blame
 import ./briefing
 import ./command { Action, View }
 import ./day { Day }
+import ./house
 import ./plan { Plan }
 import ./report { Report }
 import ./wording { columns, money }
@@ -38,7 +39,19 @@ pub fn Game.new(seed: u64, countdown: Countdown) -> Game {
   Game { countdown, rng, today }
 }
 
-pub fn Game.players(self) -> List<Text> { @drivers.map(driver => driver.name) }
+fn Game.names(self) -> List<Text> { @drivers.map(driver => driver.name) }
+
+// The drivers who have a connection.
+pub fn Game.players(self) -> List<Text> { @names().filter(name => name != house.name) }
+
+// Seats the house driver and plans his round if there's a lone player, or else sends him home.
+fn Game.update_house_driver(edit self) {
+  if @players().size != 1 { return @drivers.retain(driver => driver.name != house.name) }
+  if not @names().has(house.name) { @drivers.push(Driver { name: house.name }) }
+  seat = @seat_of(house.name)
+  @drivers[seat].plan = house.plan_for(@today)
+  @drivers[seat].is_done = true
+}
 
 fn Game.seat_of(self, name: Str) -> Int {
   @drivers.find_where(driver => driver.name == name) else panic("only a driver who joined can act")
@@ -49,10 +62,11 @@ pub fn Game.join(edit self, name: Str) -> Output {
   if @drivers.any(driver => driver.name == name) { fail JoinRefusal.name_taken }
   if @drivers.size >= max_drivers { fail JoinRefusal.room_full }
   @drivers.push(Driver { name })
+  @update_house_driver()
   warning = if @is_counting_down() { @waiting_for() } else { "" }
   Output {
     reply: "\n{briefing.map(@today)}\n{@opening()}{warning}",
-    announcement: "{name} joins. Driving: {@players().join(", ")}.\n",
+    announcement: "{name} joins. Driving: {@names().join(", ")}.\n",
   }
 }
 
@@ -110,7 +124,9 @@ fn Game.view(self, seat: Int, view: View) -> Text {
 }
 
 fn Game.opening(self) -> Text {
-  "=== Round {@round} of {rounds_per_game} ===\n{briefing.orders(@today)}"
+  house_driver = @drivers.first_where(driver => driver.name == house.name)
+  boast = if house_driver is some(driver) { house.boast(driver.plan) } else { "" }
+  "=== Round {@round} of {rounds_per_game} ===\n{briefing.orders(@today)}{boast}"
     + "Add stops, as in `rails {@today.orders[0].place} 7`, and then type `done`. Or try `help`.\n"
 }
 
@@ -155,6 +171,7 @@ fn Game.run_round(edit self) -> Text {
 
   @seconds_left = none
   @today = day.draw(edit @rng)
+  @update_house_driver()
   "{text}\n{@opening()}"
 }
 
@@ -166,7 +183,7 @@ fn Game.settle(edit self) -> Report {
     driver = Driver { name: driver.name, total: driver.total + settlement.accounts[seat].net() }
   }
 
-  Report { today: @today, names: @drivers.map(driver => driver.name), plans, settlement }
+  Report { today: @today, names: @names(), plans, settlement }
 }
 
 fn Game.verdict(self) -> Text {

@@ -79,6 +79,20 @@ test "the countdown stops if all who were done have left" {
   expect not game.is_counting_down()
 }
 
+test "a lone player can hide behind the house driver, who goes home when a rival joins" {
+  var game = game_of([])
+  expect game.join("ann").reply.contains("<Old Reg> I'll be on the rails at Joiner, 8:05 to 8:12.")
+  expect game.submit("ann", rails(:joiner, 7)).contains("ann hid behind")
+  expect game.totals() == [100, 150]
+  expect game.join("bob").announcement == "bob joins. Driving: ann, bob.\n"
+
+  _ = game.leave("bob")
+  expect game.names() == ["ann"]
+  expect game.submit("ann", bay(:deli, 4)).contains("<Old Reg>")
+  expect game.leave("ann").announcement == "ann leaves.\n"
+  expect game.players().is_empty()
+}
+
 test "after five rounds the richest wins, and a new game begins" {
   (bob_minutes, verdict) = each((4, "ann wins with $100!"), (6, "ann and bob tie with $100!"))
   var game = game_of(["ann", "bob"])
