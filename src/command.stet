@@ -4,7 +4,7 @@ import ./town { Line }
 
 // What a driver can do inside a game.
 pub type Action = show(View) | park(Request) | undo | done | say(Text)
-pub type View = map | orders | timetable(Line) | plan | who
+pub type View = map | orders | timetable(Line) | plan | who | replay(ShiftMinute?)
 
 pub type Command = join(name: Text, room: Text) | play(Action) | help | rules | quit | blank
 
@@ -31,6 +31,8 @@ pub fn parse(line: [u8]) -> Command {
     ["timetable", ..] => fail Mistake.misused("Type timetable red, blue, green or gold.")
     ["plan"] => :play(:show(:plan))
     ["who"] => :play(:show(:who))
+    ["replay"] => :play(:show(:replay(none)))
+    ["replay", time] => :play(:show(:replay(parse_time(time))))
     ["rails", ..] => :play(:park(parse_request(:rails, words[1..])))
     ["bay", ..] => :play(:park(parse_request(:bay, words[1..])))
     ["undo"] => :play(:undo)

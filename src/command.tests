@@ -7,6 +7,7 @@ expect parse("  RAILS  Deli 7 ") == :play(:park(rails(:deli, 7)))
 expect parse("bay d 7 at 12") == :play(:park(bay(:deli, 7, 12)))
 expect parse("timetable gold") == :play(:show(:timetable(:gold)))
 expect parse(" SAY  Café, 8:10? ") == :play(:say("Café, 8:10?"))
+expect parse("replay 8:20") == :play(:show(:replay(20)))
 expect parse(" ") == :blank
 expect parse("honk") fails :not_a_command
 expect parse([0xff]) fails :not_a_command

@@ -6,6 +6,7 @@ import ./command { Action, View }
 import ./day { Day }
 import ./house
 import ./plan { Plan }
+import ./replay
 import ./report { Report }
 import ./wording { columns, money }
 
@@ -31,6 +32,7 @@ pub type Game {
   round: Int = 1,
   drivers: List<Driver> = [],
   seconds_left: Int? = none,
+  last_plans: List<Plan>? = none,  // These are public, since their round has been run.
 }
 
 pub fn Game.new(seed: u64, countdown: Countdown) -> Game {
@@ -119,6 +121,7 @@ fn Game.view(self, seat: Int, view: View) -> Text {
     :orders => briefing.orders(@today)
     :timetable(line) => briefing.times(line)
     :plan => briefing.forecast(@today, @drivers[seat].plan)
+    :replay(minute) => replay.draw(@last_plans else return "No round has been run yet.\n", minute)
     :who => "Round {@round} of {rounds_per_game}\n{@standings()}{@waiting_for()}"
   }
 }
@@ -160,7 +163,9 @@ fn Game.is_everyone_done(self) -> Bool {
 // Settles the round and opens the next, and returns what to tell everyone.
 fn Game.run_round(edit self) -> Text {
   finished = @settle()
+  @last_plans = finished.plans
   var text = "\n=== Report of round {@round} ===\n{finished.text()}Totals\n{@standings()}"
+  text.add("Type `replay` to see it on the map.\n")
   if @round < rounds_per_game {
     @round += 1
   } else {

@@ -21,7 +21,7 @@ test "a round runs when the last driver is done, and each is paid their own net"
     == "ann is done. Waiting for bob, for 60 s at most.\n"
   expect game.act("ann", :done) == Output { reply: "Waiting for bob, for 60 s at most.\n" }
   told = game.submit("bob", rails(:joiner, 6))
-  expect told.contains("Totals\n  bob  $70\n  ann  $60\n\n=== Round 2 of 5 ===\n")
+  expect told.contains("Totals\n  bob  $70\n  ann  $60\n") and told.contains("=== Round 2 of 5 ===")
   expect game.drivers == [Driver { name: "ann", total: 60 }, Driver { name: "bob", total: 70 }]
   expect game.today != red_day()
 }
@@ -91,6 +91,16 @@ test "a lone player can hide behind the house driver, who goes home when a rival
   expect game.submit("ann", bay(:deli, 4)).contains("<Old Reg>")
   expect game.leave("ann").announcement == "ann leaves.\n"
   expect game.players().is_empty()
+}
+
+test "a replay shows the round that has been run, and not the one being planned" {
+  var game = game_of(["ann", "bob"])
+  _ = game.submit("ann", rails(:zoo, 9))
+  expect game.act("bob", :show(:replay(6))).reply == "No round has been run yet.\n"
+  _ = game.submit("bob", rails(:zoo, 9))
+  _ = game.act("ann", :park(rails(:deli, 9)))
+  picture = game.act("bob", :show(:replay(6))).reply
+  expect picture.contains("2 VANS") and picture.count("VAN") == 1
 }
 
 test "after five rounds the richest wins, and a new game begins" {

@@ -16,6 +16,7 @@ pub const commands = """
   done                           say that you're ready for the round to run
   map, orders                    the town, and today's parcels and passengers
   timetable LINE                 when the red, blue, green or gold trams are due
+  replay [TIME]                  a map of the last round's jams
   who                            the drivers' totals, and who is still planning
   say TEXT                       talk to the room; you needn't tell the truth
   rules, help, quit

@@ -61,10 +61,7 @@ fn late_trams(run: Run, line: Line) -> Text? {
 fn minutes_blocked(run: Run, place: Place) -> Int {
   var total = 0
   for minute in 1..run.steps.size {
-    for tram in 0..run.trams.size {
-      is_held = run.steps[minute][tram] == run.steps[minute - 1][tram]
-      if is_held and run.spot(tram, minute) == :in_town(place) { total += 1 }
-    }
+    if run.held_spots(minute).has(:in_town(place)) { total += 1 }
   }
 
   total

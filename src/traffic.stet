@@ -72,3 +72,13 @@ pub fn Run.delay(self, tram: Int) -> Int {
 pub fn Run.trams_on(self, line: Line) -> List<Int> {
   List.filled_by(@trams.size, index => index).filter(index => @trams[index].line == line)
 }
+
+// Where the trams that couldn't move at this minute were standing.
+pub fn Run.held_spots(self, minute: Int) -> List<Spot> {
+  var spots = List<Spot>()
+  for tram in 0..@trams.size {
+    if @steps[minute][tram] == @steps[minute - 1][tram] { spots.push(@spot(tram, minute)) }
+  }
+
+  spots
+}

@@ -1,0 +1,42 @@
+// Draws a minute of a finished round, to show who was holding up what.
+import ./blame
+import ./plan { Plan, ShiftMinute }
+import ./street_map
+import ./town { Place }
+import ./traffic { Obstruction, Run }
+import ./wording { clock }
+
+// With no minute, it shows the worst one.
+pub fn draw(plans: [Plan], wanted: ShiftMinute?) -> Text {
+  run = blame.run_with(plans)
+  minute: Int = wanted else worst_minute(run, plans)
+  vans = vans_on_rails(plans, minute)
+  var notes = Map<Place, Text>()
+  for van in vans {
+    count = vans.count(other => other.place == van.place)
+    notes[van.place] = if count == 1 { "VAN" } else { "{count} VANS" }
+  }
+
+  for index, tram in run.trams {
+    :in_town(place) = run.spot(index, minute) else continue
+    late = tram.step_due(minute) - run.steps[minute][index]
+    suffix = if late > 0 { "+{late}" } else { "" }
+    notes[place] = if notes.has(place) { "VAN, {suffix}" } else { "{tram.line.title}{suffix}" }
+  }
+
+  "The last round at {clock(minute)}, with the vans on the rails. Red+3 is a tram 3 min late.\n"
+    + street_map.draw(notes)
+}
+
+fn vans_on_rails(plans: [Plan], minute: Int) -> List<Obstruction> {
+  plans.flat_map(planned => planned.obstructions()).filter(van => van.start <= minute < van.end)
+}
+
+// The last minute at which the most trams were standing, while a van was still there to be seen.
+fn worst_minute(run: Run, plans: [Plan]) -> Int {
+  shift = List.filled_by(plan.shift_end - plan.shift_start, offset => plan.shift_start + offset)
+  shift.max_by(minute => {
+    has_van = not vans_on_rails(plans, minute).is_empty()
+    (has_van, run.held_spots(minute).size, minute)
+  }) else panic("the shift isn't empty")
+}
