@@ -13,7 +13,18 @@ pub fn Account.net(self) -> Int { @earned - @fine }
 // The accounts are in the order of the plans.
 pub data Settlement { minutes: Int, accounts: List<Account> }
 
+spec fn keeps_off_rails(planned: Plan) -> Bool {
+  every stop in planned.stops { stop.parking != :rails }
+}
+
 pub fn run_with(plans: [Plan]) -> Run {
+  // With no vans on the rails, every tram keeps its timetable.
+  claim if (every planned in plans { keeps_off_rails(planned) }) {
+    every minute in 0..result.steps.size {
+      traffic.are_on_time(timetable.trams, result.steps[minute], minute)
+    }
+  }
+
   traffic.run(timetable.trams, plans.flat_map(planned => planned.obstructions()))
 }
 

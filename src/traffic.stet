@@ -1,11 +1,13 @@
 // Runs the trams through the town a minute at a time, held up by vans and by each other.
+part traffic_rules
+
 import ./timetable { Spot, Tram }
 import ./town { Line, Place }
 
 // A van on the rails. No tram can reach `place` at a minute in `start..end`.
 pub data Obstruction { place: Place, start: Int, end: Int }
 
-pub fn is_obstructed(obstructions: [Obstruction], spot: Spot, minute: Int) -> Bool {
+fn is_obstructed(obstructions: [Obstruction], spot: Spot, minute: Int) -> Bool {
   obstructions.any(van => spot == :in_town(van.place) and van.start <= minute < van.end)
 }
 
@@ -14,9 +16,30 @@ pub type Run { pub readonly trams: List<Tram>, pub readonly steps: List<List<Int
 
 // Runs from 8:00 until every tram has left the town.
 pub fn run(trams: [Tram], obstructions: [Obstruction]) -> Run {
+  proved require are_distinct(trams)
+  claim result.trams == trams
+
+  // Trams never share a spot, and never overtake.
+  claim every frame in result.steps { are_apart(trams, frame) and are_in_order(trams, frame) }
+
+  // They never drive into a van, or jump over one.
+  claim every minute in 1..result.steps.size {
+    is_safe_move(trams, result.steps[minute - 1], result.steps[minute], obstructions, minute)
+  }
+
+  // With no vans on the rails, every tram keeps its timetable.
+  claim if obstructions.is_empty() {
+    every minute in 0..result.steps.size { are_on_time(trams, result.steps[minute], minute) }
+  }
+
   var now = trams.map(tram => tram.step_due(0))
   var steps: List<List<Int>> = [now]
   while not have_all_left(trams, now) {
+    invariant steps.size >= 1 and now == steps[steps.size - 1] and now.size == trams.size
+    invariant every minute in 1..steps.size {
+      is_safe_move(trams, steps[minute - 1], steps[minute], obstructions, minute)
+    }
+
     now = advance(trams, now, obstructions, steps.size)
     steps.push(now)
   }
@@ -43,8 +66,22 @@ fn is_taken(trams: [Tram], steps: [Int], spot: Spot) -> Bool {
 // Returns where the trams are at `minute`, given where they were a minute before. A tram only sets
 // off for a spot that's already clear. If two want one junction, the first in the list gets it.
 fn advance(trams: [Tram], before: [Int], obstructions: [Obstruction], minute: Int) -> List<Int> {
+  proved require are_distinct(trams) and are_apart(trams, before) and are_in_order(trams, before)
+  spec is_clear =
+    obstructions.is_empty() and are_distinct(trams) and are_on_time(trams, before, minute - 1)
+  claim are_apart(trams, result) and are_in_order(trams, result)
+  claim is_safe_move(trams, before, result, obstructions, minute)
+  claim if is_clear { are_on_time(trams, result, minute) }
+
   var after = copy before
   for index, tram in trams {
+    invariant are_apart(trams, after) and are_in_order(trams, after)
+    invariant is_safe_move(trams, before, after, obstructions, minute)
+    invariant every at in index..trams.size { after[at] == before[at] }
+    invariant if is_clear {
+      every at in 0..index { after[at] == before[at] + 1 }
+    }
+
     ahead = tram.spot(before[index] + 1)
     is_held = is_obstructed(obstructions, ahead, minute)
       or is_taken(trams, before, ahead)
