@@ -3,7 +3,7 @@ import ./day { Day }
 import ./passengers
 import ./plan { Plan }
 import ./timetable
-import ./traffic { Run }
+import ./traffic { Obstruction, Run }
 
 // `minutes_without` is the round's passenger minutes had this van stayed at home.
 pub data Account { earned: Int, minutes_without: Int, fine: Int }
@@ -17,6 +17,10 @@ spec fn keeps_off_rails(planned: Plan) -> Bool {
   every stop in planned.stops { stop.parking != :rails }
 }
 
+pub fn obstructions_of(plans: [Plan]) -> List<Obstruction> {
+  plans.flat_map(planned => planned.obstructions())
+}
+
 pub fn run_with(plans: [Plan]) -> Run {
   // With no vans on the rails, every tram keeps its timetable.
   claim if (every planned in plans { keeps_off_rails(planned) }) {
@@ -25,19 +29,52 @@ pub fn run_with(plans: [Plan]) -> Run {
     }
   }
 
-  traffic.run(timetable.trams, plans.flat_map(planned => planned.obstructions()))
+  traffic.run(timetable.trams, obstructions_of(plans))
 }
 
 pub fn passenger_minutes(today: Day, plans: [Plan]) -> Int {
   passengers.minutes(run_with(plans), today.parties())
 }
 
+proof fn bay_van_obstructs_nothing(plans: [Plan], van: Int) {
+  require 0 <= van < plans.size
+  claim if keeps_off_rails(plans[van]) {
+    plans.without(van).flat_map(planned => planned.obstructions())
+      == plans.flat_map(planned => planned.obstructions())
+  }
+
+  prove plans == plans[..van] + [plans[van]] + plans[van + 1..]
+  prove plans.without(van) == plans[..van] + plans[van + 1..]
+
+  flat_map_join(plans[..van], plans[van + 1..], planned => planned.obstructions())
+  flat_map_join(plans[..van], [plans[van]], planned => planned.obstructions())
+  flat_map_join(plans[..van] + [plans[van]], plans[van + 1..], planned => planned.obstructions())
+}
+
 pub fn settle(today: Day, plans: [Plan]) -> Settlement {
+  claim result.accounts.size == plans.size and result.minutes == passenger_minutes(today, plans)
+
+  // A fine is the extra passenger minutes over the same round without that van.
+  claim every van in 0..plans.size {
+    result.accounts[van].minutes_without == passenger_minutes(today, plans.without(van))
+  }
+
+  claim every account in result.accounts {
+    account.fine == max(result.minutes - account.minutes_without, 0)
+  }
+
+  // Nobody is ever paid for blocking a tram, or fined for a round spent off the rails.
+  claim every account in result.accounts { account.fine >= 0 }
+  claim every van in 0..plans.size {
+    if keeps_off_rails(plans[van]) { result.accounts[van].fine == 0 }
+  }
+
   minutes = passenger_minutes(today, plans)
   var accounts = List<Account>()
   for van, planned in plans {
     var others = copy plans
     others.remove(van)
+    proof bay_van_obstructs_nothing(plans, van)
     minutes_without = passenger_minutes(today, others)
 
     // A van can save minutes, by changing which trams meet at a junction. It earns nothing by that.

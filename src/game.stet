@@ -85,7 +85,25 @@ pub fn Game.leave(edit self, name: Str) -> Output {
   Output { announcement }
 }
 
+spec fn differs_only_in_plan_of(name: Str, before: Game, after: Game) -> Bool {
+  identical(after, Game { ..before, drivers: after.drivers })
+    and after.drivers.size == before.drivers.size
+    and every seat, driver in before.drivers {
+      after.drivers[seat]
+        == if driver.name == name {
+          Driver { ..driver, plan: after.drivers[seat].plan }
+        } else {
+          driver
+        }
+    }
+}
+
 pub fn Game.act(edit self, name: Str, action: Action) -> Output {
+  // Planning tells the room nothing, and changes nothing but the driver's own plan.
+  claim if action is :park(_) | :undo | :show(_) {
+    result.announcement == "" and differs_only_in_plan_of(name, old self, self)
+  }
+
   seat = @seat_of(name)
   match action {
     :show(view) => Output { reply: @view(seat, view) }
@@ -182,6 +200,19 @@ fn Game.run_round(edit self) -> Text {
 
 // Pays and fines each driver, and clears their plans.
 fn Game.settle(edit self) -> Report {
+  claim result.settlement == blame.settle(old @today, result.plans)
+
+  // Each driver's total moves by the account of their own plan.
+  claim @drivers.size == old @drivers.size and result.plans.size == @drivers.size
+  claim every seat, before in old @drivers {
+    @drivers[seat].name == before.name
+      and result.plans[seat] == before.plan
+      and @drivers[seat].total
+        == before.total
+          + result.settlement.accounts[seat].earned
+          - result.settlement.accounts[seat].fine
+  }
+
   plans = @drivers.map(driver => driver.plan)
   settlement = blame.settle(@today, plans)
   for seat, edit driver in @drivers {

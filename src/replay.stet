@@ -29,7 +29,7 @@ pub fn draw(plans: [Plan], wanted: ShiftMinute?) -> Text {
 }
 
 fn vans_on_rails(plans: [Plan], minute: Int) -> List<Obstruction> {
-  plans.flat_map(planned => planned.obstructions()).filter(van => van.start <= minute < van.end)
+  blame.obstructions_of(plans).filter(van => van.start <= minute < van.end)
 }
 
 // The last minute at which the most trams were standing, while a van was still there to be seen.

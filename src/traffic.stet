@@ -67,8 +67,7 @@ fn is_taken(trams: [Tram], steps: [Int], spot: Spot) -> Bool {
 // off for a spot that's already clear. If two want one junction, the first in the list gets it.
 fn advance(trams: [Tram], before: [Int], obstructions: [Obstruction], minute: Int) -> List<Int> {
   proved require are_distinct(trams) and are_apart(trams, before) and are_in_order(trams, before)
-  spec is_clear =
-    obstructions.is_empty() and are_distinct(trams) and are_on_time(trams, before, minute - 1)
+  spec is_clear = obstructions.is_empty() and are_on_time(trams, before, minute - 1)
   claim are_apart(trams, result) and are_in_order(trams, result)
   claim is_safe_move(trams, before, result, obstructions, minute)
   claim if is_clear { are_on_time(trams, result, minute) }
