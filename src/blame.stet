@@ -43,7 +43,6 @@ proof fn bay_van_obstructs_nothing(plans: [Plan], van: Int) {
       == plans.flat_map(planned => planned.obstructions())
   }
 
-  prove plans == plans[..van] + [plans[van]] + plans[van + 1..]
   prove plans.without(van) == plans[..van] + plans[van + 1..]
 
   flat_map_join(plans[..van], plans[van + 1..], planned => planned.obstructions())

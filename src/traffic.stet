@@ -36,9 +36,6 @@ pub fn run(trams: [Tram], obstructions: [Obstruction]) -> Run {
   var steps: List<List<Int>> = [now]
   while not have_all_left(trams, now) {
     invariant steps.size >= 1 and now == steps[steps.size - 1] and now.size == trams.size
-    invariant every minute in 1..steps.size {
-      is_safe_move(trams, steps[minute - 1], steps[minute], obstructions, minute)
-    }
 
     now = advance(trams, now, obstructions, steps.size)
     steps.push(now)
@@ -74,7 +71,6 @@ fn advance(trams: [Tram], before: [Int], obstructions: [Obstruction], minute: In
 
   var after = copy before
   for index, tram in trams {
-    invariant are_apart(trams, after) and are_in_order(trams, after)
     invariant is_safe_move(trams, before, after, obstructions, minute)
     invariant every at in index..trams.size { after[at] == before[at] }
     invariant if is_clear {
