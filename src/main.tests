@@ -101,6 +101,20 @@ test "the room hears what's said, and a flood is slowed" with scenarios {
   })
 }
 
+test "coming and going can't flood a room" with scenarios {
+  with_server(() => {
+    join_all(["ann"])
+    for _ in 0..40 {
+      _ = send("pest", "join pest\n")
+      close("pest")
+    }
+
+    expect receive("ann").count("pest joins") == 29  // Ann joined from the same address.
+    wait(61s)
+    expect send("pest", "join pest\n").contains("pest joins")
+  })
+}
+
 test "of players who ask for one name at once, just one gets it" with scenarios {
   with_server(() => {
     replies = simulate(only: [], () => tasks.map_index(3, i => send("client-{i}", "join ann\n")))

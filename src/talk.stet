@@ -4,6 +4,7 @@ import rate_limit { Bucket, BucketLimit }
 import shared_state
 import tasks
 import server/listener
+import server/rate
 import ./command { Command, Mistake }
 import ./help
 import ./lobby { Player, Shared }
@@ -13,6 +14,9 @@ const player_idle_timeout = 30m
 
 // A faster player is slowed, so that they can't flood a rival's outbox or keep the server busy.
 const command_pace = BucketLimit { n: 5, per: 1s, burst: 30 }
+
+// Coming and going is another way to flood a room. This is for each address in each room.
+const join_pace = rate.Rate { name: "joins", n: 30, per: 1m }
 
 pub const options: listener.Options = listener.Options {
   idle_timeout: 5m,  // This is time enough to read the rules before joining.
@@ -60,6 +64,11 @@ fn admit(edit connection: listener.Connection) -> Membership? {
 
     match given {
       :join(name, room) => {
+        if not rate.spend(join_pace, "{connection.source()} {room}", 1) {
+          connection.send("You've tried that room too often. Wait a minute.\n")
+          continue
+        }
+
         return join(Player { room, name }) catch refusal {
           connection.send(match refusal {
             :name_taken => "That name is taken in this room.\n"
