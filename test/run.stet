@@ -1,8 +1,57 @@
-// Tries the built server over real sockets. Its path is in PROGRAM, and a free port is in PORT.
+// Tries the built server over real sockets: full rooms play a whole game side by side, with the
+// most stops and the longest jams that the rules allow.
+//
+// The program's path is in PROGRAM, and a free port is in PORT.
 import exec
 import net
 import settings
+import tasks
 import unix
+
+const rooms = 20
+const drivers_per_room = 8
+
+// Reads until `ending` has arrived, and returns all that it read.
+fn read_until(client: net.Conn, ending: Str) -> Text {
+  var text = ""
+  while not text.contains(ending) {
+    text.add((client.next() else panic("the server hung up")).utf8_lossy())
+  }
+
+  text
+}
+
+fn moves(seat: Int) -> Text {
+  if seat < 4 {
+    return "rails {["florist", "kiosk", "zoo", "printer"][seat]} 30\n"
+  }
+
+  "c d e f g h l n t s".words().map(place => "rails {place} 1\n").join("")
+}
+
+fn play_game(port: net.Port, room: Int) {
+  var clients = List<net.Conn>()
+  for seat in 0..drivers_per_room {
+    client = net.connect("127.0.0.1", port)
+    client.add("join driver{seat} room{room}\n".bytes)
+    _ = read_until(client, "driver{seat} joins")
+    clients.push(client)
+  }
+
+  for round in 1..=5 {
+    for seat, client in clients { client.add("{moves(seat)}done\n".bytes) }
+    var reports = Set<Text>()
+    for client in clients {
+      told = read_until(client, "Or try `help`.\n")
+      report = told.cut_text("=== Report of round {round}").1 else panic("no report")
+      if report.count("  rails  ") != 4 + 4 * 10 { panic("a stop is missing") }
+      if report.contains("A new game begins") != (round == 5) { panic("a game has five rounds") }
+      reports.add(report)
+    }
+
+    if reports.size != 1 { panic("drivers got different reports") }
+  }
+}
 
 fn main() {
   program = Env.get("PROGRAM") else panic("PROGRAM isn't set")
@@ -12,8 +61,7 @@ fn main() {
     else panic("the server didn't start")
   if Exec.stream(server, :output)?.next() is none { panic("the server didn't start") }
 
-  client = net.connect("127.0.0.1", port)
-  if not (client.next() else []).contains("FIVE MINUTES") { panic("no greeting") }
+  _ = tasks.map_index(rooms, room => play_game(port, room))
 
   // On Windows, :term is a kill.
   stopped = exec.stop(server, :term, 10s)
