@@ -15,3 +15,37 @@
 5. No rival learns anything of my plan until the round has been run.
 6. My van is never in two places at once, and nobody is paid twice for a parcel.
 7. No rival can stall my game by going quiet or hanging up.
+
+## Other rules
+Vans
+- The shift is 8:05 to 8:35. A van starts anywhere, and calls at each place once at most. Driving
+  takes a minute for every three blocks or part of three, and one more to park.
+- A stop begins with two minutes of unloading. Then a parcel takes one minute from the rails, or two
+  to four from the bay, depending on the shop.
+- Each round draws six orders and the trams' loads. Every driver has their own copy of the orders.
+- Vans never get in each other's way. Any number may stop at any place, even a junction or a place
+  with no order. One that pulls in where a tram is standing is behind that tram.
+
+Trams and passengers
+- Each of four one-way lines runs nine trams, five minutes apart, at one place a minute.
+- A tram only moves into a place that was already clear a minute before. If two want a junction, the
+  one that was due into town first gets it.
+- A journey counts from when its first tram was due to enter town, so a queue beyond the map counts.
+- Passengers who change take the first tram that comes. If none is left, they walk the rest of its
+  line at three minutes a block. Nobody changes from a tram that's due into town after the shift.
+
+Games
+- A room has up to eight drivers, and lasts while it has a player. Anyone who names it may join, at
+  any time, and starts on $0. Names are up to 12 letters and digits, and their case is ignored.
+- Leaving or hanging up takes away your van and your total. There's no resuming.
+- `done` needs at least one stop. A plan can still be changed until the round runs, and runs as it
+  stands when time is up. Rivals see who is done, and nothing else.
+- The countdown stops if everyone who was done has left.
+- Totals can be negative, a tie is shared, and a new game starts at once after the fifth round.
+- Old Reg goes home when a second player joins, and comes back on $0 when a round opens with one.
+
+Connections
+- Before joining, a line that isn't a command closes the connection, as does five minutes' silence.
+  After joining, a mistake gets advice, and 30 minutes' silence is allowed.
+- A line is at most 512 bytes. After a burst of 30, commands are slowed to five a second. An address
+  may try to join a room 30 times a minute. A player who falls 64 KB behind is dropped.
