@@ -19,12 +19,21 @@ pub fn run(trams: [Tram], obstructions: [Obstruction]) -> Run {
   proved require are_distinct(trams)
   claim result.trams == trams
 
+  // It begins where the timetable does, and ends with every tram through the town.
+  claim result.steps.size >= 1 and are_on_time(trams, result.steps[0], 0)
+  claim are_through(trams, result.steps[result.steps.size - 1])
+
   // Trams never share a spot, and never overtake.
   claim every frame in result.steps { are_apart(trams, frame) and are_in_order(trams, frame) }
 
   // They never drive into a van, or jump over one.
   claim every minute in 1..result.steps.size {
     is_safe_move(trams, result.steps[minute - 1], result.steps[minute], obstructions, minute)
+  }
+
+  // A tram is held exactly when a van or another tram is in its way.
+  claim every minute in 1..result.steps.size {
+    moves_unless_held(trams, result.steps[minute - 1], result.steps[minute], obstructions, minute)
   }
 
   // With no vans on the rails, every tram keeps its timetable.
@@ -67,12 +76,19 @@ fn advance(trams: [Tram], before: [Int], obstructions: [Obstruction], minute: In
   spec is_clear = obstructions.is_empty() and are_on_time(trams, before, minute - 1)
   claim are_apart(trams, result) and are_in_order(trams, result)
   claim is_safe_move(trams, before, result, obstructions, minute)
+  claim moves_unless_held(trams, before, result, obstructions, minute)
   claim if is_clear { are_on_time(trams, result, minute) }
 
   var after = copy before
   for index, tram in trams {
     invariant is_safe_move(trams, before, after, obstructions, minute)
     invariant every at in index..trams.size { after[at] == before[at] }
+    invariant every at in 0..index {
+      (after[at] == before[at])
+        == (meets_van(trams[at], before[at] + 1, obstructions, minute)
+          or meets_tram(trams, before, after, at))
+    }
+
     invariant if is_clear {
       every at in 0..index { after[at] == before[at] + 1 }
     }

@@ -51,3 +51,42 @@ spec fn is_safe_move(
       })
   }
 }
+
+pub spec fn are_through(trams: [Tram], steps: [Int]) -> Bool {
+  steps.size == trams.size
+    and every at in 0..trams.size { steps[at] >= trams[at].line.route().size }
+}
+
+spec fn meets_van(tram: Tram, step: Int, vans: [Obstruction], minute: Int) -> Bool {
+  0 <= step < tram.line.route().size and any van in vans {
+    van.place == tram.line.route()[step] and van.start <= minute < van.end
+  }
+}
+
+// The spot ahead of `trams[at]` wasn't clear a minute ago, or an earlier tram has just taken it.
+pub spec fn meets_tram(trams: [Tram], before: [Int], after: [Int], at: Int) -> Bool {
+  before.size == trams.size
+    and after.size == trams.size
+    and 0 <= at < trams.size
+    and any other in 0..trams.size {
+      collide(trams[at], before[at] + 1, trams[other], before[other])
+        or (other < at and collide(trams[at], before[at] + 1, trams[other], after[other]))
+    }
+}
+
+// Each tram stood still if something was in its way, and otherwise went one step.
+spec fn moves_unless_held(
+  trams: [Tram],
+  before: [Int],
+  after: [Int],
+  vans: [Obstruction],
+  minute: Int,
+) -> Bool {
+  before.size == trams.size and after.size == trams.size and every at in 0..trams.size {
+    if meets_van(trams[at], before[at] + 1, vans, minute) or meets_tram(trams, before, after, at) {
+      after[at] == before[at]
+    } else {
+      after[at] == before[at] + 1
+    }
+  }
+}
