@@ -2,7 +2,8 @@
 import ./day { Day }
 import ./passengers
 import ./plan { Plan }
-import ./timetable
+import ./timetable { Tram }
+import ./town { Place }
 import ./traffic { Obstruction, Run }
 
 // `minutes_without` is the round's passenger minutes had this van stayed at home.
@@ -17,11 +18,51 @@ spec fn keeps_off_rails(planned: Plan) -> Bool {
   every stop in planned.stops { stop.parking != :rails }
 }
 
+spec fn has_van_on_rails(plans: [Plan], place: Place, minute: Int) -> Bool {
+  any planned in plans { planned.is_on_rails(place, minute) }
+}
+
+spec fn is_van_ahead(plans: [Plan], tram: Tram, step: Int, minute: Int) -> Bool {
+  0 <= step + 1 < tram.line.route().size
+    and has_van_on_rails(plans, tram.line.route()[step + 1], minute)
+}
+
 pub fn obstructions_of(plans: [Plan]) -> List<Obstruction> {
+  // No stop on the rails is left out, moved or made up.
+  claim every place: Place {
+    every minute: Int {
+      traffic.closes(result, place, minute) == has_van_on_rails(plans, place, minute)
+    }
+  }
+
+  claim if (every planned in plans { keeps_off_rails(planned) }) { result.is_empty() }
+
   plans.flat_map(planned => planned.obstructions())
 }
 
 pub fn run_with(plans: [Plan]) -> Run {
+  // It runs the whole timetable, from 8:00 until every tram is through the town.
+  claim result.trams == timetable.trams and result.steps.size >= 1
+  claim traffic.are_on_time(result.trams, result.steps[0], 0)
+  claim traffic.are_through(result.trams, result.steps[result.steps.size - 1])
+
+  // Trams never share a spot, and never overtake.
+  claim every frame in result.steps {
+    traffic.are_apart(result.trams, frame) and traffic.are_in_order(result.trams, frame)
+  }
+
+  // A tram waits if some plan has a van on the rails just ahead, or another tram is in its way.
+  // Otherwise it goes one step.
+  claim every minute in 1..result.steps.size {
+    every at, tram in result.trams {
+      before = result.steps[minute - 1]
+      after = result.steps[minute]
+      is_held = is_van_ahead(plans, tram, before[at], minute)
+        or traffic.meets_tram(result.trams, before, after, at)
+      after[at] == if is_held { before[at] } else { before[at] + 1 }
+    }
+  }
+
   // With no vans on the rails, every tram keeps its timetable.
   claim if (every planned in plans { keeps_off_rails(planned) }) {
     every minute in 0..result.steps.size {

@@ -60,7 +60,20 @@ pub fn Plan.add(edit self, request: Request) {
 // Removes the last stop, and returns false if there was none.
 pub fn Plan.undo(edit self) -> Bool { @stops.pop() is not none }
 
+pub spec fn Plan.is_on_rails(self, place: Place, minute: Int) -> Bool {
+  any stop in @stops {
+    stop.parking == :rails and stop.place == place and stop.start <= minute < stop.end
+  }
+}
+
 pub fn Plan.obstructions(self) -> List<Obstruction> {
+  // They close the rails just where and when the van stands on them.
+  claim every place: Place {
+    every minute: Int {
+      traffic.closes(result, place, minute) == @is_on_rails(place, minute)
+    }
+  }
+
   on_rails = @stops.filter(stop => stop.parking == :rails)
   on_rails.map(stop => Obstruction { place: stop.place, start: stop.start, end: stop.end })
 }

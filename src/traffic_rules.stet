@@ -14,7 +14,7 @@ spec fn collide(a: Tram, a_step: Int, b: Tram, b_step: Int) -> Bool {
       and a.line.route()[a_step] == b.line.route()[b_step])
 }
 
-spec fn are_apart(trams: [Tram], steps: [Int]) -> Bool {
+pub spec fn are_apart(trams: [Tram], steps: [Int]) -> Bool {
   steps.size == trams.size and every a in 0..trams.size {
     every b in 0..trams.size {
       a == b or not collide(trams[a], steps[a], trams[b], steps[b])
@@ -23,7 +23,7 @@ spec fn are_apart(trams: [Tram], steps: [Int]) -> Bool {
 }
 
 // Of two trams on a line, the one that the timetable sends first is ahead.
-spec fn are_in_order(trams: [Tram], steps: [Int]) -> Bool {
+pub spec fn are_in_order(trams: [Tram], steps: [Int]) -> Bool {
   steps.size == trams.size and every a in 0..trams.size {
     every b in 0..trams.size {
       if trams[a].line == trams[b].line and trams[a].turn < trams[b].turn { steps[a] > steps[b] }
@@ -57,10 +57,12 @@ pub spec fn are_through(trams: [Tram], steps: [Int]) -> Bool {
     and every at in 0..trams.size { steps[at] >= trams[at].line.route().size }
 }
 
+pub spec fn closes(vans: [Obstruction], place: Place, minute: Int) -> Bool {
+  any van in vans { van.place == place and van.start <= minute < van.end }
+}
+
 spec fn meets_van(tram: Tram, step: Int, vans: [Obstruction], minute: Int) -> Bool {
-  0 <= step < tram.line.route().size and any van in vans {
-    van.place == tram.line.route()[step] and van.start <= minute < van.end
-  }
+  0 <= step < tram.line.route().size and closes(vans, tram.line.route()[step], minute)
 }
 
 // The spot ahead of `trams[at]` wasn't clear a minute ago, or an earlier tram has just taken it.
