@@ -92,6 +92,7 @@ proof fn bay_van_obstructs_nothing(plans: [Plan], van: Int) {
 }
 
 pub fn settle(today: Day, plans: [Plan]) -> Settlement {
+  claim terminates
   claim result.accounts.size == plans.size and result.minutes == passenger_minutes(today, plans)
   claim every van in 0..plans.size { result.accounts[van].earned == today.earnings(plans[van]) }
 

@@ -1,5 +1,5 @@
 // Runs the trams through the town a minute at a time, held up by vans and by each other.
-part traffic_rules
+part traffic_rules, traffic_ends
 
 import ./timetable { Spot, Tram }
 import ./town { Line, Place }
@@ -17,6 +17,7 @@ pub type Run { pub readonly trams: List<Tram>, pub readonly steps: List<List<Int
 // Runs from 8:00 until every tram has left the town.
 pub fn run(trams: [Tram], obstructions: [Obstruction]) -> Run {
   proved require are_distinct(trams)
+  claim terminates
   claim result.trams == trams
 
   // It begins where the timetable does, and ends with every tram through the town.
@@ -45,8 +46,11 @@ pub fn run(trams: [Tram], obstructions: [Obstruction]) -> Run {
   var steps: List<List<Int>> = [now]
   while not have_all_left(trams, now) {
     invariant steps.size >= 1 and now == steps[steps.size - 1] and now.size == trams.size
+    decreases (max(last_departure(obstructions) - steps.size, 0), distance_left(trams, now))
 
+    spec before = now
     now = advance(trams, now, obstructions, steps.size)
+    proof queues_never_lock(trams, before, now, obstructions, steps.size)
     steps.push(now)
   }
 
