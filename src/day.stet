@@ -41,6 +41,8 @@ pub fn draw(edit rng: Rng) -> Day {
 // Nobody plans a change from a tram that enters after the shift, as the timetable is ending by
 // then.
 pub fn Day.parties(self) -> List<Party> {
+  claim every party in result { passengers.can_ride(timetable.trams, party) }
+
   var parties = List<Party>()
   for index, tram in timetable.trams {
     if @riders.get(tram.line) is some(people) { parties.push(Party { tram: index, people }) }

@@ -13,10 +13,17 @@ fn is_obstructed(obstructions: [Obstruction], spot: Spot, minute: Int) -> Bool {
 
 // `steps[minute][index]` is how far `trams[index]` has got by that minute.
 pub type Run { pub readonly trams: List<Tram>, pub readonly steps: List<List<Int>> }
+  claim are_in_turn(@trams)
+  claim every frame in @steps { are_in_order(@trams, frame) }
+  claim @steps.size >= 1 and are_on_time(@trams, @steps[0], 0)
+  claim are_through(@trams, @steps[@steps.size - 1])
+  claim every minute in 1..@steps.size {
+    every at in 0..@trams.size { 0 <= @steps[minute][at] - @steps[minute - 1][at] <= 1 }
+  }
 
 // Runs from 8:00 until every tram has left the town.
 pub fn run(trams: [Tram], obstructions: [Obstruction]) -> Run {
-  proved require are_distinct(trams)
+  proved require are_in_turn(trams)
   claim terminates
   claim result.trams == trams
 
@@ -109,6 +116,11 @@ fn advance(trams: [Tram], before: [Int], obstructions: [Obstruction], minute: In
 
 // The minute at which a tram reached a step of its route.
 pub fn Run.arrival(self, tram: Int, step: Int) -> Int {
+  require 0 <= tram < @trams.size and 0 <= step < @trams[tram].line.route().size
+  claim never panics
+  claim 0 < result < @steps.size and @steps[result][tram] == step
+  claim every minute in 0..result { @steps[minute][tram] < step }
+
   @steps.find_where(now => now[tram] >= step) else panic("every tram runs to the end of its line")
 }
 
@@ -122,6 +134,12 @@ pub fn Run.delay(self, tram: Int) -> Int {
 
 // The indexes of a line's trams, in the timetable's order.
 pub fn Run.trams_on(self, line: Line) -> List<Int> {
+  claim every tram in result { 0 <= tram < @trams.size and @trams[tram].line == line }
+  claim every tram in 0..@trams.size { @trams[tram].line != line or result.has(tram) }
+  claim every b in 0..result.size {
+    every a in 0..b { result[a] < result[b] }
+  }
+
   List.filled_by(@trams.size, index => index).filter(index => @trams[index].line == line)
 }
 

@@ -7,6 +7,15 @@ spec fn are_distinct(trams: [Tram]) -> Bool {
   }
 }
 
+// Each line's trams are listed in the timetable's order, and none twice.
+spec fn are_in_turn(trams: [Tram]) -> Bool {
+  every b in 0..trams.size {
+    every a in 0..b {
+      trams[a].line != trams[b].line or trams[a].turn < trams[b].turn
+    }
+  }
+}
+
 spec fn collide(a: Tram, a_step: Int, b: Tram, b_step: Int) -> Bool {
   (a.line == b.line and a_step == b_step)
     or (0 <= a_step < a.line.route().size
