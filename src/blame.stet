@@ -74,6 +74,11 @@ pub fn run_with(plans: [Plan]) -> Run {
 }
 
 pub fn passenger_minutes(today: Day, plans: [Plan]) -> Int {
+  // It counts the journey of everyone on the day's trams, in the run of these plans.
+  claim if run_with(plans) returns run {
+    result == today.parties().sum(party => passengers.minutes_of(run, party))
+  }
+
   passengers.minutes(run_with(plans), today.parties())
 }
 

@@ -3,7 +3,7 @@
 import random { Rng }
 import ./passengers { Connection, Party }
 import ./plan { Parking, Plan, Stop }
-import ./timetable
+import ./timetable { Tram }
 import ./town { Line, Place }
 
 const orders_per_day = 6
@@ -38,16 +38,50 @@ pub fn draw(edit rng: Rng) -> Day {
   Day { orders, riders, changers }
 }
 
+// How many are on a tram for one connection, or with none, for the end of its line.
+spec fn Day.aboard(self, tram: Tram, connection: Connection?) -> Int {
+  change = connection else return Int(@riders.get(tram.line) else 0)
+  if change.from != tram.line or tram.enters() >= plan.shift_end { return 0 }
+  Int(@changers.get(change) else 0)
+}
+
+spec fn people_in(parties: [Party], tram: Int, connection: Connection?) -> Int {
+  parties
+    .filter(party => party.tram == tram and party.connection == connection)
+    .sum(party => Int(party.people))
+}
+
 // Nobody plans a change from a tram that enters after the shift, as the timetable is ending by
 // then.
 pub fn Day.parties(self) -> List<Party> {
   claim every party in result { passengers.can_ride(timetable.trams, party) }
 
+  // Every tram has all of its passengers, and none is counted twice.
+  claim every index, tram in timetable.trams {
+    every connection: Connection? {
+      people_in(result, index, connection) == @aboard(tram, connection)
+    }
+  }
+
   var parties = List<Party>()
   for index, tram in timetable.trams {
+    invariant every at, each in timetable.trams {
+      every wanted: Connection? {
+        people_in(parties, at, wanted) == if at < index { @aboard(each, wanted) } else { 0 }
+      }
+    }
+
     if @riders.get(tram.line) is some(people) { parties.push(Party { tram: index, people }) }
     if tram.enters() >= plan.shift_end { continue }
     for connection, people in @changers {
+      invariant every at, each in timetable.trams {
+        every wanted: Connection? {
+          is_done =
+            at < index or (at == index and not (wanted is some(change) and _rest.has(change)))
+          people_in(parties, at, wanted) == if is_done { @aboard(each, wanted) } else { 0 }
+        }
+      }
+
       if connection.from == tram.line { parties.push(Party { tram: index, people, connection }) }
     }
   }

@@ -36,6 +36,9 @@ fn journey(run: Run, party: Party) -> Journey {
   proved require can_ride(run.trams, party)
   claim result.ends == journey_end(run, party)
 
+  // However late the trams are, nobody's journey counts for nothing, or less.
+  claim result.ends > run.trams[party.tram].enters()
+
   connection = party.connection
     else return Journey { ends: end_of_line(run, party.tram), has_missed_connection: false }
   off_step = step_of(connection.junction, connection.from)

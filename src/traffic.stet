@@ -121,6 +121,10 @@ pub fn Run.arrival(self, tram: Int, step: Int) -> Int {
   claim 0 < result < @steps.size and @steps[result][tram] == step
   claim every minute in 0..result { @steps[minute][tram] < step }
 
+  // No tram is ever early.
+  claim result >= @trams[tram].enters() + step
+
+  prove every minute in 0..@steps.size { @steps[minute][tram] <= minute - @trams[tram].enters() }
   @steps.find_where(now => now[tram] >= step) else panic("every tram runs to the end of its line")
 }
 
