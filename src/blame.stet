@@ -36,6 +36,7 @@ pub fn obstructions_of(plans: [Plan]) -> List<Obstruction> {
   }
 
   claim if (every planned in plans { keeps_off_rails(planned) }) { result.is_empty() }
+  claim every van in result { van.end <= plan.shift_end }
 
   plans.flat_map(planned => planned.obstructions())
 }
@@ -43,6 +44,7 @@ pub fn obstructions_of(plans: [Plan]) -> List<Obstruction> {
 pub fn run_with(plans: [Plan]) -> Run {
   // It runs the whole timetable, from 8:00 until every tram is through the town.
   claim result.trams == timetable.trams and result.steps.size >= 1
+  claim result.steps.size <= 100_000
   claim traffic.are_on_time(result.trams, result.steps[0], 0)
   claim traffic.are_through(result.trams, result.steps[result.steps.size - 1])
 
@@ -74,6 +76,9 @@ pub fn run_with(plans: [Plan]) -> Run {
 }
 
 pub fn passenger_minutes(today: Day, plans: [Plan]) -> Int {
+  claim terminates
+  claim never panics
+
   // It counts the journey of everyone on the day's trams, in the run of these plans.
   claim if run_with(plans) returns run {
     result == today.parties().sum(party => passengers.minutes_of(run, party))
@@ -97,7 +102,10 @@ proof fn bay_van_obstructs_nothing(plans: [Plan], van: Int) {
 }
 
 pub fn settle(today: Day, plans: [Plan]) -> Settlement {
+  // Whatever the plans, the round ends and is settled.
   claim terminates
+  claim never panics
+
   claim result.accounts.size == plans.size and result.minutes == passenger_minutes(today, plans)
   claim every van in 0..plans.size { result.accounts[van].earned == today.earnings(plans[van]) }
 

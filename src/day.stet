@@ -55,6 +55,7 @@ spec fn people_in(parties: [Party], tram: Int, connection: Connection?) -> Int {
 // then.
 pub fn Day.parties(self) -> List<Party> {
   claim every party in result { passengers.can_ride(timetable.trams, party) }
+  claim result.size <= 5 * timetable.trams.size
 
   // Every tram has all of its passengers, and none is counted twice.
   claim every index, tram in timetable.trams {
@@ -63,8 +64,10 @@ pub fn Day.parties(self) -> List<Party> {
     }
   }
 
+  proof pigeonhole_in_range(@changers.keys(), connection => Int(connection), 0, 4)
   var parties = List<Party>()
   for index, tram in timetable.trams {
+    invariant parties.size <= 5 * index
     invariant every at, each in timetable.trams {
       every wanted: Connection? {
         people_in(parties, at, wanted) == if at < index { @aboard(each, wanted) } else { 0 }
@@ -74,6 +77,7 @@ pub fn Day.parties(self) -> List<Party> {
     if @riders.get(tram.line) is some(people) { parties.push(Party { tram: index, people }) }
     if tram.enters() >= plan.shift_end { continue }
     for connection, people in @changers {
+      invariant parties.size + _rest.size() <= 5 * index + 5
       invariant every at, each in timetable.trams {
         every wanted: Connection? {
           is_done =

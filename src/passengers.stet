@@ -16,7 +16,7 @@ pub table Connection | from: Line | junction: Place | onto: Line {
 }
 
 // People who come into town on one tram, and ride to the end of its line or of their connection's.
-pub data Party { tram: Size, people: Size, connection: Connection? = none }
+pub data Party { tram: Size, people: u8, connection: Connection? = none }
 
 data Journey { ends: Int, has_missed_connection: Bool }
 
@@ -34,7 +34,7 @@ fn end_of_line(run: Run, tram: Int) -> Int {
 
 fn journey(run: Run, party: Party) -> Journey {
   proved require can_ride(run.trams, party)
-  claim result.ends == journey_end(run, party)
+  claim result.ends == journey_end(run, party) and result.ends < run.steps.size + 24
 
   // However late the trams are, nobody's journey counts for nothing, or less.
   claim result.ends > run.trams[party.tram].enters()
@@ -72,9 +72,13 @@ fn journey(run: Run, party: Party) -> Journey {
 // The passenger minutes of a run. A journey counts from when its first tram was due to enter town.
 pub fn minutes(run: Run, parties: [Party]) -> Int {
   proved require every party in parties { can_ride(run.trams, party) }
-  claim result == parties.sum(party => minutes_of(run, party))
+  proved require run.steps.size <= 100_000 and parties.size <= 1000  // So nothing overflows.
+  claim never panics
+  claim result == parties.sum(party => minutes_of(run, party)) and result >= 0
 
-  parties.sum(party => party.people * (journey(run, party).ends - run.trams[party.tram].enters()))
+  parties.sum(
+    party => Int(party.people) * (journey(run, party).ends - run.trams[party.tram].enters())
+  )
 }
 
 // How many people were too late for the connection that the timetable gave them.

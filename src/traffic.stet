@@ -26,6 +26,7 @@ pub fn run(trams: [Tram], obstructions: [Obstruction]) -> Run {
   proved require are_in_turn(trams)
   claim terminates
   claim result.trams == trams
+  claim result.steps.size <= 1 + last_departure(obstructions) + max_distance * trams.size
 
   // It begins where the timetable does, and ends with every tram through the town.
   claim result.steps.size >= 1 and are_on_time(trams, result.steps[0], 0)
@@ -50,9 +51,13 @@ pub fn run(trams: [Tram], obstructions: [Obstruction]) -> Run {
   }
 
   var now = trams.map(tram => tram.step_due(0))
+  proof distance_is_bounded(trams, now)
   var steps: List<List<Int>> = [now]
   while not have_all_left(trams, now) {
     invariant steps.size >= 1 and now == steps[steps.size - 1] and now.size == trams.size
+    invariant every at in 0..trams.size { now[at] < steps.size }
+    invariant max(steps.size, last_departure(obstructions)) + distance_left(trams, now)
+      <= 1 + last_departure(obstructions) + max_distance * trams.size
     decreases (max(last_departure(obstructions) - steps.size, 0), distance_left(trams, now))
 
     spec before = now

@@ -1,8 +1,9 @@
 // Why every run ends: once the last van has gone, some tram moves in every minute.
 part of traffic
 
-spec fn last_departure(vans: [Obstruction]) -> Int {
+pub spec fn last_departure(vans: [Obstruction]) -> Int {
   claim every van in vans { van.end <= result }
+  claim result >= 0 and (result == 0 or any van in vans { van.end == result })
 
   last = vans.last() else return 0
   max(last_departure(vans[..vans.size - 1]), last.end)
@@ -33,6 +34,17 @@ spec fn distance_left(trams: [Tram], steps: [Int]) -> Int {
   if trams.is_empty() or steps.size != trams.size { return 0 }
   last = trams.size - 1
   distance_left(trams[..last], steps[..last]) + max(goal(trams[last]) - steps[last], 0)
+}
+
+// This is far more than any tram has to go. It only serves to rule out an overflow.
+pub const max_distance = 2000
+
+proof fn distance_is_bounded(trams: [Tram], steps: [Int]) {
+  require are_on_time(trams, steps, 0)
+  claim distance_left(trams, steps) <= max_distance * trams.size
+
+  last = trams.size - 1
+  if last >= 0 { distance_is_bounded(trams[..last], steps[..last]) }
 }
 
 proof fn moving_shortens(trams: [Tram], before: [Int], after: [Int]) {
@@ -82,6 +94,7 @@ proof fn queues_never_lock(
 ) {
   require are_distinct(trams) and are_in_order(trams, before) and not are_through(trams, before)
   require moves_unless_held(trams, before, after, vans, minute)
+  claim distance_left(trams, after) <= distance_left(trams, before)
   claim if minute >= last_departure(vans) {
     distance_left(trams, after) < distance_left(trams, before)
   }
