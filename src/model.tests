@@ -3,9 +3,10 @@
 import random
 import ./blame
 import ./day { Day }
-import ./helpers { plan_of }
+import ./game
+import ./helpers { plan_of, rails }
 import ./passengers { Connection }
-import ./plan { Parking, Request, Stop }
+import ./plan { Parking, Plan, Request, Stop }
 import ./town { Line, Place }
 
 data Car { line: Line, enters: Int, step: Int }
@@ -97,17 +98,9 @@ fn modeled_minutes(today: Day, stops: [Stop]) -> Int {
   total
 }
 
-type ShortStay = Int where 1 <= it <= 14
-
-test "fines agree with the model" (seed: u32, vans: [[(Place, Parking, ShortStay); 3]; 3]) {
+fn expect_modeled_fines(seed: u32, plans: [Plan]) {
   var rng = random.new(seed)
   today = day.draw(edit rng)
-  plans = vans.map(stops => plan_of(stops.map(((place, parking, minutes)) => Request {
-    place,
-    parking,
-    minutes,
-  })))
-
   settled = blame.settle(today, plans)
   with_all = modeled_minutes(today, plans.flat_map(planned => planned.stops))
   expect settled.minutes == with_all
@@ -116,4 +109,45 @@ test "fines agree with the model" (seed: u32, vans: [[(Place, Parking, ShortStay
     extra = with_all - modeled_minutes(today, others.flat_map(planned => planned.stops))
     expect account.fine == if extra > 0 { extra } else { 0 }
   }
+}
+
+type ShortStay = Int where 1 <= it <= 14
+
+test "fines agree with the model" (seed: u32, vans: [[(Place, Parking, ShortStay); 3]; 3]) {
+  plans = vans.map(stops => plan_of(stops.map(((place, parking, minutes)) => Request {
+    place,
+    parking,
+    minutes,
+  })))
+
+  expect_modeled_fines(seed, plans)
+}
+
+test "so do a full room's, with stops of any length and start" (
+  seed: u32,
+  vans: [[Request; 6]; game.max_drivers],
+) {
+  expect_modeled_fines(seed, vans.map(requests => plan_of(requests)))
+}
+
+test "and those of a van that blocks one place for the whole shift" {
+  expect_modeled_fines(1, [plan_of([rails(each(Place.all), 30)])])
+}
+
+test "and those of eight vans that jam every line, and leave together or one by one" {
+  places: List<Place> = [:elm, :hall, :quay, :tower, :florist, :library, :printer, :joiner]
+  gap = each(0, 1, 3)
+  expect_modeled_fines(2, List.filled_by(8, van => plan_of([rails(places[van], 30 - van * gap)])))
+}
+
+// Generated stops are often refused, so these vans keep on asking until their shifts are full.
+test "and those of eight vans that hop along the rails all shift" (seed: u32) {
+  var rng = random.new(seed), plans = List<Plan>()
+  for _ in 0..game.max_drivers {
+    places = rng.sample(Place.all, Place.all.size)
+    plans.push(plan_of(places.map(place => rails(place, rng.between(1, 4)))))
+  }
+
+  expect plans.all(planned => planned.stops.size >= 4)
+  expect_modeled_fines(seed, plans)
 }
