@@ -1,4 +1,6 @@
 // One room's game: its drivers, their secret plans, and the round that they're in.
+part game_rules
+
 import random { Rng }
 import ./blame
 import ./briefing
@@ -34,8 +36,19 @@ pub type Game {
   seconds_left: Int? = none,
   last_plans: List<Plan>? = none,  // These are public, since their round has been run.
 }
+  // No call leaves a driver who is done waiting without a countdown.
+  claim every pub method {
+    if is_in_play(old self) { is_in_play(self) }
+  }
+  // Nor does any put time back on a countdown.
+  claim every pub method {
+    @countdown == old @countdown
+      and if old @seconds_left is some(was) and @seconds_left is some(now) { now <= was }
+  }
 
 pub fn Game.new(seed: u64, countdown: Countdown) -> Game {
+  claim is_in_play(result) and result.drivers.is_empty() and result.round == 1
+
   var rng = random.new(seed)
   today = day.draw(edit rng)
   Game { countdown, rng, today }
@@ -48,6 +61,15 @@ pub fn Game.players(self) -> List<Text> { @names().filter(name => name != house.
 
 // Seats the house driver and plans his round if there's a lone player, or else sends him home.
 fn Game.update_house_driver(edit self) {
+  spec before = old @drivers
+  claim identical(self, Game { ..old self, drivers: @drivers })
+  claim if have_own_names(before) and before.size <= max_drivers { are_well_seated(@drivers) }
+
+  // The players stay as they are.
+  claim every driver in before { driver.name == house.name or @drivers.has(driver) }
+  claim every driver in @drivers { driver.name == house.name or before.has(driver) }
+
+  proof players_are_counted(@drivers)
   if @players().size != 1 { return @drivers.retain(driver => driver.name != house.name) }
   if not @names().has(house.name) { @drivers.push(Driver { name: house.name }) }
   seat = @seat_of(house.name)
@@ -61,7 +83,10 @@ fn Game.seat_of(self, name: Str) -> Int {
 
 // A driver may join at any time, and takes part in the round that's being planned.
 pub fn Game.join(edit self, name: Str) -> Output {
-  if @drivers.any(driver => driver.name == name) { fail JoinRefusal.name_taken }
+  if name == house.name or @drivers.any(driver => driver.name == name) {
+    fail JoinRefusal.name_taken
+  }
+
   if @drivers.size >= max_drivers { fail JoinRefusal.room_full }
   @drivers.push(Driver { name })
   @update_house_driver()
@@ -127,6 +152,8 @@ pub fn Game.is_counting_down(self) -> Bool { @seconds_left is not none }
 
 // Takes a second off the countdown, and returns what to tell everyone.
 pub fn Game.tick(edit self) -> Text {
+  claim if old @seconds_left is some(was) and was > 1 { @seconds_left == was - 1 }
+
   seconds = (@seconds_left else return "") - 1
   if seconds == 0 { return "Time's up.\n{@run_round()}" }
   @seconds_left = seconds
@@ -180,6 +207,8 @@ fn Game.is_everyone_done(self) -> Bool {
 
 // Settles the round and opens the next, and returns what to tell everyone.
 fn Game.run_round(edit self) -> Text {
+  claim if are_well_seated(old @drivers) and 1 <= old @round <= rounds_per_game { is_in_play(self) }
+
   finished = @settle()
   @last_plans = finished.plans
   var text = "\n=== Report of round {@round} ===\n{finished.text()}Totals\n{@standings()}"
@@ -200,6 +229,7 @@ fn Game.run_round(edit self) -> Text {
 
 // Pays and fines each driver, and clears their plans.
 fn Game.settle(edit self) -> Report {
+  claim identical(self, Game { ..old self, drivers: @drivers })
   claim result.settlement == blame.settle(old @today, result.plans)
 
   // Each driver's total moves by the account of their own plan.
@@ -207,6 +237,8 @@ fn Game.settle(edit self) -> Report {
   claim every seat, before in old @drivers {
     @drivers[seat].name == before.name
       and result.plans[seat] == before.plan
+      and @drivers[seat].plan.stops.is_empty()
+      and not @drivers[seat].is_done
       and @drivers[seat].total
         == before.total
           + result.settlement.accounts[seat].earned

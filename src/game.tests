@@ -43,6 +43,7 @@ test "an empty plan can't be handed in or undone" {
 test "a room refuses a name twice, and a ninth driver" {
   var game = game_of(["a", "b", "c", "d", "e", "f", "g", "h"])
   expect game.join("a") fails :name_taken
+  expect game.join(house.name) fails :name_taken
   expect game.join("i") fails :room_full
   _ = game.leave("c")
   expect game.join("i").announcement == "i joins. Driving: a, b, d, e, f, g, h, i.\n"
