@@ -40,7 +40,11 @@ pub type Game {
   claim every pub method {
     if is_in_play(old self) { is_in_play(self) }
   }
-  // Nor does any put time back on a countdown.
+  // Only a last `done`, a rival's leaving or the end of the countdown moves a total.
+  claim every pub method except [act, leave, tick] {
+    if is_in_play(old self) { is_same_round(old self, self) }
+  }
+  // No call puts time back on a countdown.
   claim every pub method {
     @countdown == old @countdown
       and if old @seconds_left is some(was) and @seconds_left is some(now) { now <= was }
@@ -65,7 +69,16 @@ fn Game.update_house_driver(edit self) {
   claim identical(self, Game { ..old self, drivers: @drivers })
   claim if have_own_names(before) and before.size <= max_drivers { are_well_seated(@drivers) }
 
-  // The players stay as they are.
+  // The players stay as they are, and he keeps his total or comes back on $0.
+  claim if have_own_names(before) { keeps_totals(before, @drivers) }
+  claim if have_own_names(before)
+      and has_player(before)
+      and (before.size <= 2 or before.all(driver => driver.name != house.name)) {
+    @drivers.size >= before.size and every seat, driver in @drivers {
+      if seat < before.size { driver.name == before[seat].name } else { driver.name == house.name }
+    }
+  }
+
   claim every driver in before { driver.name == house.name or @drivers.has(driver) }
   claim every driver in @drivers { driver.name == house.name or before.has(driver) }
 
@@ -78,6 +91,8 @@ fn Game.update_house_driver(edit self) {
 }
 
 fn Game.seat_of(self, name: Str) -> Int {
+  claim 0 <= result < @drivers.size and @drivers[result].name == name
+
   @drivers.find_where(driver => driver.name == name) else panic("only a driver who joined can act")
 }
 
@@ -98,6 +113,18 @@ pub fn Game.join(edit self, name: Str) -> Output {
 }
 
 pub fn Game.leave(edit self, name: Str) -> Output {
+  // If all who stay are done, their round is settled. Otherwise no total moves.
+  spec before = old self
+  spec others = before.drivers.without(before.seat_of(name))
+  claim if is_in_play(before) {
+    if is_a_player_done(others) and others.all(other => other.is_done) {
+      report = report_for(before.today, others)
+      is_settled_once(others, report, before, self) and result.announcement.contains(report.text())
+    } else {
+      @drivers == others and is_same_round(before, self)
+    }
+  }
+
   @drivers.remove(@seat_of(name))
   var announcement = "{name} leaves.\n"
   if @is_everyone_done() {
@@ -129,6 +156,18 @@ pub fn Game.act(edit self, name: Str, action: Action) -> Output {
     result.announcement == "" and differs_only_in_plan_of(name, old self, self)
   }
 
+  // The last driver's `done` settles the round, and no other action moves a total.
+  spec before = old self
+  claim if is_in_play(before) {
+    if action is :done and is_last_to_finish(before.drivers, name) {
+      report = report_for(before.today, before.drivers)
+      is_settled_once(before.drivers, report, before, self)
+        and result.announcement.contains(report.text())
+    } else {
+      is_same_round(before, self) and @drivers.size == before.drivers.size
+    }
+  }
+
   seat = @seat_of(name)
   match action {
     :show(view) => Output { reply: @view(seat, view) }
@@ -153,6 +192,14 @@ pub fn Game.is_counting_down(self) -> Bool { @seconds_left is not none }
 // Takes a second off the countdown, and returns what to tell everyone.
 pub fn Game.tick(edit self) -> Text {
   claim if old @seconds_left is some(was) and was > 1 { @seconds_left == was - 1 }
+  claim if is_in_play(old self) {
+    if old @seconds_left == 1 {
+      report = report_for(old @today, old @drivers)
+      is_settled_once(old @drivers, report, old self, self) and result.contains(report.text())
+    } else {
+      is_same_round(old self, self) and @drivers == old @drivers
+    }
+  }
 
   seconds = (@seconds_left else return "") - 1
   if seconds == 0 { return "Time's up.\n{@run_round()}" }
@@ -194,7 +241,9 @@ fn Game.finish_planning(edit self, seat: Int) -> Output {
   if @drivers[seat].plan.stops.is_empty() { return Output { reply: "Add a stop first.\n" } }
   if @drivers[seat].is_done { return Output { reply: @waiting_for() } }
 
+  spec before = @drivers
   @drivers[seat].is_done = true
+  proof report_ignores_who_is_done(@today, @drivers, before)
   news = "{@drivers[seat].name} is done."
   if @is_everyone_done() { return Output { announcement: "{news}\n{@run_round()}" } }
   if not @is_counting_down() { @seconds_left = @countdown }
@@ -207,7 +256,15 @@ fn Game.is_everyone_done(self) -> Bool {
 
 // Settles the round and opens the next, and returns what to tell everyone.
 fn Game.run_round(edit self) -> Text {
-  claim if are_well_seated(old @drivers) and 1 <= old @round <= rounds_per_game { is_in_play(self) }
+  spec report = report_for(old @today, old @drivers)
+  claim if are_well_seated(old @drivers)
+      and 1 <= old @round <= rounds_per_game
+      and has_player(old @drivers) {
+    is_in_play(self) and is_settled_once(old @drivers, report, old self, self)
+  }
+
+  claim result.contains(report.text())
+  claim @seconds_left is none and @countdown == old @countdown
 
   finished = @settle()
   @last_plans = finished.plans
@@ -231,6 +288,7 @@ fn Game.run_round(edit self) -> Text {
 fn Game.settle(edit self) -> Report {
   claim identical(self, Game { ..old self, drivers: @drivers })
   claim result.settlement == blame.settle(old @today, result.plans)
+  claim identical(result, report_for(old @today, old @drivers))
 
   // Each driver's total moves by the account of their own plan.
   claim @drivers.size == old @drivers.size and result.plans.size == @drivers.size

@@ -38,3 +38,76 @@ proof fn players_are_counted(drivers: [Driver]) {
 
   if drivers.size > 0 { players_are_counted(drivers[..drivers.size - 1]) }
 }
+
+// Whoever was there before has the same total, and whoever wasn't has $0.
+spec fn keeps_totals(before: [Driver], after: [Driver]) -> Bool {
+  every driver in after {
+    (every was in before { was.name != driver.name or was.total == driver.total })
+      and (driver.total == 0 or any was in before { was.name == driver.name })
+  }
+}
+
+spec fn is_same_round(before: Game, after: Game) -> Bool {
+  identical(after, Game { ..before, drivers: after.drivers, seconds_left: after.seconds_left })
+    and keeps_totals(before.drivers, after.drivers)
+}
+
+spec fn is_last_to_finish(drivers: [Driver], name: Str) -> Bool {
+  every driver in drivers {
+    if driver.name == name {
+      not driver.is_done and not driver.plan.stops.is_empty()
+    } else {
+      driver.is_done
+    }
+  }
+}
+
+// The report that's due for these drivers' plans. Only claims call this.
+fn report_for(today: Day, drivers: [Driver]) -> Report {
+  plans = drivers.map(driver => driver.plan)
+  names = drivers.map(driver => driver.name)
+  Report { today, names, plans, settlement: blame.settle(today, plans) }
+}
+
+proof fn report_ignores_who_is_done(today: Day, one: [Driver], other: [Driver]) {
+  require one.size == other.size and one.size <= 1 << 48
+  require every seat in 0..one.size {
+    one[seat].name == other[seat].name and one[seat].plan == other[seat].plan
+  }
+
+  claim if report_for(today, one) returns report { identical(report, report_for(today, other)) }
+
+  prove one.map(driver => driver.plan) == other.map(driver => driver.plan)
+  prove one.map(driver => driver.name) == other.map(driver => driver.name)
+}
+
+// The round of these drivers' plans has been run, and the next one has begun with nobody done and
+// nothing planned. Each total has moved by that driver's own earnings less their own fine, or after
+// a game's last round is back at $0.
+spec fn is_settled_once(drivers: [Driver], report: Report, before: Game, after: Game) -> Bool {
+  accounts = report.settlement.accounts
+  is_game_over = before.round == rounds_per_game
+  after.round == (if is_game_over { 1 } else { before.round + 1 })
+    and after.last_plans == report.plans
+    and after.seconds_left is none
+    and accounts.size == drivers.size
+    and after.drivers.size >= drivers.size
+    and every seat, driver in after.drivers {
+      if seat < drivers.size {
+        driver.name == drivers[seat].name
+          and driver.total
+            == (if is_game_over {
+              0
+            } else {
+              drivers[seat].total + accounts[seat].earned - accounts[seat].fine
+            })
+          and (driver.name == house.name or (driver.plan.stops.is_empty() and not driver.is_done))
+      } else {
+        driver.name == house.name and driver.total == 0
+      }
+    }
+}
+
+spec fn has_player(drivers: [Driver]) -> Bool {
+  any driver in drivers { driver.name != house.name }
+}
