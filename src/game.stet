@@ -10,7 +10,7 @@ import ./house
 import ./plan { Plan }
 import ./replay
 import ./report { Report }
-import ./wording { columns, money }
+import ./wording { columns, is_money, money }
 
 pub const max_drivers = 8
 const rounds_per_game = 5
@@ -226,6 +226,8 @@ fn Game.opening(self) -> Text {
 }
 
 fn Game.standings(self) -> Text {
+  claim any columns(rows, _) returned table { table == result and lists_totals(rows, @drivers) }
+
   ranked = @drivers.sorted_by(driver => -driver.total)
   columns(ranked.map(driver => [driver.name, money(driver.total)]), [:left, :right])
 }
@@ -264,6 +266,10 @@ fn Game.run_round(edit self) -> Text {
   }
 
   claim result.contains(report.text())
+
+  // The totals that are shown, and those that decide the game, include this round.
+  claim before Game.standings(game) { are_paid(old @drivers, report, game.drivers) }
+  claim before Game.verdict(game) { are_paid(old @drivers, report, game.drivers) }
   claim @seconds_left is none and @countdown == old @countdown
 
   finished = @settle()

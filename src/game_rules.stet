@@ -111,3 +111,21 @@ spec fn is_settled_once(drivers: [Driver], report: Report, before: Game, after: 
 spec fn has_player(drivers: [Driver]) -> Bool {
   any driver in drivers { driver.name != house.name }
 }
+
+spec fn are_paid(before: [Driver], report: Report, after: [Driver]) -> Bool {
+  after.size == before.size
+    and report.settlement.accounts.size == before.size
+    and every seat, account in report.settlement.accounts {
+      after[seat].name == before[seat].name
+        and after[seat].total == before[seat].total + account.earned - account.fine
+    }
+}
+
+// There's a row for each driver, with their own total.
+spec fn lists_totals(rows: [List<Text>], drivers: [Driver]) -> Bool {
+  rows.size == drivers.size and every driver in drivers {
+    any row in rows {
+      row is [name, total] and name == driver.name and is_money(total, driver.total)
+    }
+  }
+}

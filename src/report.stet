@@ -6,12 +6,14 @@ import ./passengers
 import ./plan { Plan }
 import ./town { Line, Place }
 import ./traffic { Run }
-import ./wording { columns, indented, money }
+import ./wording { columns, indented, is_money, money }
 
 // The names, the plans and the settlement's accounts are in the same order.
 pub data Report { today: Day, names: List<Text>, plans: List<Plan>, settlement: Settlement }
 
 pub fn Report.text(self) -> Text {
+  claim result.contains(@accounts())
+
   "Stops\n{@stops()}Delays\n{@delays()}Earnings and fines\n{@accounts()}{@remarks()}"
 }
 
@@ -67,9 +69,30 @@ fn minutes_blocked(run: Run, place: Place) -> Int {
   total
 }
 
+spec fn Report.is_row_of(self, van: Int, row: [Text]) -> Bool {
+  name = @names.get(van) else return false
+  account = @settlement.accounts.get(van) else return false
+  row.size == 6
+    and row[0] == name
+    and is_money(row[1], account.earned)
+    and row[2] == "{@settlement.minutes}"
+    and row[3] == "{account.minutes_without}"
+    and is_money(row[4], account.fine)
+    and is_money(row[5], account.earned - account.fine)
+}
+
 fn Report.accounts(self) -> Text {
+  // Below the heading, each driver has a row with their own name and figures.
+  claim any columns(rows, _) returned table {
+    table == result
+      and rows.size == 1 + @settlement.accounts.size
+      and every at in 1..rows.size { @is_row_of(at - 1, rows[at]) }
+  }
+
   var rows: List<List<Text>> = [["Driver", "Earned", "Minutes with van", "without", "Fine", "Net"]]
   for van, account in @settlement.accounts {
+    invariant rows.size == 1 + van and every at in 1..rows.size { @is_row_of(at - 1, rows[at]) }
+
     rows.push([
       @names[van],
       money(account.earned),

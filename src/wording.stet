@@ -4,7 +4,13 @@ import unicode { Align }
 // Writes a number of minutes after 8:00.
 pub fn clock(minute: Int) -> Text { "{8 + minute / 60}:{(minute % 60).zero_pad(2)}" }
 
+pub spec fn is_money(text: Str, dollars: Int) -> Bool {
+  text.bytes == (if dollars < 0 { "-$".bytes } else { "$".bytes }) + signed_decimal(dollars.abs())
+}
+
 pub fn money(dollars: Int) -> Text {
+  claim is_money(result, dollars)
+
   if dollars < 0 { "-${-dollars}" } else { "${dollars}" }
 }
 
