@@ -1,5 +1,5 @@
 // One room's game: its drivers, their secret plans, and the round that they're in.
-part game_rules
+part game_rules, game_secrecy
 
 import random { Rng }
 import ./blame
@@ -7,7 +7,7 @@ import ./briefing
 import ./command { Action, View }
 import ./day { Day }
 import ./house
-import ./plan { Plan }
+import ./plan { Plan, Request }
 import ./replay
 import ./report { Report }
 import ./wording { columns, is_money, money }
@@ -16,7 +16,8 @@ pub const max_drivers = 8
 const rounds_per_game = 5
 const last_call_seconds = 20
 
-data Driver { name: Text, plan: Plan = Plan(), is_done: Bool = false, total: Int = 0 }
+// The whole room may see all of this.
+data Driver { name: Text, is_done: Bool = false, total: Int = 0 }
 
 // The reply goes to the driver who acted, and then the announcement to everyone in the room.
 pub data Output { reply: Text = "", announcement: Text = "" }
@@ -33,6 +34,7 @@ pub type Game {
   today: Day,
   round: Int = 1,
   drivers: List<Driver> = [],
+  plans: Map<Text, Plan> = Map(),  // These are secret. A driver who hasn't begun one has none here.
   seconds_left: Int? = none,
   last_plans: List<Plan>? = none,  // These are public, since their round has been run.
 }
@@ -60,13 +62,19 @@ pub fn Game.new(seed: u64, countdown: Countdown) -> Game {
 
 fn Game.names(self) -> List<Text> { @drivers.map(driver => driver.name) }
 
+fn Game.plan_of(self, name: Str) -> Plan { @plans.get(name) else Plan() }
+
 // The drivers who have a connection.
 pub fn Game.players(self) -> List<Text> { @names().filter(name => name != house.name) }
 
 // Seats the house driver and plans his round if there's a lone player, or else sends him home.
 fn Game.update_house_driver(edit self) {
   spec before = old @drivers
-  claim identical(self, Game { ..old self, drivers: @drivers })
+  claim identical(self, Game { ..old self, drivers: @drivers, plans: @plans })
+  claim every name: Text {
+    name == house.name or @plans.get(name) == (old @plans).get(name)
+  }
+
   claim if have_own_names(before) and before.size <= max_drivers { are_well_seated(@drivers) }
 
   // The players stay as they are, and he keeps his total or comes back on $0.
@@ -85,9 +93,8 @@ fn Game.update_house_driver(edit self) {
   proof players_are_counted(@drivers)
   if @players().size != 1 { return @drivers.retain(driver => driver.name != house.name) }
   if not @names().has(house.name) { @drivers.push(Driver { name: house.name }) }
-  seat = @seat_of(house.name)
-  @drivers[seat].plan = house.plan_for(@today)
-  @drivers[seat].is_done = true
+  @drivers[@seat_of(house.name)].is_done = true
+  @plans[house.name] = house.plan_for(@today)
 }
 
 fn Game.seat_of(self, name: Str) -> Int {
@@ -118,7 +125,7 @@ pub fn Game.leave(edit self, name: Str) -> Output {
   spec others = before.drivers.without(before.seat_of(name))
   claim if is_in_play(before) {
     if is_a_player_done(others) and others.all(other => other.is_done) {
-      report = report_for(before.today, others)
+      report = report_for(before, others)
       is_settled_once(others, report, before, self) and result.announcement.contains(report.text())
     } else {
       @drivers == others and is_same_round(before, self)
@@ -126,6 +133,8 @@ pub fn Game.leave(edit self, name: Str) -> Output {
   }
 
   @drivers.remove(@seat_of(name))
+  @plans.swap_remove(name)
+  proof report_goes_by_names(self, @drivers, old self, @drivers)
   var announcement = "{name} leaves.\n"
   if @is_everyone_done() {
     announcement.add(@run_round())
@@ -138,16 +147,9 @@ pub fn Game.leave(edit self, name: Str) -> Output {
 }
 
 spec fn differs_only_in_plan_of(name: Str, before: Game, after: Game) -> Bool {
-  identical(after, Game { ..before, drivers: after.drivers })
-    and after.drivers.size == before.drivers.size
-    and every seat, driver in before.drivers {
-      after.drivers[seat]
-        == if driver.name == name {
-          Driver { ..driver, plan: after.drivers[seat].plan }
-        } else {
-          driver
-        }
-    }
+  identical(after, Game { ..before, plans: after.plans }) and every other: Text {
+    other == name or after.plans.get(other) == before.plans.get(other)
+  }
 }
 
 pub fn Game.act(edit self, name: Str, action: Action) -> Output {
@@ -159,8 +161,8 @@ pub fn Game.act(edit self, name: Str, action: Action) -> Output {
   // The last driver's `done` settles the round, and no other action moves a total.
   spec before = old self
   claim if is_in_play(before) {
-    if action is :done and is_last_to_finish(before.drivers, name) {
-      report = report_for(before.today, before.drivers)
+    if action is :done and is_last_to_finish(before, name) {
+      report = report_for(before, before.drivers)
       is_settled_once(before.drivers, report, before, self)
         and result.announcement.contains(report.text())
     } else {
@@ -170,17 +172,20 @@ pub fn Game.act(edit self, name: Str, action: Action) -> Output {
 
   seat = @seat_of(name)
   match action {
-    :show(view) => Output { reply: @view(seat, view) }
+    :show(view) => Output { reply: @view(name, view) }
     :park(request) => {
-      @drivers[seat].plan.add(request) catch reason {
+      @plans.get_or_insert(name, Plan()).add(request) catch reason {
         return Output { reply: briefing.refusal(reason) }
       }
 
-      Output { reply: @view(seat, :plan) }
+      Output { reply: @view(name, :plan) }
     }
     :undo => {
-      if not @drivers[seat].plan.undo() { return Output { reply: "There's nothing to undo.\n" } }
-      Output { reply: @view(seat, :plan) }
+      if not @plans.get_or_insert(name, Plan()).undo() {
+        return Output { reply: "There's nothing to undo.\n" }
+      }
+
+      Output { reply: @view(name, :plan) }
     }
     :done => @finish_planning(seat)
     :say(speech) => Output { announcement: "<{name}> {speech}\n" }
@@ -194,7 +199,7 @@ pub fn Game.tick(edit self) -> Text {
   claim if old @seconds_left is some(was) and was > 1 { @seconds_left == was - 1 }
   claim if is_in_play(old self) {
     if old @seconds_left == 1 {
-      report = report_for(old @today, old @drivers)
+      report = report_for(old self, old @drivers)
       is_settled_once(old @drivers, report, old self, self) and result.contains(report.text())
     } else {
       is_same_round(old self, self) and @drivers == old @drivers
@@ -207,20 +212,19 @@ pub fn Game.tick(edit self) -> Text {
   if seconds == last_call_seconds { @waiting_for() } else { "" }
 }
 
-fn Game.view(self, seat: Int, view: View) -> Text {
+fn Game.view(self, name: Str, view: View) -> Text {
   match view {
     :map => briefing.map(@today)
     :orders => briefing.orders(@today)
     :timetable(line) => briefing.times(line)
-    :plan => briefing.forecast(@today, @drivers[seat].plan)
+    :plan => briefing.forecast(@today, @plan_of(name))
     :replay(minute) => replay.draw(@last_plans else return "No round has been run yet.\n", minute)
     :who => "Round {@round} of {rounds_per_game}\n{@standings()}{@waiting_for()}"
   }
 }
 
 fn Game.opening(self) -> Text {
-  house_driver = @drivers.first_where(driver => driver.name == house.name)
-  boast = if house_driver is some(driver) { house.boast(driver.plan) } else { "" }
+  boast = if @names().has(house.name) { house.boast(@plan_of(house.name)) } else { "" }
   "=== Round {@round} of {rounds_per_game} ===\n{briefing.orders(@today)}{boast}"
     + "Add stops, as in `rails {@today.orders[0].place} 7`, and then type `done`. Or try `help`.\n"
 }
@@ -239,13 +243,28 @@ fn Game.waiting_for(self) -> Text {
 }
 
 fn Game.finish_planning(edit self, seat: Int) -> Output {
+  require 0 <= seat < @drivers.size
+  spec was = old self
+  claim if is_in_play(was) {
+    is_in_play(self)
+      and if is_last_to_finish(was, was.drivers[seat].name) {
+        report = report_for(was, was.drivers)
+        is_settled_once(was.drivers, report, was, self)
+          and result.announcement.contains(report.text())
+      } else {
+        is_same_round(was, self) and @drivers.size == was.drivers.size
+      }
+  }
+
   // Otherwise a `done` that arrived just after a round had run would throw away the next one.
-  if @drivers[seat].plan.stops.is_empty() { return Output { reply: "Add a stop first.\n" } }
+  if @plan_of(@drivers[seat].name).stops.is_empty() {
+    return Output { reply: "Add a stop first.\n" }
+  }
+
   if @drivers[seat].is_done { return Output { reply: @waiting_for() } }
 
-  spec before = @drivers
   @drivers[seat].is_done = true
-  proof report_ignores_who_is_done(@today, @drivers, before)
+  proof report_goes_by_names(self, @drivers, was, was.drivers)
   news = "{@drivers[seat].name} is done."
   if @is_everyone_done() { return Output { announcement: "{news}\n{@run_round()}" } }
   if not @is_counting_down() { @seconds_left = @countdown }
@@ -258,7 +277,7 @@ fn Game.is_everyone_done(self) -> Bool {
 
 // Settles the round and opens the next, and returns what to tell everyone.
 fn Game.run_round(edit self) -> Text {
-  spec report = report_for(old @today, old @drivers)
+  spec report = report_for(old self, old @drivers)
   claim if are_well_seated(old @drivers)
       and 1 <= old @round <= rounds_per_game
       and has_player(old @drivers) {
@@ -292,16 +311,15 @@ fn Game.run_round(edit self) -> Text {
 
 // Pays and fines each driver, and clears their plans.
 fn Game.settle(edit self) -> Report {
-  claim identical(self, Game { ..old self, drivers: @drivers })
+  claim identical(self, Game { ..old self, drivers: @drivers, plans: @plans }) and @plans.is_empty()
   claim result.settlement == blame.settle(old @today, result.plans)
-  claim identical(result, report_for(old @today, old @drivers))
+  claim identical(result, report_for(old self, old @drivers))
 
   // Each driver's total moves by the account of their own plan.
   claim @drivers.size == old @drivers.size and result.plans.size == @drivers.size
   claim every seat, before in old @drivers {
     @drivers[seat].name == before.name
-      and result.plans[seat] == before.plan
-      and @drivers[seat].plan.stops.is_empty()
+      and result.plans[seat] == (old self).plan_of(before.name)
       and not @drivers[seat].is_done
       and @drivers[seat].total
         == before.total
@@ -309,7 +327,8 @@ fn Game.settle(edit self) -> Report {
           - result.settlement.accounts[seat].fine
   }
 
-  plans = @drivers.map(driver => driver.plan)
+  plans = @drivers.map(driver => @plan_of(driver.name))
+  @plans.clear()
   settlement = blame.settle(@today, plans)
   for seat, edit driver in @drivers {
     driver = Driver { name: driver.name, total: driver.total + settlement.accounts[seat].net() }

@@ -21,12 +21,17 @@ spec fn is_a_player_done(drivers: [Driver]) -> Bool {
 // What holds between any two events. The countdown runs just while a player who is done waits for
 // one who isn't.
 spec fn is_in_play(game: Game) -> Bool {
-  are_well_seated(game.drivers) and 1 <= game.round <= rounds_per_game and match game.seconds_left {
-    some(seconds) => 1 <= seconds <= game.countdown
-      and is_a_player_done(game.drivers)
-      and any driver in game.drivers { not driver.is_done }
-    none => not is_a_player_done(game.drivers)
-  }
+  are_well_seated(game.drivers)
+    and (every name, _ in game.plans {
+      name == house.name or game.drivers.any(driver => driver.name == name)
+    })
+    and 1 <= game.round <= rounds_per_game
+    and match game.seconds_left {
+      some(seconds) => 1 <= seconds <= game.countdown
+        and is_a_player_done(game.drivers)
+        and any driver in game.drivers { not driver.is_done }
+      none => not is_a_player_done(game.drivers)
+    }
 }
 
 proof fn players_are_counted(drivers: [Driver]) {
@@ -48,37 +53,41 @@ spec fn keeps_totals(before: [Driver], after: [Driver]) -> Bool {
 }
 
 spec fn is_same_round(before: Game, after: Game) -> Bool {
-  identical(after, Game { ..before, drivers: after.drivers, seconds_left: after.seconds_left })
-    and keeps_totals(before.drivers, after.drivers)
+  identical(after, Game {
+    ..before,
+    drivers: after.drivers,
+    plans: after.plans,
+    seconds_left: after.seconds_left,
+  }) and keeps_totals(before.drivers, after.drivers)
 }
 
-spec fn is_last_to_finish(drivers: [Driver], name: Str) -> Bool {
-  every driver in drivers {
-    if driver.name == name {
-      not driver.is_done and not driver.plan.stops.is_empty()
-    } else {
-      driver.is_done
-    }
-  }
+spec fn is_last_to_finish(game: Game, name: Str) -> Bool {
+  not game.plan_of(name).stops.is_empty()
+    and every driver in game.drivers { driver.is_done == (driver.name != name) }
 }
 
 // The report that's due for these drivers' plans. Only claims call this.
-fn report_for(today: Day, drivers: [Driver]) -> Report {
-  plans = drivers.map(driver => driver.plan)
+fn report_for(game: Game, drivers: [Driver]) -> Report {
+  plans = drivers.map(driver => game.plans.get(driver.name) else Plan())
   names = drivers.map(driver => driver.name)
-  Report { today, names, plans, settlement: blame.settle(today, plans) }
+  Report { today: game.today, names, plans, settlement: blame.settle(game.today, plans) }
 }
 
-proof fn report_ignores_who_is_done(today: Day, one: [Driver], other: [Driver]) {
-  require one.size == other.size and one.size <= 1 << 48
-  require every seat in 0..one.size {
-    one[seat].name == other[seat].name and one[seat].plan == other[seat].plan
+proof fn report_goes_by_names(one: Game, ones: [Driver], other: Game, others: [Driver]) {
+  require identical(one.today, other.today) and ones.size == others.size and ones.size <= 1 << 48
+  claim if every seat, driver in ones {
+    driver.name == others[seat].name and one.plans.get(driver.name) == other.plans.get(driver.name)
+  } {
+    if report_for(one, ones) returns report { identical(report, report_for(other, others)) }
   }
 
-  claim if report_for(today, one) returns report { identical(report, report_for(today, other)) }
-
-  prove one.map(driver => driver.plan) == other.map(driver => driver.plan)
-  prove one.map(driver => driver.name) == other.map(driver => driver.name)
+  if every seat, driver in ones {
+    driver.name == others[seat].name and one.plans.get(driver.name) == other.plans.get(driver.name)
+  } {
+    prove ones.map(driver => one.plans.get(driver.name) else Plan())
+      == others.map(driver => other.plans.get(driver.name) else Plan())
+    prove ones.map(driver => driver.name) == others.map(driver => driver.name)
+  }
 }
 
 // The round of these drivers' plans has been run, and the next one has begun with nobody done and
@@ -90,6 +99,7 @@ spec fn is_settled_once(drivers: [Driver], report: Report, before: Game, after: 
   after.round == (if is_game_over { 1 } else { before.round + 1 })
     and after.last_plans == report.plans
     and after.seconds_left is none
+    and (every name, _ in after.plans { name == house.name })
     and accounts.size == drivers.size
     and after.drivers.size >= drivers.size
     and every seat, driver in after.drivers {
@@ -101,7 +111,7 @@ spec fn is_settled_once(drivers: [Driver], report: Report, before: Game, after: 
             } else {
               drivers[seat].total + accounts[seat].earned - accounts[seat].fine
             })
-          and (driver.name == house.name or (driver.plan.stops.is_empty() and not driver.is_done))
+          and (driver.name == house.name or not driver.is_done)
       } else {
         driver.name == house.name and driver.total == 0
       }

@@ -1,0 +1,140 @@
+// Proves that nothing a player is sent depends on a rival's plan. Nothing calls this code. Each
+// proof makes one call in two games that differ only in rivals' plans. The viewer is sent the same
+// in both, and afterward they still differ only in those, so this carries on from call to call
+// until the round is run. A new way to change a game needs a proof here too.
+part of game
+
+// The house driver's plan is no secret, as it follows from the day's orders.
+spec fn look_alike(viewer: Str, one: Game, other: Game) -> Bool {
+  identical(other, Game { ..one, plans: other.plans })
+    and other.plans.get(viewer) == one.plans.get(viewer)
+    and other.plans.get(house.name) == one.plans.get(house.name)
+}
+
+pub fn a_tick_keeps_secrets(viewer: Str, edit one: Game, edit other: Game) -> ProofOnly<Bool>
+    fails nothing {
+  proved require is_in_play(one) and is_in_play(other) and look_alike(viewer, one, other)
+  claim result
+
+  if one.seconds_left == 1 { return proof_only(true) }
+  (told, also_told) = (one.tick(), other.tick())
+  proof_only(told == also_told and look_alike(viewer, one, other))
+}
+
+pub fn leaving_keeps_secrets(
+  viewer: Str,
+  name: Str,
+  edit one: Game,
+  edit other: Game,
+) -> ProofOnly<Bool> fails nothing {
+  proved require is_in_play(one) and is_in_play(other) and look_alike(viewer, one, other)
+  claim result
+
+  (told, also_told) = (one.leave(name), other.leave(name))
+  proof_only(
+    one.round == other.round
+      and (one.round != old one.round or (told == also_told and look_alike(viewer, one, other)))
+  )
+}
+
+type Admission = admitted(Output) | refused(JoinRefusal)
+
+fn admission(edit game: Game, name: Str) -> Admission {
+  :admitted(game.join(name) catch refusal { return :refused(refusal) })
+}
+
+pub fn joining_keeps_secrets(
+  viewer: Str,
+  name: Str,
+  edit one: Game,
+  edit other: Game,
+) -> ProofOnly<Bool> fails nothing {
+  proved require is_in_play(one) and is_in_play(other) and look_alike(viewer, one, other)
+  claim result
+
+  (told, also_told) = (admission(edit one, name), admission(edit other, name))
+  proof_only(told == also_told and look_alike(viewer, one, other))
+}
+
+// A rival does this in just one of the games, so the viewer can't even tell that they did.
+pub fn a_rival_plans_unseen(
+  viewer: Str,
+  rival: Str,
+  action: Action,
+  edit one: Game,
+  other: Game,
+) -> ProofOnly<Bool> fails nothing {
+  proved require is_in_play(one) and is_in_play(other) and look_alike(viewer, one, other)
+  proved require rival != viewer and rival != house.name and action is :park(_) | :undo | :show(_)
+  claim result
+
+  told = one.act(rival, action)
+  proof_only(told.announcement == "" and look_alike(viewer, one, other))
+}
+
+pub fn looking_keeps_secrets(
+  viewer: Str,
+  view: View,
+  edit one: Game,
+  edit other: Game,
+) -> ProofOnly<Bool> fails nothing {
+  proved require is_in_play(one) and is_in_play(other) and look_alike(viewer, one, other)
+  claim result
+
+  (told, also_told) = (one.act(viewer, :show(view)), other.act(viewer, :show(view)))
+  proof_only(told == also_told and look_alike(viewer, one, other))
+}
+
+pub fn parking_keeps_secrets(
+  viewer: Str,
+  request: Request,
+  edit one: Game,
+  edit other: Game,
+) -> ProofOnly<Bool> fails nothing {
+  proved require is_in_play(one) and is_in_play(other) and look_alike(viewer, one, other)
+  claim result
+
+  (told, also_told) = (one.act(viewer, :park(request)), other.act(viewer, :park(request)))
+  proof_only(told == also_told and look_alike(viewer, one, other))
+}
+
+pub fn undoing_keeps_secrets(viewer: Str, edit one: Game, edit other: Game) -> ProofOnly<Bool>
+    fails nothing {
+  proved require is_in_play(one) and is_in_play(other) and look_alike(viewer, one, other)
+  claim result
+
+  (told, also_told) = (one.act(viewer, :undo), other.act(viewer, :undo))
+  proof_only(told == also_told and look_alike(viewer, one, other))
+}
+
+pub fn talking_keeps_secrets(
+  viewer: Str,
+  name: Str,
+  speech: Text,
+  edit one: Game,
+  edit other: Game,
+) -> ProofOnly<Bool> fails nothing {
+  proved require is_in_play(one) and is_in_play(other) and look_alike(viewer, one, other)
+  claim result
+
+  (told, also_told) = (one.act(name, :say(speech)), other.act(name, :say(speech)))
+  proof_only(told == also_told and look_alike(viewer, one, other))
+}
+
+// `done` needs a stop, so it does tell the room that there is one.
+pub fn being_done_keeps_secrets(
+  viewer: Str,
+  name: Str,
+  edit one: Game,
+  edit other: Game,
+) -> ProofOnly<Bool> fails nothing {
+  proved require is_in_play(one) and is_in_play(other) and look_alike(viewer, one, other)
+  proved require one.plan_of(name).stops.is_empty() == other.plan_of(name).stops.is_empty()
+  claim result
+
+  (told, also_told) = (one.act(name, :done), other.act(name, :done))
+  proof_only(
+    one.round == other.round
+      and (one.round != old one.round or (told == also_told and look_alike(viewer, one, other)))
+  )
+}
