@@ -105,6 +105,12 @@ fn Game.seat_of(self, name: Str) -> Int {
 
 // A driver may join at any time, and takes part in the round that's being planned.
 pub fn Game.join(edit self, name: Str) -> Output {
+  // A free seat can always be had, and a name that's in use never, so no two players share one.
+  spec is_taken = name == house.name or (old @drivers).any(driver => driver.name == name)
+  claim fails == (is_taken or old @drivers.size >= max_drivers)
+  claim if succeeds { @drivers.has(Driver { name }) }
+  claim every driver in old @drivers { driver.name == house.name or @drivers.has(driver) }
+
   if name == house.name or @drivers.any(driver => driver.name == name) {
     fail JoinRefusal.name_taken
   }

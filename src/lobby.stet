@@ -33,8 +33,35 @@ pub fn new(countdown: Countdown) -> SharedState<Lobby> {
   shared_state.new(Lobby { countdown }, Lobby.visit_tables)
 }
 
+// A reply goes to nobody but the player who asked, and an announcement stays in their room.
+spec fn is_meant_for(to: Player, text: Str, asker: Player, output: Output) -> Bool {
+  (to == asker and text == output.reply) or (to.room == asker.room and text == output.announcement)
+}
+
+spec fn keeps_other_outboxes(player: Player, before: Lobby, after: Lobby) -> Bool {
+  every other: Player {
+    other == player or after.outboxes.get(other) == before.outboxes.get(other)
+  }
+}
+
+spec fn keeps_other_rooms(room: Str, before: Lobby, after: Lobby) -> Bool {
+  keeps_games = every other: Text {
+    other == room or identical(after.games.get(other), before.games.get(other))
+  }
+
+  keeps_games and every other: Player {
+    other.room == room or after.outboxes.get(other) == before.outboxes.get(other)
+  }
+}
+
 // A room lasts while it has players, so there are never more rooms than connections.
 pub fn Lobby.join(edit self, edit tx: Tx, player: Player, seed: u64) {
+  claim keeps_other_rooms(player.room, old self, self)
+  claim before Game.join(_, name) { name == player.name }
+  claim before Lobby.tell(_, _, to, text) {
+    last Game.join returned output and is_meant_for(to, text, player, output)
+  }
+
   if not @games.has(player.room) { @games.put(player.room, Game(seed, @countdown)) }
   output = @games.at_to_edit(player.room).join(player.name)
   @outboxes.put(player, Outbox {})
@@ -42,6 +69,12 @@ pub fn Lobby.join(edit self, edit tx: Tx, player: Player, seed: u64) {
 }
 
 pub fn Lobby.leave(edit self, edit tx: Tx, player: Player) {
+  claim keeps_other_rooms(player.room, old self, self)
+  claim before Game.leave(_, name) { name == player.name }
+  claim before Lobby.tell(_, _, to, text) {
+    last Game.leave returned output and to.room == player.room and text == output.announcement
+  }
+
   output = @games.at_to_edit(player.room).leave(player.name)
   @outboxes.remove(player)
   @announce(edit tx, player.room, output.announcement)
@@ -49,11 +82,27 @@ pub fn Lobby.leave(edit self, edit tx: Tx, player: Player) {
 }
 
 pub fn Lobby.act(edit self, edit tx: Tx, player: Player, action: Action) {
+  // Nobody else is sent anything when a player plans.
+  claim if action is :park(_) | :undo | :show(_) { keeps_other_outboxes(player, old self, self) }
+  claim keeps_other_rooms(player.room, old self, self)
+  claim before Game.act(game, name, asked) {
+    name == player.name and asked == action and identical(game, (old @games).at(player.room))
+  }
+
+  claim before Lobby.tell(_, _, to, text) {
+    last Game.act returned output and is_meant_for(to, text, player, output)
+  }
+
   output = @games.at_to_edit(player.room).act(player.name, action)
   @deliver(edit tx, player, output)
 }
 
 fn Lobby.tick(edit self, edit tx: Tx, room: Str) {
+  claim keeps_other_rooms(room, old self, self)
+  claim before Lobby.tell(_, _, to, text) {
+    last Game.tick returned announcement and to.room == room and text == announcement
+  }
+
   edit running = @games.get_to_edit(room) else return  // Its last player has just left.
   announcement = running.tick()
   @announce(edit tx, room, announcement)
@@ -79,6 +128,9 @@ pub fn keep_time() {
 pub fn Lobby.has_output(self, player: Player) -> Bool { @outboxes.at(player).text != "" }
 
 pub fn Lobby.take_output(edit self, player: Player) -> Outbox {
+  claim result == (old @outboxes).at(player)
+  claim keeps_other_outboxes(player, old self, self) and identical(@games, old @games)
+
   replace(edit @outboxes.at_to_edit(player), Outbox {})
 }
 
@@ -88,10 +140,16 @@ fn Lobby.deliver(edit self, edit tx: Tx, player: Player, output: Output) {
 }
 
 fn Lobby.announce(edit self, edit tx: Tx, room: Str, text: Str) {
+  claim keeps_other_rooms(room, old self, self)
+  claim if text.is_empty() { identical(self, old self) }
+
   for name in @games.at(room).players() { @tell(edit tx, Player { room, name }, text) }
 }
 
 fn Lobby.tell(edit self, edit tx: Tx, player: Player, text: Str) {
+  claim if text.is_empty() { identical(self, old self) }
+  claim keeps_other_outboxes(player, old self, self) and identical(@games, old @games)
+
   if text.is_empty() { return }
   edit outbox = @outboxes.at_to_edit(player)
   if outbox.is_last { return }

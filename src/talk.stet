@@ -41,6 +41,11 @@ fn join(player: Player) -> Membership {
 }
 
 pub fn handle_connection(edit connection: listener.Connection) {
+  // It plays as the player whom it has just added to the lobby.
+  claim before play(_, player) {
+    last lobby.Lobby.join(_, _, joined, _) returned _ and joined == player
+  }
+
   connection.send(help.greeting)
   if admit(edit connection) is some(membership) { play(edit connection, membership.player) }
   connection.send("Goodbye.\n")
@@ -89,6 +94,10 @@ fn admit(edit connection: listener.Connection) -> Membership? {
 
 // Returns when the player quits, or falls too far behind.
 fn play(edit connection: listener.Connection, player: Player) {
+  // A connection acts as its own player, and is sent nobody else's outbox.
+  claim before lobby.Lobby.act(_, _, actor, _) { actor == player }
+  claim before lobby.Lobby.take_output(_, owner) { owner == player }
+
   connection.idle_timeout = player_idle_timeout
   var allowance = Bucket.full(command_pace, Clock.monotonic())
   loop {
