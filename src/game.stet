@@ -46,6 +46,10 @@ pub type Game {
   claim every pub method except [act, leave, tick] {
     if is_in_play(old self) { is_same_round(old self, self) }
   }
+  // Until the round is run, only `act` changes the plan of a player who stays.
+  claim every pub method except [act] {
+    if is_in_play(old self) and @round == old @round { keeps_plans(old self, self) }
+  }
   // No call puts time back on a countdown.
   claim every pub method {
     @countdown == old @countdown
@@ -164,6 +168,15 @@ pub fn Game.act(edit self, name: Str, action: Action) -> Output {
     result.announcement == "" and differs_only_in_plan_of(name, old self, self)
   }
 
+  // A stop that the van can make goes into the plan, and `undo` takes out the last one.
+  spec planned = (old self).plan_of(name)
+  claim match action {
+    :park(request) if planned.can_make(request) => plan.is_added(request, planned, @plan_of(name))
+    :park(_) | :show(_) | :say(_) => @plan_of(name) == planned
+    :undo => @plan_of(name).stops == planned.stops[..max(planned.stops.size - 1, 0)]
+    :done => true
+  }
+
   // The last driver's `done` settles the round, and no other action moves a total.
   spec before = old self
   claim if is_in_play(before) {
@@ -172,7 +185,9 @@ pub fn Game.act(edit self, name: Str, action: Action) -> Output {
       is_settled_once(before.drivers, report, before, self)
         and result.announcement.contains(report.text())
     } else {
-      is_same_round(before, self) and @drivers.size == before.drivers.size
+      is_same_round(before, self)
+        and @drivers.size == before.drivers.size
+        and (action is :park(_) | :undo or keeps_plans(before, self))
     }
   }
 
@@ -258,7 +273,9 @@ fn Game.finish_planning(edit self, seat: Int) -> Output {
         is_settled_once(was.drivers, report, was, self)
           and result.announcement.contains(report.text())
       } else {
-        is_same_round(was, self) and @drivers.size == was.drivers.size
+        is_same_round(was, self)
+          and @drivers.size == was.drivers.size
+          and identical(@plans, was.plans)
       }
   }
 

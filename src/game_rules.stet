@@ -52,6 +52,12 @@ spec fn keeps_totals(before: [Driver], after: [Driver]) -> Bool {
   }
 }
 
+spec fn keeps_plans(before: Game, after: Game) -> Bool {
+  every driver in after.drivers {
+    driver.name == house.name or after.plans.get(driver.name) == before.plans.get(driver.name)
+  }
+}
+
 spec fn is_same_round(before: Game, after: Game) -> Bool {
   identical(after, Game {
     ..before,

@@ -45,8 +45,37 @@ pub fn Plan.earliest_arrival(self, place: Place) -> Int {
   last.end + driving_minutes(last.place, place)
 }
 
+// When the van can be parked at a place: a minute for each three blocks or part of three, and one
+// to park.
+spec fn Plan.ready_at(self, place: Place) -> Int {
+  last = @stops.last() else return shift_start
+  last.end + (town.blocks_between(last.place, place) + 2) / 3 + 1
+}
+
+spec fn Plan.start_of(self, request: Request) -> Int {
+  if request.start is some(start) { Int(start) } else { @ready_at(request.place) }
+}
+
+pub spec fn Plan.can_make(self, request: Request) -> Bool {
+  @ready_at(request.place) <= @start_of(request) <= shift_end - request.minutes
+    and every stop in @stops { stop.place != request.place }
+}
+
+pub spec fn is_added(request: Request, before: Plan, after: Plan) -> Bool {
+  stop = after.stops.last() else return false
+  after.stops == before.stops + [stop]
+    and stop.place == request.place
+    and stop.parking == request.parking
+    and stop.start == before.start_of(request)
+    and stop.end == stop.start + request.minutes
+}
+
 // Adds a stop after the others.
 pub fn Plan.add(edit self, request: Request) {
+  // Any stop that the van can make is added just as it was asked for. A refusal changes nothing.
+  claim succeeds == (old self).can_make(request)
+  claim if succeeds { is_added(request, old self, self) } else { self == old self }
+
   Request { place, parking, minutes, .. } = request
   if @stops.any(stop => stop.place == place) { fail Refusal.already_stopped_there }
   earliest = @earliest_arrival(place)
