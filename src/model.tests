@@ -84,7 +84,7 @@ fn Group.move(edit self, cars: [Car]) {
   }
 }
 
-fn modeled_minutes(today: Day, stops: [Stop]) -> Int {
+pub fn modeled_minutes(today: Day, stops: [Stop]) -> Int {
   var cars = first_cars(), groups = first_groups(today, cars), minute = 0, total = 0
   while groups.any(group => group.at != :home) {
     total += groups
@@ -96,6 +96,32 @@ fn modeled_minutes(today: Day, stops: [Stop]) -> Int {
   }
 
   total
+}
+
+// How late each of a line's late trams was at its last place.
+pub fn modeled_delays(line: Line, stops: [Stop]) -> List<Int> {
+  var cars = first_cars(), minute = 0, delays = List<Int>()
+  last_step = line.route().size - 1
+  while cars.any(car => car.step < car.line.route().size) {
+    minute += 1
+    move_cars(edit cars, stops, minute)
+    for car in cars {
+      if car.line == line and car.step == last_step { delays.push(minute - car.enters - last_step) }
+    }
+  }
+
+  delays.filter(delay => delay > 0)
+}
+
+pub fn modeled_pay(today: Day, stop: Stop) -> Int {
+  order = today.orders.first_where(each => each.place == stop.place) else return 0
+  walk = if stop.parking == :rails { 1 } else { Int(order.bay_minutes) }
+  var pay = 0
+  for parcel in 1..=Int(order.parcels) {
+    if stop.start + 2 + parcel * walk <= stop.end { pay += order.pay }
+  }
+
+  pay
 }
 
 fn expect_modeled_fines(seed: u32, plans: [Plan]) {
