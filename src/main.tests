@@ -136,6 +136,70 @@ test "players who are done at once get one report, with all of their stops" with
   })
 }
 
+test "players who plan at once each hear only of their own stop" with scenarios {
+  with_server(() => {
+    names = ["ann", "bob", "cat"]
+    join_all(names)
+    _ = send("cat", "bay zoo 5\ndone\n")
+    _ = send("twin", "join ann attic\n")
+    for name in names { _ = receive(name) }
+
+    moves = [("ann", "Deli"), ("bob", "Inn"), ("twin", "Opera")]
+    replies =
+      simulate(only: [], () => tasks.map(moves, ((name, place)) => send(name, "rails {place} 6\n")))
+    for index, (name, own) in moves {
+      told = replies[index] + receive(name)
+      expect moves.all(((_, place)) => told.count(place) == if place == own { 1 } else { 0 })
+    }
+
+    expect receive("cat") == ""
+  })
+}
+
+test "a last `done`, a hang-up and the end of the countdown together run one round" with scenarios {
+  scenarios.run(main, settings: ["--listen", "127.0.0.1:8090", "--countdown", "3"], () => {
+    join_all(["ann", "bob", "cat"])
+    _ = send("bob", "bay inn 5\n")
+    _ = send("ann", "bay deli 5\ndone\n")
+    pause = Duration.from_ms(100 * each(18..30))
+    _ = simulate(only: [], () => tasks.map_index(2, rival => {
+      wait(pause)
+      if rival == 0 { _ = send("bob", "done\n") } else { close("cat") }
+    }))
+
+    wait(10s)
+    told = send("ann", "who\n")
+    expect told.count("=== Report") == 1 and told.contains("bob  8:05-8:10  Inn")
+    expect told.ends_with("Waiting for ann, bob.\n") and told.contains("Round 2 of 5\n")
+  })
+}
+
+test "a rival who stops reading doesn't hold up the round, and is dropped" with scenarios {
+  with_server(() => {
+    join_all(["ann", "bob"])
+    speech = "say {"x".repeat(500)}\n"
+    for _ in 0..400 {
+      _ = send("ann", speech)
+      wait(200ms)
+    }
+
+    var told = send("ann", "bay deli 5\ndone\n")
+    wait(121s)
+    told.add(receive("ann"))
+    expect told.count("=== Report") == 1
+    expect send("ann", "who\n").ends_with("Waiting for ann.\n")
+  })
+}
+
+test "a ninth player is turned away, and can join another room" with scenarios {
+  with_server(() => {
+    join_all(["a", "b", "c", "d", "e", "f", "g", "h"])
+    expect send("ivy", "join ivy\n").ends_with("That room is full. Name another: join NAME ROOM.\n")
+    expect send("ivy", "join ivy attic\n").contains("ivy joins")
+    expect receive("a") == ""
+  })
+}
+
 test "a shutdown says goodbye, and doesn't wait for an idle player" with scenarios {
   with_server(() => {
     expect send("ann", "join ann\n").contains("Cinema====Deli")
