@@ -45,8 +45,8 @@ pub fn run_with(plans: [Plan]) -> Run {
   // It runs the whole timetable, from 8:00 until every tram is through the town.
   claim result.trams == timetable.trams and result.steps.size >= 1
   claim result.steps.size <= 100_000
-  claim traffic.are_on_time(result.trams, result.steps[0], 0)
-  claim traffic.are_through(result.trams, result.steps[result.steps.size - 1])
+  claim traffic.are_on_time(timetable.trams, result.steps[0], 0)
+  claim traffic.are_through(timetable.trams, result.steps[result.steps.size - 1])
 
   // Trams never share a spot, and never overtake.
   claim every frame in result.steps {
@@ -101,6 +101,15 @@ proof fn bay_van_obstructs_nothing(plans: [Plan], van: Int) {
   flat_map_join(plans[..van] + [plans[van]], plans[van + 1..], planned => planned.obstructions())
 }
 
+proof fn same_obstructions_same_minutes(today: Day, one: [Plan], other: [Plan]) {
+  require one.size <= 1 << 48 and other.size <= 1 << 48
+  require one.flat_map(planned => planned.obstructions())
+    == other.flat_map(planned => planned.obstructions())
+  claim if passenger_minutes(today, one) returns minutes {
+    passenger_minutes(today, other) == minutes
+  }
+}
+
 pub fn settle(today: Day, plans: [Plan]) -> Settlement {
   // Whatever the plans, the round ends and is settled.
   claim terminates
@@ -131,6 +140,10 @@ pub fn settle(today: Day, plans: [Plan]) -> Settlement {
     others.remove(van)
     proof bay_van_obstructs_nothing(plans, van)
     minutes_without = passenger_minutes(today, others)
+    prove others == plans.without(van)
+    prove if keeps_off_rails(planned) { minutes_without == minutes } by {
+      same_obstructions_same_minutes(today, plans, others)
+    }
 
     // A van can save minutes, by changing which trams meet at a junction. It earns nothing by that.
     fine = max(minutes - minutes_without, 0)

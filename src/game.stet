@@ -112,7 +112,7 @@ pub fn Game.join(edit self, name: Str) -> Output {
   // A free seat can always be had, and a name that's in use never, so no two players share one.
   spec is_taken = name == house.name or (old @drivers).any(driver => driver.name == name)
   claim fails == (is_taken or old @drivers.size >= max_drivers)
-  claim if succeeds { @drivers.has(Driver { name }) }
+  claim if succeeds { @drivers.has(Driver { name }) } else { identical(self, old self) }
   claim every driver in old @drivers { driver.name == house.name or @drivers.has(driver) }
 
   if name == house.name or @drivers.any(driver => driver.name == name) {
@@ -134,7 +134,7 @@ pub fn Game.leave(edit self, name: Str) -> Output {
   spec before = old self
   spec others = before.drivers.without(before.seat_of(name))
   claim if is_in_play(before) {
-    if is_a_player_done(others) and others.all(other => other.is_done) {
+    if are_ready(others) {
       report = report_for(before, others)
       is_settled_once(others, report, before, self) and result.announcement.contains(report.text())
     } else {

@@ -18,6 +18,10 @@ spec fn is_a_player_done(drivers: [Driver]) -> Bool {
   any driver in drivers { driver.is_done and driver.name != house.name }
 }
 
+spec fn are_ready(drivers: [Driver]) -> Bool {
+  is_a_player_done(drivers) and every driver in drivers { driver.is_done }
+}
+
 // What holds between any two events. The countdown runs just while a player who is done waits for
 // one who isn't.
 spec fn is_in_play(game: Game) -> Bool {
@@ -100,6 +104,7 @@ proof fn report_goes_by_names(one: Game, ones: [Driver], other: Game, others: [D
 // nothing planned. Each total has moved by that driver's own earnings less their own fine, or after
 // a game's last round is back at $0.
 spec fn is_settled_once(drivers: [Driver], report: Report, before: Game, after: Game) -> Bool {
+  opaque
   accounts = report.settlement.accounts
   is_game_over = before.round == rounds_per_game
   after.round == (if is_game_over { 1 } else { before.round + 1 })

@@ -13,10 +13,10 @@ spec fn look_alike(viewer: Str, one: Game, other: Game) -> Bool {
 
 pub fn a_tick_keeps_secrets(viewer: Str, edit one: Game, edit other: Game) -> ProofOnly<Bool>
     fails nothing {
-  proved require is_in_play(one) and is_in_play(other) and look_alike(viewer, one, other)
+  proved require look_alike(viewer, one, other)
+  proved require one.seconds_left != 1
   claim result
 
-  if one.seconds_left == 1 { return proof_only(true) }
   (told, also_told) = (one.tick(), other.tick())
   proof_only(told == also_told and look_alike(viewer, one, other))
 }
@@ -27,14 +27,15 @@ pub fn leaving_keeps_secrets(
   edit one: Game,
   edit other: Game,
 ) -> ProofOnly<Bool> fails nothing {
-  proved require is_in_play(one) and is_in_play(other) and look_alike(viewer, one, other)
+  proved require look_alike(viewer, one, other)
+  proved require every seat, driver in one.drivers {
+    driver.name != name or not are_ready(one.drivers.without(seat))
+  }
+
   claim result
 
   (told, also_told) = (one.leave(name), other.leave(name))
-  proof_only(
-    one.round == other.round
-      and (one.round != old one.round or (told == also_told and look_alike(viewer, one, other)))
-  )
+  proof_only(told == also_told and look_alike(viewer, one, other))
 }
 
 type Admission = admitted(Output) | refused(JoinRefusal)
@@ -49,7 +50,7 @@ pub fn joining_keeps_secrets(
   edit one: Game,
   edit other: Game,
 ) -> ProofOnly<Bool> fails nothing {
-  proved require is_in_play(one) and is_in_play(other) and look_alike(viewer, one, other)
+  proved require look_alike(viewer, one, other)
   claim result
 
   (told, also_told) = (admission(edit one, name), admission(edit other, name))
@@ -64,7 +65,7 @@ pub fn a_rival_plans_unseen(
   edit one: Game,
   other: Game,
 ) -> ProofOnly<Bool> fails nothing {
-  proved require is_in_play(one) and is_in_play(other) and look_alike(viewer, one, other)
+  proved require look_alike(viewer, one, other)
   proved require rival != viewer and rival != house.name and action is :park(_) | :undo | :show(_)
   claim result
 
@@ -78,7 +79,7 @@ pub fn looking_keeps_secrets(
   edit one: Game,
   edit other: Game,
 ) -> ProofOnly<Bool> fails nothing {
-  proved require is_in_play(one) and is_in_play(other) and look_alike(viewer, one, other)
+  proved require look_alike(viewer, one, other)
   claim result
 
   (told, also_told) = (one.act(viewer, :show(view)), other.act(viewer, :show(view)))
@@ -91,7 +92,7 @@ pub fn parking_keeps_secrets(
   edit one: Game,
   edit other: Game,
 ) -> ProofOnly<Bool> fails nothing {
-  proved require is_in_play(one) and is_in_play(other) and look_alike(viewer, one, other)
+  proved require look_alike(viewer, one, other)
   claim result
 
   (told, also_told) = (one.act(viewer, :park(request)), other.act(viewer, :park(request)))
@@ -100,7 +101,7 @@ pub fn parking_keeps_secrets(
 
 pub fn undoing_keeps_secrets(viewer: Str, edit one: Game, edit other: Game) -> ProofOnly<Bool>
     fails nothing {
-  proved require is_in_play(one) and is_in_play(other) and look_alike(viewer, one, other)
+  proved require look_alike(viewer, one, other)
   claim result
 
   (told, also_told) = (one.act(viewer, :undo), other.act(viewer, :undo))
@@ -114,7 +115,7 @@ pub fn talking_keeps_secrets(
   edit one: Game,
   edit other: Game,
 ) -> ProofOnly<Bool> fails nothing {
-  proved require is_in_play(one) and is_in_play(other) and look_alike(viewer, one, other)
+  proved require look_alike(viewer, one, other)
   claim result
 
   (told, also_told) = (one.act(name, :say(speech)), other.act(name, :say(speech)))
@@ -128,13 +129,11 @@ pub fn being_done_keeps_secrets(
   edit one: Game,
   edit other: Game,
 ) -> ProofOnly<Bool> fails nothing {
-  proved require is_in_play(one) and is_in_play(other) and look_alike(viewer, one, other)
+  proved require look_alike(viewer, one, other)
   proved require one.plan_of(name).stops.is_empty() == other.plan_of(name).stops.is_empty()
+  proved require have_own_names(one.drivers) and not is_last_to_finish(one, name)
   claim result
 
   (told, also_told) = (one.act(name, :done), other.act(name, :done))
-  proof_only(
-    one.round == other.round
-      and (one.round != old one.round or (told == also_told and look_alike(viewer, one, other)))
-  )
+  proof_only(told == also_told and look_alike(viewer, one, other))
 }
