@@ -140,7 +140,6 @@ pub fn settle(today: Day, plans: [Plan]) -> Settlement {
     others.remove(van)
     proof bay_van_obstructs_nothing(plans, van)
     minutes_without = passenger_minutes(today, others)
-    prove others == plans.without(van)
     prove if keeps_off_rails(planned) { minutes_without == minutes } by {
       same_obstructions_same_minutes(today, plans, others)
     }

@@ -90,14 +90,6 @@ proof fn report_goes_by_names(one: Game, ones: [Driver], other: Game, others: [D
   } {
     if report_for(one, ones) returns report { identical(report, report_for(other, others)) }
   }
-
-  if every seat, driver in ones {
-    driver.name == others[seat].name and one.plans.get(driver.name) == other.plans.get(driver.name)
-  } {
-    prove ones.map(driver => one.plans.get(driver.name) else Plan())
-      == others.map(driver => other.plans.get(driver.name) else Plan())
-    prove ones.map(driver => driver.name) == others.map(driver => driver.name)
-  }
 }
 
 // The round of these drivers' plans has been run, and the next one has begun with nobody done and

@@ -28,7 +28,6 @@ fn end_of_line(run: Run, tram: Int) -> Int {
   require 0 <= tram < run.trams.size
   claim result == minute_at(run, tram, terminus(run.trams[tram].line))
 
-  proof arrival_is_minute_at(run, tram, run.trams[tram].line.route().size - 1)
   run.arrival(tram, run.trams[tram].line.route().size - 1)
 }
 

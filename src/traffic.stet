@@ -51,7 +51,6 @@ pub fn run(trams: [Tram], obstructions: [Obstruction]) -> Run {
   }
 
   var now = trams.map(tram => tram.step_due(0))
-  proof distance_is_bounded(trams, now)
   var steps: List<List<Int>> = [now]
   while not have_all_left(trams, now) {
     invariant steps.size >= 1 and now == steps[steps.size - 1] and now.size == trams.size

@@ -20,6 +20,7 @@ spec fn rank(line: Line, step: Int) -> Int {
   }
 }
 
+// If the prover refuses this, the map has changed, and `rank` has to follow it.
 proof fn ranks_agree(a: Tram, a_step: Int, b: Tram, b_step: Int) {
   claim if collide(a, a_step, b, b_step) { rank(a.line, a_step) == rank(b.line, b_step) }
 }
@@ -38,14 +39,6 @@ spec fn distance_left(trams: [Tram], steps: [Int]) -> Int {
 
 // This is far more than any tram has to go. It only serves to rule out an overflow.
 pub const max_distance = 2000
-
-proof fn distance_is_bounded(trams: [Tram], steps: [Int]) {
-  require are_on_time(trams, steps, 0)
-  claim distance_left(trams, steps) <= max_distance * trams.size
-
-  last = trams.size - 1
-  if last >= 0 { distance_is_bounded(trams[..last], steps[..last]) }
-}
 
 proof fn moving_shortens(trams: [Tram], before: [Int], after: [Int]) {
   require before.size == trams.size and after.size == trams.size
@@ -101,7 +94,8 @@ proof fn queues_never_lock(
 
   moving_shortens(trams, before, after)
   front = foremost(trams, before, trams.size)
-  prove front >= 0
+
+  // A tram on the spot ahead would have a higher rank, and be short of its goal too.
   prove every other in 0..trams.size {
     not collide(trams[front], before[front] + 1, trams[other], before[other])
   } by {
