@@ -44,7 +44,7 @@ pub fn obstructions_of(plans: [Plan]) -> List<Obstruction> {
 pub fn run_with(plans: [Plan]) -> Run {
   // It runs the whole timetable, from 8:00 until every tram is through the town.
   claim result.trams == timetable.trams and result.steps.size >= 1
-  claim result.steps.size <= 100_000
+  claim result.steps.size <= 100_000  // This loose bound is only to rule out an overflow.
   claim traffic.are_on_time(timetable.trams, result.steps[0], 0)
   claim traffic.are_through(timetable.trams, result.steps[result.steps.size - 1])
 

@@ -55,7 +55,7 @@ spec fn people_in(parties: [Party], tram: Int, connection: Connection?) -> Int {
 // then.
 pub fn Day.parties(self) -> List<Party> {
   claim every party in result { passengers.can_ride(timetable.trams, party) }
-  claim result.size <= 5 * timetable.trams.size
+  claim result.size <= 5 * timetable.trams.size  // Its riders, and the four connections at most.
 
   // Every tram has all of its passengers, and none is counted twice.
   claim every index, tram in timetable.trams {

@@ -150,6 +150,11 @@ fn Lobby.tell(edit self, edit tx: Tx, player: Player, text: Str) {
   claim if text.is_empty() { identical(self, old self) }
   claim keeps_other_outboxes(player, old self, self) and identical(@games, old @games)
 
+  // The text goes whole on the end of their outbox, unless that's the end of their connection.
+  claim if (old @outboxes).get(player) is some(was) {
+    @outboxes.get(player) is some(now) and (now.is_last or now.text == was.text + text)
+  }
+
   if text.is_empty() { return }
   edit outbox = @outboxes.at_to_edit(player)
   if outbox.is_last { return }
