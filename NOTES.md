@@ -5,6 +5,9 @@
   away and the trams are just as late, so nobody pays for the jam. It is built that way, since the
   spec wants players to hide behind one another. A round's fines can add up to less, or more, than
   its delay.
+- **May `done` show that a driver has a stop?** It's refused for an empty plan, so that a late `done`
+  can't throw away the next round. So a rival who sees it learns that there was a stop, though not
+  where or when, and it can still be undone. Strictly, that's an exception to rule 5. It's kept.
 
 ## Rules that must always hold
 1. My fine is exactly the passenger minutes that the round took with my van, less those it takes

@@ -37,27 +37,66 @@ There are no passwords and no encryption, and nothing is saved.
 
 ## What's proved
 
-For every round that runs to its end, whatever the plans:
+The proofs take the map and the timetable as given, and don't cover running out of memory.
 
-- A fine is the round's passenger minutes less those of the same round without that van, or $0 if
-  that's negative. A driver who keeps off the rails is never fined. Settling a round moves each
-  driver's total by their own earnings less their own fine.
-- Trams on a line never overtake, two trams are never in one place, and a tram never drives into a
-  van on the rails or jumps over it.
+**Trams,** whatever the plans:
+
+- A run begins where the timetable does at 8:00, and ends with every tram through the town.
+- Trams on a line never overtake, and two trams are never in one place.
+- Each minute a tram goes one place, unless some plan has a van on the rails there just then, that
+  place had a tram a minute ago, or a tram that's listed earlier takes it. Then it waits.
 - With no vans on the rails, every tram is where the timetable says at every minute.
+
+**Fines**
+
+- A round's passenger minutes count everyone on the day's trams once, from when their tram was due
+  in town to the end of their journey. Those who change take the first tram that comes, or walk.
+- A fine is those minutes less the same round's without that van, or $0 if that's negative. A driver
+  who keeps off the rails is never fined.
+- Working out the earnings and fines always ends, and never panics.
+
+**Vans**
+
+- A stop that the van can make is added just as it was asked for. Any other is refused, and changes
+  nothing. Until the round is run, only a player's own stops and `undo` change their plan.
 - A van is never at two stops at once, never calls twice at a place, and at a stop is never paid for
   more parcels than the shop ordered.
-- The game's answer to adding, undoing or looking at stops has no announcement for the room, and
-  changes nothing in the game but that driver's plan.
+
+**Rounds and totals**
+
+- The last `done`, the leaving of the last rival who wasn't done, or the end of the countdown
+  settles the round once. Each total moves by that driver's own earnings less their own fine, and
+  after the fifth round goes back to $0. Nothing else moves a total.
+- That event's announcement has the report of those plans. The cells of its table of earnings and
+  fines, and of the table of totals, hold each driver's own name and figures.
+- While one player is done and another isn't, a countdown is running. Each tick takes a second off
+  it, and nothing puts time back.
+
+**Secrecy** (src/game_secrecy.stet and src/lobby.stet)
+
+- Until the round is run, nothing that the game tells a player depends on a rival's plan. That covers
+  their own commands and refusals, anyone's joining, leaving, talk and `done`, and the countdown.
+  There are two exceptions: `done` shows that its driver has a stop at that moment, and Old Reg's
+  plan is no secret. The proof says nothing of how long a reply takes.
+- Planning puts nothing in anyone else's outbox. A reply goes only to the outbox of the player who
+  asked, and an announcement only to their room. A connection acts as the player whom it joined as,
+  and takes only that player's outbox. A name that's in use in a room is refused.
+
+The claims about rounds, secrecy and changes to a plan are about commands that don't panic. A panic
+would leave the game as it was.
 
 ## What's only tested
 
-- Counting passenger minutes, and exactly how long trams are held. Both are compared with a separate
-  minute-by-minute model (src/model.tests).
-- That every round ends, since the map has no circle of track in which queues could lock.
-- The rest of secrecy: that nothing a rival is shown depends on your plan, and that each reply goes
-  to the right connection.
-- Driving and walking times, that a possible stop is accepted, the commands, the reports' text, the
-  countdown, players who act at once or hang up, and the limits on floods.
+- That the timetable lists trams in the order they're due, which decides who gets a junction, and
+  how many parcels a stop delivers. A separate minute-by-minute model (src/model.tests) checks both,
+  and the fines, with up to eight vans and stops of any length and start.
+- The rest of the report: its stops, delays and remarks, the winner, and laying out its tables.
+  src/whole_game.tests reads full rooms' reports back and compares them with the model. The counts of
+  missed connections and blocked junctions only have examples.
+- That writing the report, drawing the next day and planning Old Reg's round don't panic.
+- That everyone in a room gets each announcement, that an outbox reaches its socket, that the
+  countdown ticks once a second, and that hanging up counts as leaving.
+- The commands, the forecast, the replay, players who act at once or stop reading, and the limits on
+  floods.
 
 test/run.stet plays whole games in 20 full rooms against the built server.
