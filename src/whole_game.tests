@@ -1,5 +1,4 @@
 // Plays whole games, and compares what the room is told with the model, a word at a time.
-import arrays
 import random
 import ./day { Day }
 import ./game { Game }
@@ -160,8 +159,11 @@ test "totals add up over five rounds, the richest wins, and the next game starts
   var rng = random.new(7), rounds = List<Round>()
   shift = each(0..3)
   for round in 0..6 {
-    requests =
-      arrays.map([0; game.max_drivers], _ => arrays.map([0; 3], _ => any_request(edit rng)))
+    var requests = [[bay(:zoo, 1); 3]; game.max_drivers]
+    for edit stops in requests {
+      for edit request in stops { request = any_request(edit rng) }
+    }
+
     rounds.push((Ending.all[(round + shift) % 3], requests))
   }
 
