@@ -146,6 +146,14 @@ pub fn Game.leave(edit self, name: Str) -> Output {
   @plans.swap_remove(name)
   proof report_goes_by_names(self, @drivers, old self, @drivers)
   var announcement = "{name} leaves.\n"
+
+  // This keeps the proof quick.
+  prove if is_in_play(before) {
+    are_well_seated(@drivers)
+      and keeps_totals(before.drivers, @drivers)
+      and keeps_plans(before, self)
+  }
+
   if @is_everyone_done() {
     announcement.add(@run_round())
   } else if @is_counting_down() and not @drivers.any(driver => driver.is_done) {
@@ -295,6 +303,8 @@ fn Game.finish_planning(edit self, seat: Int) -> Output {
 }
 
 fn Game.is_everyone_done(self) -> Bool {
+  claim result == are_ready(@drivers)
+
   not @players().is_empty() and @drivers.all(driver => driver.is_done)
 }
 

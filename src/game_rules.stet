@@ -96,7 +96,6 @@ proof fn report_goes_by_names(one: Game, ones: [Driver], other: Game, others: [D
 // nothing planned. Each total has moved by that driver's own earnings less their own fine, or after
 // a game's last round is back at $0.
 spec fn is_settled_once(drivers: [Driver], report: Report, before: Game, after: Game) -> Bool {
-  opaque
   accounts = report.settlement.accounts
   is_game_over = before.round == rounds_per_game
   after.round == (if is_game_over { 1 } else { before.round + 1 })
