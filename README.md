@@ -59,8 +59,8 @@ The proofs take the map and the timetable as given, and don't cover running out 
 
 - A stop that the van can make is added just as it was asked for. Any other is refused, and changes
   nothing. Until the round is run, only a player's own stops and `undo` change their plan.
-- A van is never at two stops at once, never calls twice at a place, and at a stop is never paid for
-  more parcels than the shop ordered.
+- A van is never at two stops at once, and never calls twice at a place. A stop is paid for the
+  parcels that it has time to deliver, and never for more than the shop ordered.
 
 **Rounds and totals**
 
@@ -87,9 +87,10 @@ would leave the game as it was.
 
 ## What's only tested
 
-- That the timetable lists trams in the order they're due, which decides who gets a junction, and
-  how many parcels a stop delivers. A separate minute-by-minute model (src/model.tests) checks both,
-  and the fines, with up to eight vans and stops of any length and start.
+- That the timetable lists trams in the order they're due, which decides who gets a junction. A
+  separate minute-by-minute model (src/model.tests) checks that, and the fines, with up to eight
+  vans and stops of any length and start.
+- Finding a stop's order, and adding up a plan's pay.
 - The rest of the report: its stops, delays and remarks, the winner, and laying out its tables.
   src/whole_game.tests reads full rooms' reports back and compares them with the model. The counts of
   missed connections and blocked junctions only have examples.

@@ -106,6 +106,14 @@ pub fn Day.delivery(self, stop: Stop) -> Delivery {
     none => result.parcels == 0 and result.pay == 0
   }
 
+  // It delivers every parcel that there's time for after unloading, and no other.
+  claim if @order_at(stop.place) is some(order) {
+    walk = if stop.parking == :rails { 1 } else { Int(order.bay_minutes) }
+    every parcel in 1..=Int(order.parcels) {
+      (parcel <= result.parcels) == (stop.start + unloading_minutes + parcel * walk <= stop.end)
+    }
+  }
+
   order = @order_at(stop.place) else return Delivery { parcels: 0, pay: 0 }
   walking_minutes = max(stop.end - stop.start - unloading_minutes, 0)
   parcels = min(walking_minutes / order.minutes_per_parcel(stop.parking), Int(order.parcels))
