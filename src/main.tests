@@ -191,6 +191,48 @@ test "a rival who stops reading doesn't hold up the round, and is dropped" with 
   })
 }
 
+// Reads until there's nothing more, or the server hangs up.
+fn catch_up(connection: Str) -> Text {
+  var told = ""
+  loop {
+    reply = write_bytes(connection, "", 1s)
+    told.add(reply.bytes().utf8_lossy())
+    if reply.bytes().is_empty() or reply.is_closed() { return told }
+  }
+}
+
+// The longest line that a player may send.
+const long_speech = "say {"x".repeat(508)}\n"
+
+test "rivals who all talk at once can't throw out a player who is being slowed" with scenarios {
+  with_server(() => {
+    rivals = ["b", "c", "d", "e", "f", "g", "h"]
+    join_all(["ann"])
+    join_all(rivals)
+    _ = send("ann", "rails deli 7\nundo\n".repeat(25))
+    _ = tasks.map(rivals, name => send(name, long_speech.repeat(25)))
+    expect catch_up("ann").count("You fell too far behind") == 0
+    expect send("ann", "who\n").ends_with("Waiting for ann, b, c, d, e, f, g, h.\n")
+  })
+}
+
+test "a stranger's talk can't cost a player on a slow link their seat or a report" with scenarios {
+  scenarios.run(main, settings: ["--listen", "127.0.0.1:8090", "--countdown", "20"], () => {
+    join_all(["ann", "bob"])
+    _ = send("ann", "bay deli 5\ndone\n")
+    for _ in 0..15 {
+      _ = send("pest", "join pest\n{long_speech.repeat(25)}")
+      close("pest")
+      _ = receive("bob")
+    }
+
+    wait(20s)
+    told = catch_up("ann")
+    expect told.count("You fell too far behind") == 0 and told.count("=== Report of round 1") == 1
+    expect send("ann", "who\n").ends_with("Waiting for ann, bob.\n")
+  })
+}
+
 test "a ninth player is turned away, and can join another room" with scenarios {
   with_server(() => {
     join_all(["a", "b", "c", "d", "e", "f", "g", "h"])
