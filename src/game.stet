@@ -32,7 +32,7 @@ pub type Game {
   countdown: Countdown,
   rng: Rng,
   today: Day,
-  round: Int = 1,
+  pub readonly round: Int = 1,
   drivers: List<Driver> = [],
   plans: Map<Text, Plan> = Map(),  // These are secret. A driver who hasn't begun one has none here.
   seconds_left: Int? = none,

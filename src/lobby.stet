@@ -54,9 +54,27 @@ spec fn keeps_other_rooms(room: Str, before: Lobby, after: Lobby) -> Bool {
   }
 }
 
+spec fn has_run_round(room: Str, before: Lobby, after: Lobby) -> Bool {
+  before.games.get(room) is some(was)
+    and after.games.get(room) is some(now)
+    and now.round != was.round
+}
+
+// Nobody else is disconnected, or left with under half of their outbox for replies and reports.
+spec fn crowds_out_nobody(player: Player, before: Lobby, after: Lobby) -> Bool {
+  every other: Player {
+    if other != player and before.outboxes.get(other) is some(was) {
+      after.outboxes.get(other) is some(now)
+        and now.is_last == was.is_last
+        and now.text.size <= max(was.text.size, max_outbox_size / 2)
+    }
+  }
+}
+
 // A room lasts while it has players, so there are never more rooms than connections.
 pub fn Lobby.join(edit self, edit tx: Tx, player: Player, seed: u64) {
   claim keeps_other_rooms(player.room, old self, self)
+  claim crowds_out_nobody(player, old self, self)
   claim before Game.join(_, name) { name == player.name }
   claim before Lobby.tell(_, _, to, text) {
     last Game.join returned output and is_meant_for(to, text, player, output)
@@ -70,6 +88,7 @@ pub fn Lobby.join(edit self, edit tx: Tx, player: Player, seed: u64) {
 
 pub fn Lobby.leave(edit self, edit tx: Tx, player: Player) {
   claim keeps_other_rooms(player.room, old self, self)
+  claim has_run_round(player.room, old self, self) or crowds_out_nobody(player, old self, self)
   claim before Game.leave(_, name) { name == player.name }
   claim before Lobby.tell(_, _, to, text) {
     last Game.leave returned output and to.room == player.room and text == output.announcement
@@ -85,6 +104,7 @@ pub fn Lobby.act(edit self, edit tx: Tx, player: Player, action: Action) {
   // Nobody else is sent anything when a player plans.
   claim if action is :park(_) | :undo | :show(_) { keeps_other_outboxes(player, old self, self) }
   claim keeps_other_rooms(player.room, old self, self)
+  claim has_run_round(player.room, old self, self) or crowds_out_nobody(player, old self, self)
   claim before Game.act(game, name, asked) {
     name == player.name and asked == action and identical(game, (old @games).at(player.room))
   }
