@@ -18,6 +18,7 @@
 5. No rival learns anything of my plan until the round has been run.
 6. My van is never in two places at once, and nobody is paid twice for a parcel.
 7. No rival can stall my game by going quiet or hanging up.
+8. No rival can get me disconnected, or make me miss a report, by talking or by coming and going.
 
 ## Other rules
 Vans
@@ -51,4 +52,7 @@ Connections
 - Before joining, a line that isn't a command closes the connection, as does five minutes' silence.
   After joining, a mistake gets advice, and 30 minutes' silence is allowed.
 - A line is at most 512 bytes. After a burst of 30, commands are slowed to five a second. An address
-  may try to join a room 30 times a minute. A player who falls 64 KB behind is dropped.
+  may try to join a room 30 times a minute.
+- A player who is 32 KB behind misses talk, and news of who has joined, left or is done, and is told
+  so. Replies, reports and the countdown's last call are never skipped. A player who falls 64 KB
+  behind with those is dropped, as is one whose connection takes nothing for a minute.

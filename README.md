@@ -82,8 +82,13 @@ The proofs take the map and the timetable as given, and don't cover running out 
   asked, and an announcement only to their room. A connection acts as the player whom it joined as,
   and takes only that player's outbox. A name that's in use in a room is refused.
 
-The claims about rounds, secrecy and changes to a plan are about commands that don't panic. A panic
-would leave the game as it was.
+**Floods**
+
+- Unless it runs the round, nothing that a player does can disconnect anyone else, or take up the
+  half of their outbox that's kept for replies and reports.
+
+The claims about rounds, secrecy, floods and changes to a plan are about commands that don't panic.
+A panic would leave the game as it was.
 
 ## What's only tested
 
@@ -95,9 +100,9 @@ would leave the game as it was.
   src/whole_game.tests reads full rooms' reports back and compares them with the model. The counts of
   missed connections and blocked junctions only have examples.
 - That writing the report, drawing the next day and planning Old Reg's round don't panic.
-- That everyone in a room gets each announcement, that an outbox reaches its socket, that the
-  countdown ticks once a second, and that hanging up counts as leaving.
-- The commands, the forecast, the replay, players who act at once or stop reading, and the limits on
-  floods.
+- That everyone in a room gets each report, and the talk if they keep up, that an outbox reaches its
+  socket, that the countdown ticks once a second, and that hanging up counts as leaving.
+- The commands, the forecast, the replay, players who act at once or stop reading, and the pace of
+  commands and joins.
 
 test/run.stet plays whole games in 20 full rooms against the built server.

@@ -20,7 +20,7 @@ const last_call_seconds = 20
 data Driver { name: Text, is_done: Bool = false, total: Int = 0 }
 
 // The reply goes to the driver who acted, and then the announcement to everyone in the room.
-pub data Output { reply: Text = "", announcement: Text = "" }
+pub data Output { reply: Text = "", announcement: Text = "", has_report: Bool = false }
 
 pub type JoinRefusal = name_taken | room_full
 
@@ -114,6 +114,7 @@ pub fn Game.join(edit self, name: Str) -> Output {
   claim fails == (is_taken or old @drivers.size >= max_drivers)
   claim if succeeds { @drivers.has(Driver { name }) } else { identical(self, old self) }
   claim every driver in old @drivers { driver.name == house.name or @drivers.has(driver) }
+  claim if succeeds { not result.has_report }
 
   if name == house.name or @drivers.any(driver => driver.name == name) {
     fail JoinRefusal.name_taken
@@ -130,6 +131,8 @@ pub fn Game.join(edit self, name: Str) -> Output {
 }
 
 pub fn Game.leave(edit self, name: Str) -> Output {
+  claim result.has_report == (@round != old @round)
+
   // If all who stay are done, their round is settled. Otherwise no total moves.
   spec before = old self
   spec others = before.drivers.without(before.seat_of(name))
@@ -154,14 +157,15 @@ pub fn Game.leave(edit self, name: Str) -> Output {
       and keeps_plans(before, self)
   }
 
-  if @is_everyone_done() {
+  has_report = @is_everyone_done()
+  if has_report {
     announcement.add(@run_round())
   } else if @is_counting_down() and not @drivers.any(driver => driver.is_done) {
     @seconds_left = none
     announcement.add("The countdown is off.\n")
   }
 
-  Output { announcement }
+  Output { announcement, has_report }
 }
 
 spec fn differs_only_in_plan_of(name: Str, before: Game, after: Game) -> Bool {
@@ -171,6 +175,8 @@ spec fn differs_only_in_plan_of(name: Str, before: Game, after: Game) -> Bool {
 }
 
 pub fn Game.act(edit self, name: Str, action: Action) -> Output {
+  claim result.has_report == (@round != old @round)
+
   // Planning tells the room nothing, and changes nothing but the driver's own plan.
   claim if action is :park(_) | :undo | :show(_) {
     result.announcement == "" and differs_only_in_plan_of(name, old self, self)
@@ -274,6 +280,7 @@ fn Game.waiting_for(self) -> Text {
 fn Game.finish_planning(edit self, seat: Int) -> Output {
   require 0 <= seat < @drivers.size
   spec was = old self
+  claim result.has_report == (@round != was.round)
   claim if is_in_play(was) {
     is_in_play(self)
       and if is_last_to_finish(was, was.drivers[seat].name) {
@@ -297,7 +304,10 @@ fn Game.finish_planning(edit self, seat: Int) -> Output {
   @drivers[seat].is_done = true
   proof report_goes_by_names(self, @drivers, was, was.drivers)
   news = "{@drivers[seat].name} is done."
-  if @is_everyone_done() { return Output { announcement: "{news}\n{@run_round()}" } }
+  if @is_everyone_done() {
+    return Output { announcement: "{news}\n{@run_round()}", has_report: true }
+  }
+
   if not @is_counting_down() { @seconds_left = @countdown }
   Output { announcement: "{news} {@waiting_for()}" }
 }
@@ -322,7 +332,7 @@ fn Game.run_round(edit self) -> Text {
   // The totals that are shown, and those that decide the game, include this round.
   claim before Game.standings(game) { are_paid(old @drivers, report, game.drivers) }
   claim before Game.verdict(game) { are_paid(old @drivers, report, game.drivers) }
-  claim @seconds_left is none and @countdown == old @countdown
+  claim @round != old @round and @seconds_left is none and @countdown == old @countdown
 
   finished = @settle()
   @last_plans = finished.plans

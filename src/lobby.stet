@@ -6,6 +6,10 @@ import ./command { Action }
 import ./game { Countdown, Game, Output }
 
 pub const max_outbox_size = 64 << 10  // A player who falls further behind is disconnected.
+
+// Chatter is any announcement that rivals can repeat at will: talk, joining, leaving and `done`. It
+// may only fill this much of an outbox, so that they can't get a player disconnected.
+const max_chatter_size = 32 << 10
 const output_added = tasks.Notify.new()
 
 pub data Player { room: Text, name: Text }
@@ -14,7 +18,7 @@ pub data Player { room: Text, name: Text }
 pub fn Player.notify(self) -> tasks.Notify { output_added.derive_from_text("{@room} {@name}") }
 
 // What a player has yet to be sent. If `is_last` is set, their connection ends after that.
-pub data Outbox { text: Text = "", is_last: Bool = false }
+pub data Outbox { text: Text = "", has_missed_chatter: Bool = false, is_last: Bool = false }
 
 pub shared port Shared = SharedState<Lobby>
 
@@ -60,15 +64,15 @@ spec fn has_run_round(room: Str, before: Lobby, after: Lobby) -> Bool {
     and now.round != was.round
 }
 
-// Nobody else is disconnected, or left with under half of their outbox for replies and reports.
+// They're still connected, and have lost none of the space that's kept for replies and reports.
+spec fn is_no_more_crowded(player: Player, before: Lobby, after: Lobby) -> Bool {
+  was = before.outboxes.get(player) else return true
+  now = after.outboxes.get(player) else return false
+  now.is_last == was.is_last and now.text.size <= max(was.text.size, max_outbox_size / 2)
+}
+
 spec fn crowds_out_nobody(player: Player, before: Lobby, after: Lobby) -> Bool {
-  every other: Player {
-    if other != player and before.outboxes.get(other) is some(was) {
-      after.outboxes.get(other) is some(now)
-        and now.is_last == was.is_last
-        and now.text.size <= max(was.text.size, max_outbox_size / 2)
-    }
-  }
+  every other: Player { other == player or is_no_more_crowded(other, before, after) }
 }
 
 // A room lasts while it has players, so there are never more rooms than connections.
@@ -96,8 +100,11 @@ pub fn Lobby.leave(edit self, edit tx: Tx, player: Player) {
 
   output = @games.at_to_edit(player.room).leave(player.name)
   @outboxes.remove(player)
-  @announce(edit tx, player.room, output.announcement)
-  if @games.at(player.room).players().is_empty() { @games.remove(player.room) }
+  if @games.at(player.room).players().is_empty() {
+    @games.remove(player.room)
+  } else {
+    @tell_room(edit tx, player.room, output)
+  }
 }
 
 pub fn Lobby.act(edit self, edit tx: Tx, player: Player, action: Action) {
@@ -156,7 +163,17 @@ pub fn Lobby.take_output(edit self, player: Player) -> Outbox {
 
 fn Lobby.deliver(edit self, edit tx: Tx, player: Player, output: Output) {
   @tell(edit tx, player, output.reply)
-  @announce(edit tx, player.room, output.announcement)
+  @tell_room(edit tx, player.room, output)
+}
+
+fn Lobby.tell_room(edit self, edit tx: Tx, room: Str, output: Output) {
+  claim if output.has_report { Lobby.offer never called }
+
+  if output.has_report {
+    @announce(edit tx, room, output.announcement)
+  } else {
+    @chatter(edit tx, room, output.announcement)
+  }
 }
 
 fn Lobby.announce(edit self, edit tx: Tx, room: Str, text: Str) {
@@ -166,13 +183,48 @@ fn Lobby.announce(edit self, edit tx: Tx, room: Str, text: Str) {
   for name in @games.at(room).players() { @tell(edit tx, Player { room, name }, text) }
 }
 
+fn Lobby.chatter(edit self, edit tx: Tx, room: Str, text: Str) {
+  claim keeps_other_rooms(room, old self, self) and identical(@games, old @games)
+  claim if text.is_empty() { identical(self, old self) }
+  claim every player: Player { is_no_more_crowded(player, old self, self) }
+
+  if text.is_empty() { return }
+  for name in @games.at(room).players() { @offer(edit tx, Player { room, name }, text) }
+}
+
+fn Lobby.offer(edit self, edit tx: Tx, player: Player, text: Str) {
+  claim keeps_other_outboxes(player, old self, self) and identical(@games, old @games)
+  claim is_no_more_crowded(player, old self, self)
+
+  // Only a player who is half an outbox behind misses it, and then that's noted.
+  claim if (old @outboxes).get(player) is some(was) and not was.is_last {
+    @outboxes.get(player) is some(now)
+      and if was.text.size + text.size <= max_outbox_size / 2 {
+        now.text == was.text + text
+      } else {
+        now.has_missed_chatter
+      }
+  }
+
+  if @outboxes.at(player).text.size + text.size <= max_chatter_size {
+    @tell(edit tx, player, text)
+  } else {
+    @outboxes.at_to_edit(player).has_missed_chatter = true
+  }
+}
+
 fn Lobby.tell(edit self, edit tx: Tx, player: Player, text: Str) {
   claim if text.is_empty() { identical(self, old self) }
   claim keeps_other_outboxes(player, old self, self) and identical(@games, old @games)
 
-  // The text goes whole on the end of their outbox, unless that's the end of their connection.
+  // The text goes whole on the end of their outbox, unless they're too far behind for it to fit.
   claim if (old @outboxes).get(player) is some(was) {
-    @outboxes.get(player) is some(now) and (now.is_last or now.text == was.text + text)
+    @outboxes.get(player) is some(now)
+      and if was.is_last or was.text.size + text.size > max_outbox_size {
+        now.is_last or text.is_empty()
+      } else {
+        not now.is_last and now.text == was.text + text
+      }
   }
 
   if text.is_empty() { return }

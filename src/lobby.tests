@@ -1,3 +1,5 @@
+import ./helpers { bay }
+
 const ann = Player { room: "depot", name: "ann" }
 const bob = Player { room: "depot", name: "bob" }
 
@@ -16,4 +18,22 @@ test "an outbox that nobody empties stops growing, and ends its connection" {
   for _ in 0..200 { lobby.announce(edit tx, "depot", "x".repeat(1000)) }
   outbox = lobby.take_output(ann)
   expect outbox.is_last and outbox.text.size < max_outbox_size + 100
+}
+
+test "a player who is swamped by chatter still gets the report, and hears again once caught up" {
+  var lobby = Lobby { countdown: 60 }, tx = Tx.for_test()
+  for player in [ann, bob] {
+    lobby.join(edit tx, player, 1)
+    lobby.act(edit tx, player, :park(bay(:zoo, 1)))
+  }
+
+  lobby.act(edit tx, ann, :done)
+  for _ in 0..10_000 { lobby.act(edit tx, bob, :say("beep")) }
+  if each(true, false) { lobby.act(edit tx, bob, :done) } else { lobby.leave(edit tx, bob) }
+  swamped = lobby.take_output(ann)
+  expect swamped.has_missed_chatter and not swamped.is_last
+  expect swamped.text.count("=== Report of round 1") == 1
+
+  lobby.act(edit tx, ann, :say("Phew."))
+  expect lobby.take_output(ann) == Outbox { text: "<ann> Phew.\n" }
 }

@@ -229,6 +229,7 @@ test "a stranger's talk can't cost a player on a slow link their seat or a repor
     wait(20s)
     told = catch_up("ann")
     expect told.count("You fell too far behind") == 0 and told.count("=== Report of round 1") == 1
+    expect told.ends_with("The room was too noisy, and you missed some of it. Try `who`.\n")
     expect send("ann", "who\n").ends_with("Waiting for ann, bob.\n")
   })
 }

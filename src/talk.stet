@@ -12,7 +12,7 @@ import ./lobby { Player, Shared }
 const max_line_size = 512
 const player_idle_timeout = 30m
 
-// A faster player is slowed, so that they can't flood a rival's outbox or keep the server busy.
+// A faster player is slowed, so that they can't flood a room or keep the server busy.
 const command_pace = BucketLimit { n: 5, per: 1s, burst: 30 }
 
 // Coming and going is another way to flood a room. This is for each address in each room.
@@ -104,6 +104,9 @@ fn play(edit connection: listener.Connection, player: Player) {
     outbox = shared_state.change(Shared, (state, _) => state.take_output(player))
     connection.send(outbox.text)
     if outbox.is_last { return }
+    if outbox.has_missed_chatter {
+      connection.send("The room was too noisy, and you missed some of it. Try `who`.\n")
+    }
 
     given = next_command(edit connection, player) else continue
     wait_for_turn(edit connection, edit allowance)
