@@ -101,6 +101,19 @@ test "the room hears what's said, and a flood is slowed" with scenarios {
   })
 }
 
+test "a visitor who asks for the rules over and over is slowed" with scenarios {
+  with_server(() => {
+    expect 30 <= send("pest", "rules\n".repeat(60)).count("HINT") < 35
+  })
+}
+
+test "a flood of mistakes is slowed" with scenarios {
+  with_server(() => {
+    join_all(["pest"])
+    expect 30 <= send("pest", "honk\n".repeat(100)).count("That isn't a command") < 35
+  })
+}
+
 test "coming and going can't flood a room" with scenarios {
   with_server(() => {
     join_all(["ann"])
