@@ -114,6 +114,37 @@ test "a flood of mistakes is slowed" with scenarios {
   })
 }
 
+// After the burst, the other 71 lines take 14 seconds.
+fn expect_paced(connection: Str, line: Str) {
+  start = checkpoint().at
+  var told = send(connection, "{"{line}\n".repeat(100)}quit\n")
+  while not told.ends_with("Goodbye.\n") and checkpoint().at - start < 20_000 {
+    told = receive(connection)
+  }
+
+  expect 14_000 <= checkpoint().at - start < 15_000
+}
+
+// Every command, used and misused.
+const lines: List<Text> = [
+  "", "help", "rules", "join", "join ann", "map", "orders", "timetable", "timetable red", "plan",
+  "who", "replay", "rails", "rails deli 7", "bay zoo 1", "undo", "done", "say", "say hi",
+]
+
+test "every line that a visitor may send is paced" with scenarios {
+  with_server(() => {
+    join_all(["ann"])
+    expect_paced("pest", each(lines))
+  })
+}
+
+test "every line that a player may send is paced" with scenarios {
+  with_server(() => {
+    join_all(["ann"])
+    expect_paced("ann", each(lines + ["honk", "x".repeat(513)]))
+  })
+}
+
 test "coming and going can't flood a room" with scenarios {
   with_server(() => {
     join_all(["ann"])
