@@ -51,8 +51,8 @@ Games
 Connections
 - Before joining, a line that isn't a command closes the connection, as does five minutes' silence.
   After joining, a mistake gets advice, and 30 minutes' silence is allowed.
-- A line is at most 512 bytes. After a burst of 30, commands are slowed to five a second. An address
-  may try to join a room 30 times a minute.
+- A line is at most 512 bytes. After a burst of 30, a connection's lines are slowed to five a
+  second, whatever they say. An address may try to join a room 30 times a minute.
 - A player who is 32 KB behind misses talk, and news of who has joined, left or is done, and is told
   so. Replies, reports and the countdown's last call are never skipped. A player who falls 64 KB
   behind with those is dropped, as is one whose connection takes nothing for a minute.

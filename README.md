@@ -103,6 +103,6 @@ A panic would leave the game as it was.
 - That everyone in a room gets each report, and the talk if they keep up, that an outbox reaches its
   socket, that the countdown ticks once a second, and that hanging up counts as leaving.
 - The commands, the forecast, the replay, players who act at once or stop reading, and the pace of
-  commands and joins.
+  lines and joins.
 
 test/run.stet plays whole games in 20 full rooms against the built server.

@@ -12,8 +12,8 @@ import ./lobby { Player, Shared }
 const max_line_size = 512
 const player_idle_timeout = 30m
 
-// A faster player is slowed, so that they can't flood a room or keep the server busy.
-const command_pace = BucketLimit { n: 5, per: 1s, burst: 30 }
+// A faster client is slowed, so that it can't flood a room or keep the server busy.
+const line_pace = BucketLimit { n: 5, per: 1s, burst: 30 }
 
 // Coming and going is another way to flood a room. This is for each address in each room.
 const join_pace = rate.Rate { name: "joins", n: 30, per: 1m }
@@ -42,20 +42,25 @@ fn join(player: Player) -> Membership {
 
 pub fn handle_connection(edit connection: listener.Connection) {
   // It plays as the player whom it has just added to the lobby.
-  claim before play(_, player) {
+  claim before play(_, _, player) {
     last lobby.Lobby.join(_, _, joined, _) returned _ and joined == player
   }
 
   connection.send(help.greeting)
-  if admit(edit connection) is some(membership) { play(edit connection, membership.player) }
+  var allowance = Bucket.full(line_pace, Clock.monotonic())
+  if admit(edit connection, edit allowance) is some(membership) {
+    play(edit connection, edit allowance, membership.player)
+  }
+
   connection.send("Goodbye.\n")
 }
 
 // Talks to a visitor until they join. Returns none if the connection should end instead.
-fn admit(edit connection: listener.Connection) -> Membership? {
+fn admit(edit connection: listener.Connection, edit allowance: Bucket) -> Membership? {
   loop {
     connection.mark_idle()  // A shutdown doesn't wait for a connection that is between requests.
     line = connection.read_line(max_line_size)
+    wait_for_turn(edit connection, edit allowance)
     given = command.parse(line) catch mistake {
       if mistake is :misused(advice) {
         connection.send("{advice}\n")
@@ -93,13 +98,12 @@ fn admit(edit connection: listener.Connection) -> Membership? {
 }
 
 // Returns when the player quits, or falls too far behind.
-fn play(edit connection: listener.Connection, player: Player) {
+fn play(edit connection: listener.Connection, edit allowance: Bucket, player: Player) {
   // A connection acts as its own player, and is sent nobody else's outbox.
   claim before lobby.Lobby.act(_, _, actor, _) { actor == player }
   claim before lobby.Lobby.take_output(_, owner) { owner == player }
 
   connection.idle_timeout = player_idle_timeout
-  var allowance = Bucket.full(command_pace, Clock.monotonic())
   loop {
     outbox = shared_state.change(Shared, (state, _) => state.take_output(player))
     connection.send(outbox.text)
@@ -108,8 +112,7 @@ fn play(edit connection: listener.Connection, player: Player) {
       connection.send("The room was too noisy, and you missed some of it. Try `who`.\n")
     }
 
-    given = next_command(edit connection, player) else continue
-    wait_for_turn(edit connection, edit allowance)
+    given = next_command(edit connection, edit allowance, player) else continue
     match given {
       :join(_, _) => connection.send("You've already joined.\n")
       :play(action) =>
@@ -123,26 +126,33 @@ fn play(edit connection: listener.Connection, player: Player) {
 }
 
 fn wait_for_turn(edit connection: listener.Connection, edit allowance: Bucket) {
-  while allowance.try_take(command_pace, Clock.monotonic()) is :wait(pause) {
+  while allowance.try_take(line_pace, Clock.monotonic()) is :wait(pause) {
     connection.flush()
     if tasks.sleep(pause) is not :woke { fail listener.EndReason.draining }
   }
 }
 
 // Returns none if there's news to send first, or if the line was a mistake, which it answers.
-fn next_command(edit connection: listener.Connection, player: Player) -> Command? {
+fn next_command(
+  edit connection: listener.Connection,
+  edit allowance: Bucket,
+  player: Player,
+) -> Command? {
   connection.mark_idle()
-  line = connection.read_line_or(
+  arrived = connection.read_line_or(
     max_line_size,
     player.notify(),
     () => shared_state.read(Shared, state => state.has_output(player)),
   ) catch :too_long {
     connection.skip_line()
+    wait_for_turn(edit connection, edit allowance)
     connection.send("That line is too long.\n")
     return none
   }
 
-  command.parse(try line) catch mistake {
+  line = try arrived
+  wait_for_turn(edit connection, edit allowance)
+  command.parse(line) catch mistake {
     connection.send(match mistake {
       :not_a_command => "That isn't a command. Try `help`.\n"
       :misused(advice) => "{advice}\n"
