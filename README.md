@@ -97,8 +97,7 @@ A panic would leave the game as it was.
   vans and stops of any length and start.
 - Finding a stop's order, and adding up a plan's pay.
 - The rest of the report: its stops, delays and remarks, the winner, and laying out its tables.
-  src/whole_game.tests reads full rooms' reports back and compares them with the model. The counts of
-  missed connections and blocked junctions only have examples.
+  src/whole_game.tests reads full rooms' reports back and compares them with the model.
 - That writing the report, drawing the next day and planning Old Reg's round don't panic.
 - That everyone in a room gets each report, and the talk if they keep up, that an outbox reaches its
   socket, that the countdown ticks once a second, and that hanging up counts as leaving.

@@ -113,6 +113,40 @@ pub fn modeled_delays(line: Line, stops: [Stop]) -> List<Int> {
   delays.filter(delay => delay > 0)
 }
 
+// Where the trams are at each minute, until the last has left.
+fn frames(stops: [Stop]) -> List<List<Car>> {
+  var cars = first_cars(), seen: List<List<Car>> = [cars]
+  while cars.any(car => car.step < car.line.route().size) {
+    move_cars(edit cars, stops, seen.size)
+    seen.push(cars)
+  }
+
+  seen
+}
+
+// A tram needs one minute to pass a place, and blocks it for any more that it spends there.
+pub fn modeled_blocking(place: Place, stops: [Stop]) -> Int {
+  occupied = frames(stops).count(cars => cars.any(car => car.place() == place))
+  occupied - first_cars().count(car => car.line.route().has(place))
+}
+
+// People miss their connection if more of its trams have gone by when they get off than would have
+// on time.
+pub fn modeled_misses(today: Day, stops: [Stop]) -> Int {
+  (really, on_time) = (frames(stops), frames([]))
+  first_groups(today, first_cars()).sum(group => {
+    change = group.connection else return 0
+    :aboard(index) = group.at else panic("everyone begins on a tram")
+    if gone_by(really, index, change) > gone_by(on_time, index, change) { group.people } else { 0 }
+  })
+}
+
+fn gone_by(seen: [List<Car>], index: Int, change: Connection) -> Int {
+  cars = seen.first_where(now => now[index].place() == change.junction) else panic("it never came")
+  step = change.onto.route().find(change.junction) else panic("not a junction")
+  cars.count(car => car.line == change.onto and car.step > step)
+}
+
 pub fn modeled_pay(today: Day, stop: Stop) -> Int {
   order = today.orders.first_where(each => each.place == stop.place) else return 0
   walk = if stop.parking == :rails { 1 } else { Int(order.bay_minutes) }

@@ -3,7 +3,7 @@ import random
 import ./day { Day }
 import ./game { Game }
 import ./helpers { bay, plan_of, rails }
-import ./model { modeled_delays, modeled_minutes, modeled_pay }
+import ./model { modeled_blocking, modeled_delays, modeled_misses, modeled_minutes, modeled_pay }
 import ./plan { Request, Stay, Stop }
 import ./town { Line, Place }
 
@@ -51,6 +51,21 @@ fn expect_delays(told: Str, stops: [Stop]) {
       1 => told.contains(" 1 {line.title} tram ran {worst} min late.")
       else => told.contains(" {delays.size} {line.title} trams ran up to {worst} min late.")
     }
+  }
+}
+
+fn expect_knock_on_effects(told: Str, today: Day, stops: [Stop]) {
+  for place in Place.all.filter(each => each.is_junction()) {
+    expect match modeled_blocking(place, stops) {
+      0 => not told.contains("blocked {place.title}")
+      minutes => told.contains(" blocked {place.title} junction for {minutes} min.")
+    }
+  }
+
+  expect match modeled_misses(today, stops) {
+    0 => not told.contains("missed a connection")
+    1 => told.contains(" 1 passenger missed a connection.")
+    people => told.contains(" {people} passengers missed a connection.")
   }
 }
 
@@ -134,6 +149,7 @@ fn play(seed: u32, rounds: [Round]) {
 
     expect_stops(told, today, vans)
     expect_delays(told, stops_of(vans))
+    expect_knock_on_effects(told, today, stops_of(vans))
     expect_accounts(told, today, edit vans)
     expect_totals(told, vans, round == 4)
     if round == 4 {
