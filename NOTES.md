@@ -4,10 +4,24 @@
 - **Should two vans that cover each other both go free?** By SPEC.md's rule they do: take either
   away and the trams are just as late, so nobody pays for the jam. It is built that way, since the
   spec wants players to hide behind one another. A round's fines can add up to less, or more, than
-  its delay.
+  its delay. One person can use this, by joining twice: two vans on Elm all shift pay $0, where one
+  pays thousands.
+- **Should leaving wipe out a loss?** A player on -$2,961 can quit and rejoin the same game on $0.
+  The alternative is to keep a name's total until the game ends, but anyone may take a free name.
+- **Should a visit wipe out Old Reg's lead?** If anyone joins a lone player and leaves at once, his
+  total is gone. So a player who trails by $644 in the fifth round can win with $0, and a stranger
+  can take away the van that they were hiding behind. The alternative is to let him finish the game.
 - **May `done` show that a driver has a stop?** It's refused for an empty plan, so that a late `done`
   can't throw away the next round. So a rival who sees it learns that there was a stop, though not
   where or when, and it can still be undone. Strictly, that's an exception to rule 5. It's kept.
+- **Does rule 5 cover timing?** All rooms share one core, and a forecast takes longer for a big jam.
+  A rival on the same machine saw their own reply take 0.6 ms behind a jam's forecast, and 0.5 ms
+  behind a bay's. That's not hidden, as it's slight and doesn't say where a van is.
+- **Should a late stop be refused?** A stop and `done` that arrive just after time is up count for
+  the next round, whose orders are different, and `done` can't be taken back. The plan can still be
+  changed until that round runs. The alternative is to ignore stops for a moment after a report.
+- **Should a room be able to shut someone out?** A stranger who knows its name can fill its seats,
+  start each countdown at once, or bury its news in talk. There's no lock, kick or mute.
 
 ## Rules that must always hold
 1. My fine is exactly the passenger minutes that the round took with my van, less those it takes
@@ -53,6 +67,8 @@ Connections
   After joining, a mistake gets advice, and 30 minutes' silence is allowed.
 - A line is at most 512 bytes. After a burst of 30, a connection's lines are slowed to five a
   second, whatever they say. An address may try to join a room 30 times a minute.
+- Lines that were sent before hanging up are still carried out, at that pace, so the seat may be
+  freed late.
 - A player who is 32 KB behind misses talk, and news of who has joined, left or is done, and is told
   so. Replies, reports and the countdown's last call are never skipped. A player who falls 64 KB
   behind with those is dropped, as is one whose connection takes nothing for a minute.

@@ -66,7 +66,8 @@ The proofs take the map and the timetable as given, and don't cover running out 
 
 - The last `done`, the leaving of the last rival who wasn't done, or the end of the countdown
   settles the round once. Each total moves by that driver's own earnings less their own fine, and
-  after the fifth round goes back to $0. Nothing else moves a total.
+  after the fifth round goes back to $0. Nothing else moves a total while its driver stays in the
+  room. But whoever leaves and comes back starts again on $0, even from a loss, and so does Old Reg.
 - That event's announcement has the report of those plans. The cells of its table of earnings and
   fines, and of the table of totals, hold each driver's own name and figures.
 - While one player is done and another isn't, a countdown is running. Each tick takes a second off
@@ -84,8 +85,8 @@ The proofs take the map and the timetable as given, and don't cover running out 
 
 **Floods**
 
-- Unless it runs the round, nothing that a player does can disconnect anyone else, or take up the
-  half of their outbox that's kept for replies and reports.
+- Nothing that a rival does can overflow a player's outbox, which would disconnect them, or use the
+  half of it that's kept for replies and reports. The one exception is running the round.
 
 The claims about rounds, secrecy, floods and changes to a plan are about commands that don't panic.
 A panic would leave the game as it was.
