@@ -1,27 +1,11 @@
 # Notes
 
 ## Open questions
-- **Should two vans that cover each other both go free?** By SPEC.md's rule they do: take either
-  away and the trams are just as late, so nobody pays for the jam. It is built that way, since the
-  spec wants players to hide behind one another. A round's fines can add up to less, or more, than
-  its delay. One person can use this, by joining twice: two vans on Elm all shift pay $0, where one
-  pays thousands.
 - **Should leaving wipe out a loss?** A player on -$2,961 can quit and rejoin the same game on $0.
   The alternative is to keep a name's total until the game ends, but anyone may take a free name.
 - **Should a visit wipe out Old Reg's lead?** If anyone joins a lone player and leaves at once, his
   total is gone. So a player who trails by $644 in the fifth round can win with $0, and a stranger
   can take away the van that they were hiding behind. The alternative is to let him finish the game.
-- **May `done` show that a driver has a stop?** It's refused for an empty plan, so that a late `done`
-  can't throw away the next round. So a rival who sees it learns that there was a stop, though not
-  where or when, and it can still be undone. Strictly, that's an exception to rule 5. It's kept.
-- **Does rule 5 cover timing?** All rooms share one core, and a forecast takes longer for a big jam.
-  A rival on the same machine saw their own reply take 0.6 ms behind a jam's forecast, and 0.5 ms
-  behind a bay's. That's not hidden, as it's slight and doesn't say where a van is.
-- **Should a late stop be refused?** A stop and `done` that arrive just after time is up count for
-  the next round, whose orders are different, and `done` can't be taken back. The plan can still be
-  changed until that round runs. The alternative is to ignore stops for a moment after a report.
-- **Should a room be able to shut someone out?** A stranger who knows its name can fill its seats,
-  start each countdown at once, or bury its news in talk. There's no lock, kick or mute.
 
 ## Rules that must always hold
 1. My fine is exactly the passenger minutes that the round took with my van, less those it takes
@@ -29,7 +13,8 @@
 2. If I keep off the rails, I'm never fined, whatever my rivals do.
 3. Trams never overtake on one track, never share a place, and never drive into a parked van.
 4. With no vans on the rails, every tram keeps its timetable.
-5. No rival learns anything of my plan until the round has been run.
+5. No rival learns anything of my plan until the round has been run, except that my `done` shows that
+   I have a stop. This doesn't cover how long a reply takes.
 6. My van is never in two places at once, and nobody is paid twice for a parcel.
 7. No rival can stall my game by going quiet or hanging up.
 8. No rival can get me disconnected, or make me miss a report, by talking or by coming and going.
@@ -43,6 +28,7 @@ Vans
 - Each round draws six orders and the trams' loads. Every driver has their own copy of the orders.
 - Vans never get in each other's way. Any number may stop at any place, even a junction or a place
   with no order. One that pulls in where a tram is standing is behind that tram.
+- Two vans that cover each other both go free, so a round's fines needn't add up to its delay.
 
 Trams and passengers
 - Each of four one-way lines runs nine trams, five minutes apart, at one place a minute.
@@ -55,10 +41,12 @@ Trams and passengers
 Games
 - A room has up to eight drivers, and lasts while it has a player. Anyone who names it may join, at
   any time, and starts on $0. Names are up to 12 letters and digits, and their case is ignored.
+- Rooms have no lock, kick or mute. A room's name is its only privacy.
 - Leaving or hanging up takes away your van and your total. There's no resuming.
 - `done` needs at least one stop. A plan can still be changed until the round runs, and runs as it
   stands when time is up. Rivals see who is done, and nothing else.
-- The countdown stops if everyone who was done has left.
+- A stop or `done` that arrives after time is up counts for the next round.
+- The countdown stops if everyone who was done has left. It may end up to a second early.
 - Totals can be negative, a tie is shared, and a new game starts at once after the fifth round.
 - Old Reg goes home when a second player joins, and comes back on $0 when a round opens with one.
 
