@@ -71,6 +71,104 @@ test "hanging up frees the name, and doesn't stall the round" with scenarios {
   })
 }
 
+// Reads the table of names and totals that follows a heading.
+fn totals_after(heading: Str, told: Str) -> Map<Text, Int> {
+  var totals = Map<Text, Int>()
+  for line in (told.cut_text(heading).1 else panic("{heading} is missing")).lines() {
+    row = line.strip_prefix("  ") else break
+    (name, amount) = row.cut_last(' ')
+    totals[name.trim()] = amount?.replace("$", "").to_int() else panic("{row} has no total")
+  }
+
+  totals
+}
+
+fn who(connection: Str) -> Map<Text, Int> { totals_after(" of 5\n", send(connection, "who\n")) }
+
+// Each player makes their one stop and is done. Returns what the last of them is told.
+fn play_round(moves: [(Str, Str)]) -> Text {
+  var told = ""
+  for (name, stop) in moves { told = send(name, "{stop}\ndone\n") }
+  for (name, _) in moves { _ = receive(name) }
+  told
+}
+
+test "a player who quits comes back to their loss, with no stops" with scenarios {
+  with_server(() => {
+    join_all(["ann", "bob"])
+    report = play_round([("ann", "rails elm 30"), ("bob", "bay zoo 1")])
+    loss = totals_after("Totals\n", report)["ann"]
+    expect loss < 0
+
+    _ = send("ann", "bay zoo 1\n{each("", "done\n")}quit\n")
+    expect who("bob").keys() == ["bob"]
+    _ = send("someone", "join ANN\n")
+    expect who("someone")["ann"] == loss
+    expect send("someone", "who\n").ends_with("Waiting for bob, ann.\n")
+    expect send("someone", "plan\n") == "You have no stops yet.\n"
+  })
+}
+
+// Ann takes the lead from Bob and Cy in round 1, and hangs up. Returns her total.
+fn lead_and_hang_up() -> Int {
+  join_all(["ann", "bob", "cy"])
+  shop = send("ann", "orders\n").lines()[2].words().first() else panic("there are no orders")
+  report = play_round([("bob", "rails elm 30"), ("cy", "rails elm 30"), ("ann", "bay {shop} 10")])
+  gain = totals_after("Totals\n", report)["ann"]
+  expect gain > 0
+  close("ann")
+  for name in ["bob", "cy"] { expect receive(name) == "ann leaves.\n" }
+  gain
+}
+
+const idle_moves: List<(Str, Str)> = [("bob", "bay zoo 1"), ("cy", "bay zoo 1")]
+
+test "a player who hangs up misses a round, and keeps their gain in that room" with scenarios {
+  with_server(() => {
+    gain = lead_and_hang_up()
+    report = play_round(idle_moves)
+    expect report.contains("=== Report of round 2") and not report.contains("ann")
+
+    _ = send("elsewhere", "join ann attic\n")
+    expect who("elsewhere")["ann"] == 0
+    expect send("ann", "join ann\n").contains("Round 3 of 5")
+    expect who("ann")["ann"] == gain
+  })
+}
+
+test "a leader who is away can't win, and starts the next game on $0" with scenarios {
+  with_server(() => {
+    _ = lead_and_hang_up()
+    for _ in 2..=4 { _ = play_round(idle_moves) }
+    report = play_round(idle_moves)
+    expect report.contains("*** bob and cy tie with $0!") and not report.contains("ann")
+    expect send("ann", "join ann\n").contains("Round 1 of 5")
+    expect who("ann")["ann"] == 0
+  })
+}
+
+// Cy plays round 1 alone. Returns its report, with the opening of round 2.
+fn play_alone() -> Text {
+  join_all(["cy"])
+  report = play_round([("cy", "bay zoo 1")])
+  expect totals_after("Totals\n", report)["Old Reg"] != 0
+  report
+}
+
+test "Old Reg comes back to his total when a later round opens with one player" with scenarios {
+  with_server(() => {
+    total = totals_after("Totals\n", play_alone())["Old Reg"]
+    join_all(["di"])
+    _ = play_round([("cy", "bay zoo 1"), ("di", "bay zoo 1")])
+    _ = send("di", "quit\n")
+    expect receive("cy") == "di leaves.\n"
+
+    report = play_round([("cy", "bay zoo 1")])
+    expect totals_after("Totals\n", report).keys() == ["cy"]
+    expect report.contains("Round 4 of 5") and who("cy")["Old Reg"] == total
+  })
+}
+
 test "a silent rival holds the round up for two minutes, and in the end is dropped" with scenarios {
   with_server(() => {
     join_all(["ann", "bob"])
