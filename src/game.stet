@@ -46,6 +46,14 @@ pub type Game {
   claim every pub method except [act, leave, tick] {
     if is_in_play(old self) { is_same_round(old self, self) }
   }
+  // While a game lasts, only a round that I drive in changes my total, whoever comes and goes.
+  claim every pub method {
+    if is_in_play(old self) and not is_new_game(old self, self) {
+      every name: Text {
+        @total_of(name) == (old self).total_of(name) or has_driven(name, old self, self)
+      }
+    }
+  }
   // Until the round is run, only `act` changes the plan of a player who stays.
   claim every pub method except [act] {
     if is_in_play(old self) and @round == old @round { keeps_plans(old self, self) }
@@ -67,6 +75,10 @@ pub fn Game.new(seed: u64, countdown: Countdown) -> Game {
 fn Game.names(self) -> List<Text> { @drivers.map(driver => driver.name) }
 
 fn Game.plan_of(self, name: Str) -> Plan { @plans.get(name) else Plan() }
+
+fn Game.total_of(self, name: Str) -> Int {
+  @drivers.first_where(driver => driver.name == name)?.total else 0
+}
 
 // The drivers who have a connection.
 pub fn Game.players(self) -> List<Text> { @names().filter(name => name != house.name) }

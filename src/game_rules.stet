@@ -71,6 +71,19 @@ spec fn is_same_round(before: Game, after: Game) -> Bool {
   }) and keeps_totals(before.drivers, after.drivers)
 }
 
+spec fn is_new_game(before: Game, after: Game) -> Bool {
+  before.round == rounds_per_game and after.round == 1
+}
+
+spec fn is_seated(name: Str, drivers: [Driver]) -> Bool {
+  any driver in drivers { driver.name == name }
+}
+
+// A round has been run, and they were there for it.
+spec fn has_driven(name: Str, before: Game, after: Game) -> Bool {
+  after.round != before.round and is_seated(name, before.drivers) and is_seated(name, after.drivers)
+}
+
 spec fn is_last_to_finish(game: Game, name: Str) -> Bool {
   not game.plan_of(name).stops.is_empty()
     and every driver in game.drivers { driver.is_done == (driver.name != name) }
