@@ -1,8 +1,6 @@
 # Notes
 
 ## Open questions
-- **Should leaving wipe out a loss?** A player on -$2,961 can quit and rejoin the same game on $0.
-  The alternative is to keep a name's total until the game ends, but anyone may take a free name.
 - **Should a visit wipe out Old Reg's lead?** If anyone joins a lone player and leaves at once, his
   total is gone. So a player who trails by $644 in the fifth round can win with $0, and a stranger
   can take away the van that they were hiding behind. The alternative is to let him finish the game.
@@ -13,11 +11,13 @@
 2. If I keep off the rails, I'm never fined, whatever my rivals do.
 3. Trams never overtake on one track, never share a place, and never drive into a parked van.
 4. With no vans on the rails, every tram keeps its timetable.
-5. No rival learns anything of my plan until the round has been run, except that my `done` shows that
-   I have a stop. This doesn't cover how long a reply takes.
+5. No rival learns anything of my plan until the round has been run, except that my `done` shows
+   that I have a stop. This doesn't cover how long a reply takes.
 6. My van is never in two places at once, and nobody is paid twice for a parcel.
 7. No rival can stall my game by going quiet or hanging up.
 8. No rival can get me disconnected, or make me miss a report, by talking or by coming and going.
+9. While a game lasts, only a round that I drive in changes my total, however I or anyone else comes
+   and goes. The same goes for Old Reg.
 
 ## Other rules
 Vans
@@ -40,15 +40,19 @@ Trams and passengers
 
 Games
 - A room has up to eight drivers, and lasts while it has a player. Anyone who names it may join, at
-  any time, and starts on $0. Names are up to 12 letters and digits, and their case is ignored.
+  any time. Names are up to 12 letters and digits, and their case is ignored.
 - Rooms have no lock, kick or mute. A room's name is its only privacy.
-- Leaving or hanging up takes away your van and your total. There's no resuming.
+- A room keeps each name's total until its game ends, or it has no player left. Whoever joins under
+  that name has it, loss or gain, and has no stops and isn't done. A new name starts on $0.
+- A driver who has left or hung up has no van and no seat, is in no table, is never waited for, and
+  can't win.
 - `done` needs at least one stop. A plan can still be changed until the round runs, and runs as it
   stands when time is up. Rivals see who is done, and nothing else.
 - A stop or `done` that arrives after time is up counts for the next round.
 - The countdown stops if everyone who was done has left. It may end up to a second early.
 - Totals can be negative, a tie is shared, and a new game starts at once after the fifth round.
-- Old Reg goes home when a second player joins, and comes back on $0 when a round opens with one.
+- Old Reg goes home when a second player joins, and comes back, with his total in that game, when a
+  round opens with one.
 
 Connections
 - Before joining, a line that isn't a command closes the connection, as does five minutes' silence.

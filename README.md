@@ -33,7 +33,12 @@ changes that). The richest after five rounds wins. A report lists the stops and 
       ann hid behind another van: alone, the fine would have been $437.
       Old Reg hid behind another van: alone, the fine would have been $337.
 
-There are no passwords and no encryption, and nothing is saved.
+If you quit or your line drops, join the same room under the same name to get your total back. A
+room keeps it until the game ends, or until no player is left there.
+
+There are no passwords and no encryption, and nothing is saved. So the server can't know who is who:
+anyone may take a free name with its total, and one person may play under a new name, or under two
+at once.
 
 ## What's proved
 
@@ -65,11 +70,11 @@ The proofs take the map and the timetable as given, and don't cover running out 
 **Rounds and totals**
 
 - The last `done`, the leaving of the last rival who wasn't done, or the end of the countdown
-  settles the round once. Each total moves by that driver's own earnings less their own fine, and
-  after the fifth round goes back to $0. Nothing else moves a total while its driver stays in the
-  room. But whoever leaves and comes back starts again on $0, even from a loss, and so does Old Reg.
+  settles the round once. The total of each driver in it moves by their own earnings less their own
+  fine. Every name begins on $0, and is back there after the fifth round.
+- Nothing else moves a name's total, or Old Reg's, whoever joins or leaves.
 - That event's announcement has the report of those plans. The cells of its table of earnings and
-  fines, and of the table of totals, hold each driver's own name and figures.
+  fines, and of the table of totals, hold each driver's own name and figures, and no absent name.
 - While one player is done and another isn't, a countdown is running. Each tick takes a second off
   it, and nothing puts time back.
 
@@ -99,6 +104,7 @@ A panic would leave the game as it was.
 - Finding a stop's order, and adding up a plan's pay.
 - The rest of the report: its stops, delays and remarks, the winner, and laying out its tables.
   src/whole_game.tests reads full rooms' reports back and compares them with the model.
+- That a room's game is kept just while it has a player, and that a name's case is ignored.
 - That writing the report, drawing the next day and planning Old Reg's round don't panic.
 - That everyone in a room gets each report, and the talk if they keep up, that an outbox reaches its
   socket, that the countdown ticks once a second, and that hanging up counts as leaving.

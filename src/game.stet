@@ -17,7 +17,7 @@ const rounds_per_game = 5
 const last_call_seconds = 20
 
 // The whole room may see all of this.
-data Driver { name: Text, is_done: Bool = false, total: Int = 0 }
+data Driver { name: Text, is_done: Bool = false }
 
 // The reply goes to the driver who acted, and then the announcement to everyone in the room.
 pub data Output { reply: Text = "", announcement: Text = "", has_report: Bool = false }
@@ -34,6 +34,8 @@ pub type Game {
   today: Day,
   pub readonly round: Int = 1,
   drivers: List<Driver> = [],
+  // For everyone who has driven in this game, even if they've left.
+  totals: Map<Text, Int> = Map(),
   plans: Map<Text, Plan> = Map(),  // These are secret. A driver who hasn't begun one has none here.
   seconds_left: Int? = none,
   last_plans: List<Plan>? = none,  // These are public, since their round has been run.
@@ -48,11 +50,7 @@ pub type Game {
   }
   // While a game lasts, only a round that I drive in changes my total, whoever comes and goes.
   claim every pub method {
-    if is_in_play(old self) and not is_new_game(old self, self) {
-      every name: Text {
-        @total_of(name) == (old self).total_of(name) or has_driven(name, old self, self)
-      }
-    }
+    if is_in_play(old self) { pays_only_drivers(old self, self) }
   }
   // Until the round is run, only `act` changes the plan of a player who stays.
   claim every pub method except [act] {
@@ -66,6 +64,7 @@ pub type Game {
 
 pub fn Game.new(seed: u64, countdown: Countdown) -> Game {
   claim is_in_play(result) and result.drivers.is_empty() and result.round == 1
+  claim every name: Text { result.total_of(name) == 0 }
 
   var rng = random.new(seed)
   today = day.draw(edit rng)
@@ -76,9 +75,7 @@ fn Game.names(self) -> List<Text> { @drivers.map(driver => driver.name) }
 
 fn Game.plan_of(self, name: Str) -> Plan { @plans.get(name) else Plan() }
 
-fn Game.total_of(self, name: Str) -> Int {
-  @drivers.first_where(driver => driver.name == name)?.total else 0
-}
+fn Game.total_of(self, name: Str) -> Int { @totals.get(name) else 0 }
 
 // The drivers who have a connection.
 pub fn Game.players(self) -> List<Text> { @names().filter(name => name != house.name) }
@@ -93,8 +90,7 @@ fn Game.update_house_driver(edit self) {
 
   claim if have_own_names(before) and before.size <= max_drivers { are_well_seated(@drivers) }
 
-  // The players stay as they are, and he keeps his total or comes back on $0.
-  claim if have_own_names(before) { keeps_totals(before, @drivers) }
+  // The players stay as they are.
   claim if have_own_names(before)
       and has_player(before)
       and (before.size <= 2 or before.all(driver => driver.name != house.name)) {
@@ -163,11 +159,7 @@ pub fn Game.leave(edit self, name: Str) -> Output {
   var announcement = "{name} leaves.\n"
 
   // This keeps the proof quick.
-  prove if is_in_play(before) {
-    are_well_seated(@drivers)
-      and keeps_totals(before.drivers, @drivers)
-      and keeps_plans(before, self)
-  }
+  prove if is_in_play(before) { are_well_seated(@drivers) and keeps_plans(before, self) }
 
   has_report = @is_everyone_done()
   if has_report {
@@ -277,10 +269,10 @@ fn Game.opening(self) -> Text {
 }
 
 fn Game.standings(self) -> Text {
-  claim any columns(rows, _) returned table { table == result and lists_totals(rows, @drivers) }
+  claim any columns(rows, _) returned table { table == result and lists_totals(rows, self) }
 
-  ranked = @drivers.sorted_by(driver => -driver.total)
-  columns(ranked.map(driver => [driver.name, money(driver.total)]), [:left, :right])
+  ranked = @drivers.sorted_by(driver => -@total_of(driver.name))
+  columns(ranked.map(driver => [driver.name, money(@total_of(driver.name))]), [:left, :right])
 }
 
 fn Game.waiting_for(self) -> Text {
@@ -293,6 +285,7 @@ fn Game.finish_planning(edit self, seat: Int) -> Output {
   require 0 <= seat < @drivers.size
   spec was = old self
   claim result.has_report == (@round != was.round)
+  claim if is_in_play(was) { pays_only_drivers(was, self) }
   claim if is_in_play(was) {
     is_in_play(self)
       and if is_last_to_finish(was, was.drivers[seat].name) {
@@ -333,17 +326,19 @@ fn Game.is_everyone_done(self) -> Bool {
 // Settles the round and opens the next, and returns what to tell everyone.
 fn Game.run_round(edit self) -> Text {
   spec report = report_for(old self, old @drivers)
-  claim if are_well_seated(old @drivers)
-      and 1 <= old @round <= rounds_per_game
-      and has_player(old @drivers) {
+  spec is_due = are_well_seated(old @drivers)
+    and 1 <= old @round <= rounds_per_game
+    and has_player(old @drivers)
+  claim if is_due {
     is_in_play(self) and is_settled_once(old @drivers, report, old self, self)
   }
 
+  claim if is_due { pays_only_drivers(old self, self) }
   claim result.contains(report.text())
 
   // The totals that are shown, and those that decide the game, include this round.
-  claim before Game.standings(game) { are_paid(old @drivers, report, game.drivers) }
-  claim before Game.verdict(game) { are_paid(old @drivers, report, game.drivers) }
+  claim before Game.standings(game) { is_just_paid(report, old self, game) }
+  claim before Game.verdict(game) { is_just_paid(report, old self, game) }
   claim @round != old @round and @seconds_left is none and @countdown == old @countdown
 
   finished = @settle()
@@ -355,7 +350,7 @@ fn Game.run_round(edit self) -> Text {
   } else {
     text.add("\n*** {@verdict()} A new game begins. ***\n")
     @round = 1
-    for edit driver in @drivers { driver.total = 0 }
+    @totals.clear()
   }
 
   @seconds_left = none
@@ -366,7 +361,8 @@ fn Game.run_round(edit self) -> Text {
 
 // Pays and fines each driver, and clears their plans.
 fn Game.settle(edit self) -> Report {
-  claim identical(self, Game { ..old self, drivers: @drivers, plans: @plans }) and @plans.is_empty()
+  claim identical(self, Game { ..old self, drivers: @drivers, totals: @totals, plans: @plans })
+  claim @plans.is_empty()
   claim result.settlement == blame.settle(old @today, result.plans)
   claim identical(result, report_for(old self, old @drivers))
 
@@ -376,24 +372,36 @@ fn Game.settle(edit self) -> Report {
     @drivers[seat].name == before.name
       and result.plans[seat] == (old self).plan_of(before.name)
       and not @drivers[seat].is_done
-      and @drivers[seat].total
-        == before.total
-          + result.settlement.accounts[seat].earned
-          - result.settlement.accounts[seat].fine
   }
+
+  claim if have_own_names(old @drivers) { are_paid(old @drivers, result, old self, self) }
 
   plans = @drivers.map(driver => @plan_of(driver.name))
   @plans.clear()
   settlement = blame.settle(@today, plans)
-  for seat, edit driver in @drivers {
-    driver = Driver { name: driver.name, total: driver.total + settlement.accounts[seat].net() }
+  for edit driver in @drivers { driver.is_done = false }
+  names = @names()
+  for seat, name in names {
+    invariant if have_own_names(old @drivers) {
+      every at, account in settlement.accounts {
+        @total_of(names[at])
+          == (old self).total_of(names[at])
+            + if at < seat { account.earned - account.fine } else { 0 }
+      }
+    }
+
+    invariant every other: Text {
+      names.has(other) or @total_of(other) == (old self).total_of(other)
+    }
+
+    @totals.get_or_insert(name, 0) += settlement.accounts[seat].net()
   }
 
-  Report { today: @today, names: @names(), plans, settlement }
+  Report { today: @today, names, plans, settlement }
 }
 
 fn Game.verdict(self) -> Text {
-  best = @drivers.map(driver => driver.total).max() else panic("a round is only run with drivers")
-  winners = @drivers.filter(driver => driver.total == best).map(driver => driver.name)
+  best = @names().map(name => @total_of(name)).max() else panic("a round is only run with drivers")
+  winners = @names().filter(name => @total_of(name) == best)
   "{winners.join(" and ")} {if winners.size == 1 { "wins" } else { "tie" }} with {money(best)}!"
 }

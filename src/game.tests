@@ -13,7 +13,7 @@ fn Game.submit(edit self, name: Str, request: Request) -> Text {
   @act(name, :done).announcement
 }
 
-fn Game.totals(self) -> List<Int> { @drivers.map(driver => driver.total) }
+fn Game.seated_totals(self) -> List<Int> { @names().map(name => @total_of(name)) }
 
 test "a round runs when the last driver is done, and each is paid their own net" {
   var game = game_of(["ann", "bob"])
@@ -22,7 +22,8 @@ test "a round runs when the last driver is done, and each is paid their own net"
   expect game.act("ann", :done) == Output { reply: "Waiting for bob, for 60 s at most.\n" }
   told = game.submit("bob", rails(:joiner, 6))
   expect told.contains("Totals\n  bob  $70\n  ann  $60\n") and told.contains("=== Round 2 of 5 ===")
-  expect game.drivers == [Driver { name: "ann", total: 60 }, Driver { name: "bob", total: 70 }]
+  expect game.drivers == [Driver { name: "ann" }, Driver { name: "bob" }]
+  expect game.seated_totals() == [60, 70]
   expect game.today != red_day()
 }
 
@@ -31,7 +32,7 @@ test "a plan can change until the round runs" {
   _ = game.submit("ann", rails(:joiner, 6))
   _ = game.act("ann", :undo)
   _ = game.submit("bob", rails(:joiner, 6))
-  expect game.totals() == [0, 50]
+  expect game.seated_totals() == [0, 50]
 }
 
 test "an empty plan can't be handed in or undone" {
@@ -55,7 +56,7 @@ test "a driver who leaves takes their van, and isn't waited for" {
   _ = game.submit("bob", rails(:joiner, 6))
   _ = game.submit("cat", bay(:deli, 4))
   expect game.leave("ann").announcement.contains("Report of round 1")
-  expect game.totals() == [50, 10]
+  expect game.seated_totals() == [50, 10]
 }
 
 test "the first `done` starts a countdown that rivals can't extend" {
@@ -70,7 +71,7 @@ test "the first `done` starts a countdown that rivals can't extend" {
   _ = game.act("cat", :park(bay(:deli, 6)))
   for _ in 0..19 { expect game.tick() == "" }
   expect game.tick().starts_with("Time's up.\n")
-  expect game.totals() == [10, 20, 0] and not game.is_counting_down()
+  expect game.seated_totals() == [10, 20, 0] and not game.is_counting_down()
 }
 
 test "the countdown stops if all who were done have left" {
@@ -84,7 +85,7 @@ test "a lone player can hide behind the house driver, who goes home when a rival
   var game = game_of([])
   expect game.join("ann").reply.contains("<Old Reg> I'll be on the rails at Joiner, 8:05 to 8:12.")
   expect game.submit("ann", rails(:joiner, 7)).contains("ann hid behind")
-  expect game.totals() == [100, 150]
+  expect game.seated_totals() == [100, 150]
   expect game.join("bob").announcement == "bob joins. Driving: ann, bob.\n"
 
   _ = game.leave("bob")
@@ -113,7 +114,7 @@ test "after five rounds the richest wins, and a new game begins" {
     expect game.submit("bob", bay(:deli, bob_minutes)).contains(verdict) == (round == 5)
   }
 
-  expect game.round == 1 and game.totals() == [0, 0]
+  expect game.round == 1 and game.seated_totals() == [0, 0]
 }
 
 test "nothing that a rival is told depends on my plan" (steps: List<(Request?, Action)>) {

@@ -48,14 +48,6 @@ proof fn players_are_counted(drivers: [Driver]) {
   if drivers.size > 0 { players_are_counted(drivers[..drivers.size - 1]) }
 }
 
-// Whoever was there before has the same total, and whoever wasn't has $0.
-spec fn keeps_totals(before: [Driver], after: [Driver]) -> Bool {
-  every driver in after {
-    (every was in before { was.name != driver.name or was.total == driver.total })
-      and (driver.total == 0 or any was in before { was.name == driver.name })
-  }
-}
-
 spec fn keeps_plans(before: Game, after: Game) -> Bool {
   every driver in after.drivers {
     driver.name == house.name or after.plans.get(driver.name) == before.plans.get(driver.name)
@@ -68,11 +60,7 @@ spec fn is_same_round(before: Game, after: Game) -> Bool {
     drivers: after.drivers,
     plans: after.plans,
     seconds_left: after.seconds_left,
-  }) and keeps_totals(before.drivers, after.drivers)
-}
-
-spec fn is_new_game(before: Game, after: Game) -> Bool {
-  before.round == rounds_per_game and after.round == 1
+  })
 }
 
 spec fn is_seated(name: Str, drivers: [Driver]) -> Bool {
@@ -82,6 +70,13 @@ spec fn is_seated(name: Str, drivers: [Driver]) -> Bool {
 // A round has been run, and they were there for it.
 spec fn has_driven(name: Str, before: Game, after: Game) -> Bool {
   after.round != before.round and is_seated(name, before.drivers) and is_seated(name, after.drivers)
+}
+
+// Unless the game has ended, a name's total is as it was, or else they have driven in a round.
+spec fn pays_only_drivers(before: Game, after: Game) -> Bool {
+  (before.round == rounds_per_game and after.round == 1) or every name: Text {
+    after.total_of(name) == before.total_of(name) or has_driven(name, before, after)
+  }
 }
 
 spec fn is_last_to_finish(game: Game, name: Str) -> Bool {
@@ -106,29 +101,25 @@ proof fn report_goes_by_names(one: Game, ones: [Driver], other: Game, others: [D
 }
 
 // The round of these drivers' plans has been run, and the next one has begun with nobody done and
-// nothing planned. Each total has moved by that driver's own earnings less their own fine, or after
-// a game's last round is back at $0.
+// nothing planned. They have been paid, or after a game's last round every name is back at $0.
 spec fn is_settled_once(drivers: [Driver], report: Report, before: Game, after: Game) -> Bool {
-  accounts = report.settlement.accounts
   is_game_over = before.round == rounds_per_game
   after.round == (if is_game_over { 1 } else { before.round + 1 })
     and after.last_plans == report.plans
     and after.seconds_left is none
     and (every name, _ in after.plans { name == house.name })
-    and accounts.size == drivers.size
+    and report.settlement.accounts.size == drivers.size
+    and (if is_game_over {
+      after.totals.is_empty()
+    } else {
+      are_paid(drivers, report, before, after)
+    })
     and after.drivers.size >= drivers.size
     and every seat, driver in after.drivers {
       if seat < drivers.size {
-        driver.name == drivers[seat].name
-          and driver.total
-            == (if is_game_over {
-              0
-            } else {
-              drivers[seat].total + accounts[seat].earned - accounts[seat].fine
-            })
-          and (driver.name == house.name or not driver.is_done)
+        driver.name == drivers[seat].name and (driver.name == house.name or not driver.is_done)
       } else {
-        driver.name == house.name and driver.total == 0
+        driver.name == house.name
       }
     }
 }
@@ -137,20 +128,31 @@ spec fn has_player(drivers: [Driver]) -> Bool {
   any driver in drivers { driver.name != house.name }
 }
 
-spec fn are_paid(before: [Driver], report: Report, after: [Driver]) -> Bool {
-  after.size == before.size
-    and report.settlement.accounts.size == before.size
-    and every seat, account in report.settlement.accounts {
-      after[seat].name == before[seat].name
-        and after[seat].total == before[seat].total + account.earned - account.fine
+// Each of these drivers' totals has moved by their own earnings less their own fine, and no other
+// name's has moved.
+spec fn are_paid(drivers: [Driver], report: Report, before: Game, after: Game) -> Bool {
+  report.settlement.accounts.size == drivers.size
+    and (every seat, account in report.settlement.accounts {
+      after.total_of(drivers[seat].name)
+        == before.total_of(drivers[seat].name) + account.earned - account.fine
+    })
+    and every name: Text {
+      is_seated(name, drivers) or after.total_of(name) == before.total_of(name)
     }
 }
 
-// There's a row for each driver, with their own total.
-spec fn lists_totals(rows: [List<Text>], drivers: [Driver]) -> Bool {
-  rows.size == drivers.size and every driver in drivers {
+// The same drivers are seated, and have been paid.
+spec fn is_just_paid(report: Report, before: Game, after: Game) -> Bool {
+  after.drivers.size == before.drivers.size
+    and (every seat, driver in after.drivers { driver.name == before.drivers[seat].name })
+    and if have_own_names(before.drivers) { are_paid(before.drivers, report, before, after) }
+}
+
+// There's a row for each driver who is here, with their own total, and no other.
+spec fn lists_totals(rows: [List<Text>], game: Game) -> Bool {
+  rows.size == game.drivers.size and every driver in game.drivers {
     any row in rows {
-      row is [name, total] and name == driver.name and is_money(total, driver.total)
+      row is [name, total] and name == driver.name and is_money(total, game.total_of(driver.name))
     }
   }
 }

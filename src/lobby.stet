@@ -79,7 +79,10 @@ spec fn crowds_out_nobody(player: Player, before: Lobby, after: Lobby) -> Bool {
 pub fn Lobby.join(edit self, edit tx: Tx, player: Player, seed: u64) {
   claim keeps_other_rooms(player.room, old self, self)
   claim crowds_out_nobody(player, old self, self)
-  claim before Game.join(_, name) { name == player.name }
+  claim before Game.join(game, name) {
+    name == player.name and if (old @games).get(player.room) is some(was) { identical(game, was) }
+  }
+
   claim before Lobby.tell(_, _, to, text) {
     last Game.join returned output and is_meant_for(to, text, player, output)
   }

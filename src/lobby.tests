@@ -1,4 +1,4 @@
-import ./helpers { bay }
+import ./helpers { bay, rails }
 
 const ann = Player { room: "depot", name: "ann" }
 const bob = Player { room: "depot", name: "bob" }
@@ -10,6 +10,22 @@ test "nothing is kept of a room once its last player has left" {
   expect lobby.games.size() == 1
   lobby.leave(edit tx, bob)
   expect lobby.games.is_empty() and lobby.outboxes.is_empty()
+}
+
+test "a room's totals last only while it has a player" {
+  var lobby = Lobby { countdown: 60 }, tx = Tx.for_test()
+  for player in [ann, bob] { lobby.join(edit tx, player, 1) }
+  for (player, request) in [(ann, rails(:elm, 30)), (bob, bay(:zoo, 1))] {
+    lobby.act(edit tx, player, :park(request))
+    lobby.act(edit tx, player, :done)
+  }
+
+  is_emptied = each(true, false)
+  lobby.leave(edit tx, ann)
+  if is_emptied { lobby.leave(edit tx, bob) }
+  lobby.join(edit tx, ann, 1)
+  lobby.act(edit tx, ann, :show(:who))
+  expect lobby.take_output(ann).text.contains("ann  -$") == not is_emptied
 }
 
 test "an outbox that nobody empties stops growing, and ends its connection" {

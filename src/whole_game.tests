@@ -123,11 +123,12 @@ fn end_round(edit room: Game, ending: Ending, edit vans: List<Van>) -> Text {
 
 fn play(seed: u32, rounds: [Round]) {
   var room = Game(seed, countdown), vans = List<Van>(), days = random.new(seed)
+  var totals = Map<Text, Int>()
   for round, (ending, requests) in rounds {
     for name in ["ann", "bob", "cat", "dan", "eve", "fay", "gus", "zed"] {
       if vans.any(van => van.name == name) { continue }
       _ = room.join(name)
-      vans.push(Van { name })
+      vans.push(Van { name, total: totals.get(name) else 0 })
     }
 
     today = day.draw(edit days)
@@ -152,7 +153,9 @@ fn play(seed: u32, rounds: [Round]) {
     expect_knock_on_effects(told, today, stops_of(vans))
     expect_accounts(told, today, edit vans)
     expect_totals(told, vans, round == 4)
+    for van in vans { totals[van.name] = van.total }
     if round == 4 {
+      totals.clear()
       for edit van in vans { van.total = 0 }
     }
   }
