@@ -71,13 +71,16 @@ test "hanging up frees the name, and doesn't stall the round" with scenarios {
   })
 }
 
+fn dollars_at_end(row: Str) -> Int {
+  row.words().last()?.replace("$", "").to_int() else panic("{row} doesn't end with an amount")
+}
+
 // Reads the table of names and totals that follows a heading.
 fn totals_after(heading: Str, told: Str) -> Map<Text, Int> {
   var totals = Map<Text, Int>()
   for line in (told.cut_text(heading).1 else panic("{heading} is missing")).lines() {
     row = line.strip_prefix("  ") else break
-    (name, amount) = row.cut_last(' ')
-    totals[name.trim()] = amount?.replace("$", "").to_int() else panic("{row} has no total")
+    totals[row.cut_last(' ').0.trim()] = dollars_at_end(row)
   }
 
   totals
@@ -166,6 +169,49 @@ test "Old Reg comes back to his total when a later round opens with one player" 
     report = play_round([("cy", "bay zoo 1")])
     expect totals_after("Totals\n", report).keys() == ["cy"]
     expect report.contains("Round 4 of 5") and who("cy")["Old Reg"] == total
+  })
+}
+
+fn boast_in(told: Str) -> Text {
+  told.lines().first_where(line => line.starts_with("<Old Reg>")) else panic("he didn't boast")
+}
+
+// His boast ends like "at Deli, 8:05 to 8:12. Let 'em wait.", and a report has "8:05-8:12  Deli".
+fn has_boasted_stop(report: Str, boast: Str) -> Bool {
+  [.., place, start, "to", end, "Let", "'em", "wait."] = boast.words().list() else return false
+  report.contains("Old Reg  {start}-{end.trim_suffix(".")}  {place.trim_suffix(",")} ")
+}
+
+test "Old Reg is back when a visitor leaves, and the visitor's countdown is off" with scenarios {
+  with_server(() => {
+    first = play_alone()
+    _ = send("di", "join di\nbay zoo 1\ndone\n")
+    expect who("cy").keys() == ["cy", "di"]
+    _ = send("di", "quit\n")
+    expect receive("cy") == "di leaves.\n{boast_in(first)}\nThe countdown is off.\n"
+    expect who("cy") == totals_after("Totals\n", first)
+
+    wait(5m)
+    expect receive("cy") == ""
+    expect has_boasted_stop(play_round([("cy", "bay zoo 1")]), boast_in(first))
+  })
+}
+
+test "a visitor's leaving runs the round with Old Reg, for a player who is done" with scenarios {
+  with_server(() => {
+    first = play_alone()
+    join_all(["di"])
+    _ = send("cy", "bay zoo 1\ndone\n")
+    _ = send("di", "quit\n")
+    told = receive("cy")
+    expect told.starts_with("di leaves.\n{boast_in(first)}\n\n=== Report of round 2")
+    expect has_boasted_stop(told, boast_in(first))
+
+    account =
+      told.lines().last_where(line => line.starts_with("  Old Reg ") and line.count("$") == 3)
+    net = dollars_at_end(account else panic("he has no account"))
+    expect totals_after("Totals\n", told)["Old Reg"]
+      == totals_after("Totals\n", first)["Old Reg"] + net
   })
 }
 
