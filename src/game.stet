@@ -40,7 +40,8 @@ pub type Game {
   seconds_left: Int? = none,
   last_plans: List<Plan>? = none,  // These are public, since their round has been run.
 }
-  // No call leaves a driver who is done waiting without a countdown.
+  // No call leaves a driver who is done waiting without a countdown, or a lone player without the
+  // house driver in a round that began with him.
   claim every pub method {
     if is_in_play(old self) { is_in_play(self) }
   }
@@ -52,7 +53,8 @@ pub type Game {
   claim every pub method {
     if is_in_play(old self) { pays_only_drivers(old self, self) }
   }
-  // Until the round is run, only `act` changes the plan of a player who stays.
+  // Until the round is run, only `act` changes the plan of a player who stays, or the house
+  // driver's.
   claim every pub method except [act] {
     if is_in_play(old self) and @round == old @round { keeps_plans(old self, self) }
   }
@@ -139,6 +141,7 @@ pub fn Game.join(edit self, name: Str) -> Output {
 }
 
 pub fn Game.leave(edit self, name: Str) -> Output {
+  require name != house.name
   claim result.has_report == (@round != old @round)
 
   // If all who stay are done, their round is settled. Otherwise no total moves.

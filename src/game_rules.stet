@@ -22,10 +22,21 @@ spec fn are_ready(drivers: [Driver]) -> Bool {
   is_a_player_done(drivers) and every driver in drivers { driver.is_done }
 }
 
+// He has a plan in a round that began with him. In such a round, no player is ever left without
+// him.
+spec fn has_house_driver_if_due(game: Game) -> Bool {
+  if is_seated(house.name, game.drivers) {
+    game.plans.has(house.name)
+  } else {
+    game.drivers.size > 1 or not game.plans.has(house.name)
+  }
+}
+
 // What holds between any two events. The countdown runs just while a player who is done waits for
 // one who isn't.
 spec fn is_in_play(game: Game) -> Bool {
   are_well_seated(game.drivers)
+    and has_house_driver_if_due(game)
     and (every name, _ in game.plans {
       name == house.name or game.drivers.any(driver => driver.name == name)
     })
@@ -48,10 +59,12 @@ proof fn players_are_counted(drivers: [Driver]) {
   if drivers.size > 0 { players_are_counted(drivers[..drivers.size - 1]) }
 }
 
+// The house driver's plan is made when the first player joins, and is kept even if he goes home.
 spec fn keeps_plans(before: Game, after: Game) -> Bool {
-  every driver in after.drivers {
-    driver.name == house.name or after.plans.get(driver.name) == before.plans.get(driver.name)
-  }
+  (if has_player(before.drivers) { after.plans.get(house.name) == before.plans.get(house.name) })
+    and every driver in after.drivers {
+      driver.name == house.name or after.plans.get(driver.name) == before.plans.get(driver.name)
+    }
 }
 
 spec fn is_same_round(before: Game, after: Game) -> Bool {

@@ -3,6 +3,7 @@
 import tasks
 import server/scenarios { checkpoint, close, send_sigterm, wait, write_bytes }
 import ./help
+import ./helpers { dollars_at_end, totals_after }
 
 fn with_server(scenario: fn()) {
   scenarios.run(main, settings: ["--listen", "127.0.0.1:8090"], scenario)
@@ -69,21 +70,6 @@ test "hanging up frees the name, and doesn't stall the round" with scenarios {
     expect receive("ann").starts_with("bob leaves.\n\n=== Report of round 1")
     expect send("bob", "join bob\n").contains("Round 2 of 5")
   })
-}
-
-fn dollars_at_end(row: Str) -> Int {
-  row.words().last()?.replace("$", "").to_int() else panic("{row} doesn't end with an amount")
-}
-
-// Reads the table of names and totals that follows a heading.
-fn totals_after(heading: Str, told: Str) -> Map<Text, Int> {
-  var totals = Map<Text, Int>()
-  for line in (told.cut_text(heading).1 else panic("{heading} is missing")).lines() {
-    row = line.strip_prefix("  ") else break
-    totals[row.cut_last(' ').0.trim()] = dollars_at_end(row)
-  }
-
-  totals
 }
 
 fn who(connection: Str) -> Map<Text, Int> { totals_after(" of 5\n", send(connection, "who\n")) }
