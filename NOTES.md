@@ -1,9 +1,7 @@
 # Notes
 
 ## Open questions
-- **Should a visit wipe out Old Reg's lead?** If anyone joins a lone player and leaves at once, his
-  total is gone. So a player who trails by $644 in the fifth round can win with $0, and a stranger
-  can take away the van that they were hiding behind. The alternative is to let him finish the game.
+None.
 
 ## Rules that must always hold
 1. My fine is exactly the passenger minutes that the round took with my van, less those it takes
@@ -49,10 +47,12 @@ Games
 - `done` needs at least one stop. A plan can still be changed until the round runs, and runs as it
   stands when time is up. Rivals see who is done, and nothing else.
 - A stop or `done` that arrives after time is up counts for the next round.
-- The countdown stops if everyone who was done has left. It may end up to a second early.
+- The countdown stops if every player who was done has left. It may end up to a second early.
 - Totals can be negative, a tie is shared, and a new game starts at once after the fifth round.
-- Old Reg goes home when a second player joins, and comes back, with his total in that game, when a
-  round opens with one.
+- Old Reg goes home when a second player joins, and his total is kept like anyone's. If the room is
+  down to one player again in that same round, he's back at once with the same plan, and repeats his
+  boast. If that player is done, the round then runs, with his van in it. Otherwise he comes back
+  when a round opens with one player.
 
 Connections
 - Before joining, a line that isn't a command closes the connection, as does five minutes' silence.
@@ -62,5 +62,6 @@ Connections
 - Lines that were sent before hanging up are still carried out, at that pace, so the seat may be
   freed late.
 - A player who is 32 KB behind misses talk, and news of who has joined, left or is done, and is told
-  so. Replies, reports and the countdown's last call are never skipped. A player who falls 64 KB
-  behind with those is dropped, as is one whose connection takes nothing for a minute.
+  so. That includes a repeated boast. Replies, reports and the countdown's last call are never
+  skipped. A player who falls 64 KB behind with those is dropped, as is one whose connection takes
+  nothing for a minute.

@@ -73,8 +73,12 @@ The proofs take the map and the timetable as given, and don't cover running out 
   settles the round once. The total of each driver in it moves by their own earnings less their own
   fine. Every name begins on $0, and is back there after the fifth round.
 - Nothing else moves a name's total, or Old Reg's, whoever joins or leaves.
-- That event's announcement has the report of those plans. The cells of its table of earnings and
-  fines, and of the table of totals, hold each driver's own name and figures, and no absent name.
+- In a round that began with Old Reg, he's driving whenever there's just one player, and nobody's
+  joining or leaving changes his plan. If he comes back to a player who is done, the round is
+  settled with his van in it.
+- The announcement that ends a round has the report of its plans. The cells of its table of earnings
+  and fines, and of the table of totals, hold each driver's own name and figures. A driver who is
+  away has no row in either.
 - While one player is done and another isn't, a countdown is running. Each tick takes a second off
   it, and nothing puts time back.
 
@@ -104,6 +108,8 @@ A panic would leave the game as it was.
 - Finding a stop's order, and adding up a plan's pay.
 - The rest of the report: its stops, delays and remarks, the winner, and laying out its tables.
   src/whole_game.tests reads full rooms' reports back and compares them with the model.
+- That Old Reg joins a round that opens with one player, and repeats his boast when he comes back.
+  src/coming_and_going.tests compares who is driving, and on what total, with a model.
 - That a room's game is kept just while it has a player, and that a name's case is ignored.
 - That writing the report, drawing the next day and planning Old Reg's round don't panic.
 - That everyone in a room gets each report, and the talk if they keep up, that an outbox reaches its

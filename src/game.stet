@@ -83,6 +83,7 @@ fn Game.total_of(self, name: Str) -> Int { @totals.get(name) else 0 }
 pub fn Game.players(self) -> List<Text> { @names().filter(name => name != house.name) }
 
 // Seats the house driver and plans his round if there's a lone player, or else sends him home.
+// His plan stays behind, in case he's back before the round is run.
 fn Game.update_house_driver(edit self) {
   spec before = old @drivers
   claim identical(self, Game { ..old self, drivers: @drivers, plans: @plans })
@@ -91,6 +92,7 @@ fn Game.update_house_driver(edit self) {
   }
 
   claim if have_own_names(before) and before.size <= max_drivers { are_well_seated(@drivers) }
+  claim if not (old @plans).has(house.name) { has_house_driver_if_due(self) }
 
   // The players stay as they are.
   claim if have_own_names(before)
@@ -146,7 +148,7 @@ pub fn Game.leave(edit self, name: Str) -> Output {
 
   // If all who stay are done, their round is settled. Otherwise no total moves.
   spec before = old self
-  spec others = before.drivers.without(before.seat_of(name))
+  spec others = with_house_driver_back(before, before.drivers.without(before.seat_of(name)))
   claim if is_in_play(before) {
     if are_ready(others) {
       report = report_for(before, others)
@@ -158,8 +160,16 @@ pub fn Game.leave(edit self, name: Str) -> Output {
 
   @drivers.remove(@seat_of(name))
   @plans.swap_remove(name)
-  proof report_goes_by_names(self, @drivers, old self, @drivers)
   var announcement = "{name} leaves.\n"
+
+  // The house driver only has a plan if this round began with him.
+  proof players_are_counted(@drivers)
+  if @players().size == 1 and @plans.get(house.name) is some(planned) {
+    @drivers.push(Driver { name: house.name, is_done: true })
+    announcement.add(house.boast(planned))
+  }
+
+  proof report_goes_by_names(self, @drivers, old self, @drivers)
 
   // This keeps the proof quick.
   prove if is_in_play(before) { are_well_seated(@drivers) and keeps_plans(before, self) }
@@ -167,7 +177,7 @@ pub fn Game.leave(edit self, name: Str) -> Output {
   has_report = @is_everyone_done()
   if has_report {
     announcement.add(@run_round())
-  } else if @is_counting_down() and not @drivers.any(driver => driver.is_done) {
+  } else if @is_counting_down() and not @has_waiting_player() {
     @seconds_left = none
     announcement.add("The countdown is off.\n")
   }
@@ -318,6 +328,10 @@ fn Game.finish_planning(edit self, seat: Int) -> Output {
 
   if not @is_counting_down() { @seconds_left = @countdown }
   Output { announcement: "{news} {@waiting_for()}" }
+}
+
+fn Game.has_waiting_player(self) -> Bool {
+  @drivers.any(driver => driver.is_done and driver.name != house.name)
 }
 
 fn Game.is_everyone_done(self) -> Bool {

@@ -77,7 +77,8 @@ test "the first `done` starts a countdown that rivals can't extend" {
 test "the countdown stops if all who were done have left" {
   var game = game_of(["ann", "bob"])
   _ = game.submit("ann", bay(:deli, 4))
-  expect game.leave("ann").announcement == "ann leaves.\nThe countdown is off.\n"
+  boast = house.boast(house.plan_for(red_day()))
+  expect game.leave("ann").announcement == "ann leaves.\n{boast}The countdown is off.\n"
   expect not game.is_counting_down()
 }
 
@@ -89,7 +90,7 @@ test "a lone player can hide behind the house driver, who goes home when a rival
   expect game.join("bob").announcement == "bob joins. Driving: ann, bob.\n"
 
   _ = game.leave("bob")
-  expect game.names() == ["ann"]
+  expect game.names() == ["ann", house.name] and game.seated_totals() == [100, 150]
   expect game.submit("ann", bay(:deli, 4)).contains("<Old Reg>")
   expect game.leave("ann").announcement == "ann leaves.\n"
   expect game.players().is_empty()

@@ -32,6 +32,13 @@ spec fn has_house_driver_if_due(game: Game) -> Bool {
   }
 }
 
+// Who is driving once a player has left these others. He rejoins a lone player if he went home in
+// this round.
+spec fn with_house_driver_back(game: Game, others: [Driver]) -> [Driver] {
+  is_back = others.size == 1 and has_player(others) and game.plans.has(house.name)
+  if is_back { others + [Driver { name: house.name, is_done: true }] } else { others }
+}
+
 // What holds between any two events. The countdown runs just while a player who is done waits for
 // one who isn't.
 spec fn is_in_play(game: Game) -> Bool {
@@ -80,9 +87,11 @@ spec fn is_seated(name: Str, drivers: [Driver]) -> Bool {
   any driver in drivers { driver.name == name }
 }
 
-// A round has been run, and they were there for it.
+// A round has been run, and they were there for it. The house driver may have come back just then.
 spec fn has_driven(name: Str, before: Game, after: Game) -> Bool {
-  after.round != before.round and is_seated(name, before.drivers) and is_seated(name, after.drivers)
+  was_in_round =
+    is_seated(name, before.drivers) or (name == house.name and before.plans.has(house.name))
+  after.round != before.round and was_in_round and is_seated(name, after.drivers)
 }
 
 // Unless the game has ended, a name's total is as it was, or else they have driven in a round.

@@ -67,7 +67,8 @@ test "hanging up frees the name, and doesn't stall the round" with scenarios {
     join_all(["ann", "bob"])
     _ = send("ann", "bay deli 5\ndone\n")
     close("bob")
-    expect receive("ann").starts_with("bob leaves.\n\n=== Report of round 1")
+    told = receive("ann")
+    expect told.starts_with("bob leaves.\n{boast_in(told)}\n\n=== Report of round 1")
     expect send("bob", "join bob\n").contains("Round 2 of 5")
   })
 }
@@ -198,6 +199,23 @@ test "a visitor's leaving runs the round with Old Reg, for a player who is done"
     net = dollars_at_end(account else panic("he has no account"))
     expect totals_after("Totals\n", told)["Old Reg"]
       == totals_after("Totals\n", first)["Old Reg"] + net
+  })
+}
+
+test "a visitor's hang-up and a lone player's `done` together run one round, with Old Reg"
+    with scenarios {
+  with_server(() => {
+    first = play_alone()
+    join_all(["di"])
+    _ = send("cy", "bay zoo 1\n")
+    replies = simulate(only: [], () => tasks.map_index(2, player => {
+      if player == 0 { return send("cy", "done\n") }
+      close("di")
+      ""
+    }))
+
+    told = replies[0] + receive("cy")
+    expect told.count("=== Report") == 1 and has_boasted_stop(told, boast_in(first))
   })
 }
 
