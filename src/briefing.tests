@@ -25,3 +25,25 @@ test "a forecast lists the stops, and the fine of a van alone" {
 
     """
 }
+
+// The words of each row of a line's timetable.
+fn timetable_rows(line: Line) -> List<List<Text>> {
+  times(line).lines()[1..].map(row => row.words().map(word => "{word}"))
+}
+
+test "a tram can be followed down its column of the timetable" {
+  expect times(:red) == """
+    Red line
+      Cinema   -     8:06  8:11  8:16  8:21  8:26  8:31
+      Deli     -     8:07  8:12  8:17  8:22  8:27  8:32
+      Elm      -     8:08  8:13  8:18  8:23  8:28  8:33
+      Florist  -     8:09  8:14  8:19  8:24  8:29  8:34
+      Grocer   8:05  8:10  8:15  8:20  8:25  8:30  -
+      Hall     8:06  8:11  8:16  8:21  8:26  8:31  -
+      Inn      8:07  8:12  8:17  8:22  8:27  8:32  -
+      Joiner   8:08  8:13  8:18  8:23  8:28  8:33  -
+
+    """
+  expect timetable_rows(:blue)[..2].map(row => row.join(" "))
+    == ["Abbey - 8:09 8:14 8:19 8:24 8:29 8:34", "Elm 8:05 8:10 8:15 8:20 8:25 8:30 -"]
+}
