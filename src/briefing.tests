@@ -47,3 +47,18 @@ test "a tram can be followed down its column of the timetable" {
   expect timetable_rows(:blue)[..2].map(row => row.join(" "))
     == ["Abbey - 8:09 8:14 8:19 8:24 8:29 8:34", "Elm 8:05 8:10 8:15 8:20 8:25 8:30 -"]
 }
+
+test "each column is the trip of one tram that's in town during the shift, earliest first" {
+  line = each(Line.all)
+  run = blame.run_with([])
+  var trips = List<List<Text>>()
+  for tram in run.trams_on(line).sorted_by(tram => run.arrival(tram, 0)) {
+    minutes = List.filled_by(line.route().size, step => run.arrival(tram, step))
+    if not minutes.any(minute => 5 <= minute < 35) { continue }
+    trips.push(minutes.map(minute => if 5 <= minute < 35 { clock(minute) } else { "-" }))
+  }
+
+  rows = timetable_rows(line)
+  expect rows.map(row => row[0]) == line.route().map(place => "{place.title}")
+  for step, row in rows { expect row[1..] == trips.map(trip => trip[step]) }
+}
