@@ -35,6 +35,8 @@ Trams and passengers
 - A journey counts from when its first tram was due to enter town, so a queue beyond the map counts.
 - Passengers who change take the first tram that comes. If none is left, they walk the rest of its
   line at three minutes a block. Nobody changes from a tram that's due into town after the shift.
+- `timetable` has a column for each tram that's due in town during the shift, earliest first, with
+  `-` for a time outside the shift.
 
 Games
 - A room has up to eight drivers, and lasts while it has a player. Anyone who names it may join, at

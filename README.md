@@ -114,7 +114,7 @@ A panic would leave the game as it was.
 - That writing the report, drawing the next day and planning Old Reg's round don't panic.
 - That everyone in a room gets each report, and the talk if they keep up, that an outbox reaches its
   socket, that the countdown ticks once a second, and that hanging up counts as leaving.
-- The commands, the forecast, the replay, players who act at once or stop reading, and the pace of
-  lines and joins.
+- The commands, the forecast, `timetable`, the replay, players who act at once or stop reading, and
+  the pace of lines and joins.
 
 test/run.stet plays whole games in 20 full rooms against the built server.

@@ -3,7 +3,7 @@ import ./blame
 import ./day { Day }
 import ./plan { Plan, Refusal, Stop }
 import ./street_map
-import ./timetable
+import ./timetable { Tram }
 import ./town { Line, Place }
 import ./wording { clock, columns, money }
 
@@ -13,17 +13,31 @@ pub fn map(today: Day) -> Text {
   )
 }
 
+fn is_in_shift(minute: Int) -> Bool { plan.shift_start <= minute < plan.shift_end }
+
 // When a line's trams are due at a place during the shift.
 fn due_times(line: Line, place: Place) -> List<Int> {
   step = line.route().find(place) else return []
   times = timetable.trams.filter(tram => tram.line == line).map(tram => tram.enters() + step)
-  times.filter(minute => plan.shift_start <= minute < plan.shift_end)
+  times.filter(minute => is_in_shift(minute))
 }
 
+fn is_due_in_shift(tram: Tram) -> Bool {
+  any step in 0..tram.line.route().size { is_in_shift(tram.enters() + step) }
+}
+
+// There's a row for each place, and a column for each tram.
 pub fn times(line: Line) -> Text {
+  trams = timetable.trams.filter(tram => tram.line == line and is_due_in_shift(tram))
   var rows = List<List<Text>>()
-  for place in line.route() {
-    rows.push([place.title, due_times(line, place).map(minute => clock(minute)).join("  ")])
+  for step, place in line.route() {
+    var row: List<Text> = [place.title]
+    for tram in trams {
+      minute = tram.enters() + step
+      row.push(if is_in_shift(minute) { clock(minute) } else { "-" })
+    }
+
+    rows.push(row)
   }
 
   "{line.title} line\n{columns(rows)}"

@@ -1,7 +1,7 @@
 import ./helpers { bay, plan_of, rails, red_day }
 
 expect map(red_day()).contains("8x$20")
-expect times(:blue).contains("  Elm     8:05  8:10  8:15  8:20  8:25  8:30\n")
+expect times(:blue).contains("  Elm     8:05  8:10  8:15  8:20  8:25  8:30  -\n")
 
 test "the orders say when trams are due, and who is on them" {
   var today = red_day()
