@@ -17,3 +17,12 @@ test "every minute of the longest jam can be drawn" {
   picture = draw([plan_of([rails(each(:opera, :zoo, :union), 30)])], each(5..=35))
   expect picture.lines().all(line => line.size <= 80)
 }
+
+test "vans that share a place with a held tram are counted" {
+  stops = [rails(:elm, 10), rails(:deli, 3, 10), rails(:deli, 3, 10)]
+  picture = draw(stops.map(stop => plan_of([stop])), 11)
+  expect picture.lines()[4..6].join("\n") == """
+    Cinema====Deli======[Elm]=====Florist===Grocer====[Hall]====Inn=======Joiner
+     Red       2 VANS+4 |VAN                          |
+    """
+}
