@@ -124,6 +124,16 @@ fn frames(stops: [Stop]) -> List<List<Car>> {
   seen
 }
 
+// The line and the lateness of the tram at each place that has one.
+pub fn modeled_trams_at(minute: Int, stops: [Stop]) -> Map<Place, (Line, Int)> {
+  var found = Map<Place, (Line, Int)>()
+  for car in frames(stops)[minute] {
+    if car.place() is some(place) { found[place] = (car.line, minute - car.enters - car.step) }
+  }
+
+  found
+}
+
 // A tram needs one minute to pass a place, and blocks it for any more that it spends there.
 pub fn modeled_blocking(place: Place, stops: [Stop]) -> Int {
   occupied = frames(stops).count(cars => cars.any(car => car.place() == place))

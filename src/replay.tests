@@ -1,4 +1,8 @@
 import ./helpers { bay, plan_of, rails }
+import ./game
+import ./model { modeled_trams_at }
+import ./plan { Request }
+import ./town { Line }
 
 test "the worst minute shows the vans, and the queue that they caused" {
   stops = [rails(:florist, 9), rails(:florist, 9), bay(:inn, 9), rails(:deli, 1, 13)]
@@ -25,4 +29,58 @@ test "vans that share a place with a held tram are counted" {
     Cinema====Deli======[Elm]=====Florist===Grocer====[Hall]====Inn=======Joiner
      Red       2 VANS+4 |VAN                          |
     """
+}
+
+// What's under a place, from just after any track up to where the next place's track would be.
+fn note_at(picture: Str, place: Place) -> Text {
+  row = (picture.lines().get(2 * place.row + 3) else "").pad_end(80)
+  row[10 * place.column + 1..10 * place.column + 10].trim_end()
+}
+
+fn vans_in(note: Str) -> Int {
+  (count, rest) = note.cut_text("VAN")
+  if rest is none {
+    0
+  } else if count == "" {
+    1
+  } else {
+    count.trim().to_int() else panic("no count")
+  }
+}
+
+// Each van makes one stop. Every place's note is read back, and compared with the model.
+fn expect_all_shown(requests: [Request], minute: ShiftMinute) {
+  plans = requests.map(request => plan_of([request]))
+  stops = plans.flat_map(planned => planned.stops)
+  parked = stops.filter(stop => stop.parking == :rails and stop.start <= minute < stop.end)
+  trams = modeled_trams_at(minute, stops)
+  picture = draw(plans, minute)
+  expect picture.lines().all(line => line.size <= 80)
+  for place in Place.all {
+    note = note_at(picture, place)
+    vans = parked.count(stop => stop.place == place)
+    expect note.size <= 8  // This leaves a gap before the next.
+    expect vans_in(note) == vans
+    if trams.get(place) is some((line, late)) {
+      expect note.cut('+').1 == if late > 0 { "{late}" } else { none }
+      expect vans > 0 or note.starts_with(line.title)
+    } else {
+      expect not note.has('+') and (vans > 0 or note == "")
+    }
+  }
+}
+
+test "every van on the rails and every tram's lateness can be read from the map" (
+  requests: [Request; game.max_drivers],
+  minute: ShiftMinute,
+) {
+  expect_all_shown(requests, minute)
+}
+
+test "so can any number of vans that pull in where a tram is held" {
+  route = each(Line.all).route()
+  step = each(1..route.size)
+  (count, minute) = each((1, 34), (2, 14), (7, 34))
+  behind = List.filled(count, rails(route[step - 1], 23, 12))
+  expect_all_shown([rails(route[step], 30)] + behind, minute)
 }
