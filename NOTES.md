@@ -37,6 +37,8 @@ Trams and passengers
   line at three minutes a block. Nobody changes from a tram that's due into town after the shift.
 - `timetable` has a column for each tram that's due in town during the shift, earliest first, with
   `-` for a time outside the shift.
+- Where vans share a place with a held tram, `replay` shows how many and how late, as in `VAN, +4`,
+  `2 VANS+4` or `2VANS+14`. The map stays within 80 columns, and no note runs into another.
 
 Games
 - A room has up to eight drivers, and lasts while it has a player. Anyone who names it may join, at

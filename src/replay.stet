@@ -21,7 +21,12 @@ pub fn draw(plans: [Plan], wanted: ShiftMinute?) -> Text {
     :in_town(place) = run.spot(index, minute) else continue
     late = tram.step_due(minute) - run.steps[minute][index]
     suffix = if late > 0 { "+{late}" } else { "" }
-    notes[place] = if notes.has(place) { "VAN, {suffix}" } else { "{tram.line.title}{suffix}" }
+    notes[place] = match vans.count(van => van.place == place) {
+      0 => "{tram.line.title}{suffix}"
+      1 => "VAN, {suffix}"
+      count if late < 10 => "{count} VANS{suffix}"
+      count => "{count}VANS{suffix}"  // A note only has room for eight characters.
+    }
   }
 
   "The last round at {clock(minute)}, with the vans on the rails. Red+3 is a tram 3 min late.\n"
