@@ -169,10 +169,10 @@ pub fn Game.leave(edit self, name: Str) -> Output {
     announcement.add(house.boast(planned))
   }
 
-  proof report_goes_by_names(self, @drivers, old self, @drivers)
-
-  // This keeps the proof quick.
+  // These keep the proof quick.
+  prove if is_in_play(before) { identical(@drivers[..], others) }
   prove if is_in_play(before) { are_well_seated(@drivers) and keeps_plans(before, self) }
+  proof report_goes_by_names(self, @drivers, before, @drivers)
 
   has_report = @is_everyone_done()
   if has_report {
@@ -346,10 +346,8 @@ fn Game.run_round(edit self) -> Text {
   spec is_due = are_well_seated(old @drivers)
     and 1 <= old @round <= rounds_per_game
     and has_player(old @drivers)
-  claim if is_due {
-    is_in_play(self) and is_settled_once(old @drivers, report, old self, self)
-  }
-
+  claim if is_due { is_in_play(self) }
+  claim if is_due { is_settled_once(old @drivers, report, old self, self) }
   claim if is_due { pays_only_drivers(old self, self) }
   claim result.contains(report.text())
 

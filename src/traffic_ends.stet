@@ -99,6 +99,7 @@ proof fn queues_never_lock(
   prove every other in 0..trams.size {
     not collide(trams[front], before[front] + 1, trams[other], before[other])
   } by {
+    // Two lines give the same rank to a junction that they share.
     ranks_agree(trams[front], before[front] + 1, trams[other], before[other])
   }
 }
