@@ -72,7 +72,7 @@ The proofs take the map and the timetable as given, and don't cover running out 
 - The last `done`, the leaving of the last rival who wasn't done, or the end of the countdown
   settles the round once. The total of each driver in it moves by their own earnings less their own
   fine. Every name begins on $0, and is back there after the fifth round.
-- Nothing else moves a name's total, or Old Reg's, whoever joins or leaves.
+- While a game lasts, nothing else moves a name's total, or Old Reg's, whoever joins or leaves.
 - In a round that began with Old Reg, he's driving whenever there's just one player, and nobody's
   joining or leaving changes his plan. If he comes back to a player who is done, the round is
   settled with his van in it.
