@@ -1,10 +1,11 @@
 // Reads the lines that players type.
 import ./plan { Parking, Request, ShiftMinute, Stay }
+import ./promises { Pledge }
 import ./town { Line }
 
 // What a driver can do inside a game.
-pub type Action = show(View) | park(Request) | undo | done | say(Text)
-pub type View = map | orders | timetable(Line) | plan | who | replay(ShiftMinute?)
+pub type Action = show(View) | park(Request) | undo | done | say(Text) | promise(Pledge)
+pub type View = map | orders | timetable(Line) | plan | who | replay(ShiftMinute?) | promises
 
 pub type Command = join(name: Text, room: Text) | play(Action) | help | rules | quit | blank
 
@@ -33,10 +34,12 @@ pub fn parse(line: [u8]) -> Command {
     ["who"] => :play(:show(:who))
     ["replay"] => :play(:show(:replay(none)))
     ["replay", time] => :play(:show(:replay(parse_time(time))))
-    ["rails", ..] => :play(:park(parse_request(:rails, words[1..])))
-    ["bay", ..] => :play(:park(parse_request(:bay, words[1..])))
+    ["rails", ..] => :play(:park(parse_request(:rails, words)))
+    ["bay", ..] => :play(:park(parse_request(:bay, words)))
     ["undo"] => :play(:undo)
     ["done"] => :play(:done)
+    ["promise", ..] => :play(:promise(parse_request(:rails, words)))
+    ["promises"] => :play(:show(:promises))
     ["say", ..] => :play(:say(parse_speech(text.trim()["say".size..].trim())))
     else => fail Mistake.not_a_command
   }
@@ -61,15 +64,15 @@ fn parse_speech(text: Str) -> Text {
 }
 
 fn parse_request(parking: Parking, words: [Str]) -> Request {
+  verb = words[0]
   start: ShiftMinute? = match words {
-    [_, _] => none
-    [_, _, "at", time] => parse_time(time)
-    else =>
-      fail Mistake.misused("Type {parking} PLACE MINUTES, or {parking} PLACE MINUTES at TIME.")
+    [_, _, _] => none
+    [_, _, _, "at", time] => parse_time(time)
+    else => fail Mistake.misused("Type {verb} PLACE MINUTES, or {verb} PLACE MINUTES at TIME.")
   }
 
-  place = town.find_place(words[0]) else fail Mistake.misused("There's no such place on the map.")
-  Request { place, parking, minutes: parse_stay(words[1]), start }
+  place = town.find_place(words[1]) else fail Mistake.misused("There's no such place on the map.")
+  Request { place, parking, minutes: parse_stay(words[2]), start }
 }
 
 fn parse_stay(word: Str) -> Stay {

@@ -8,6 +8,13 @@ expect parse("bay d 7 at 12") == :play(:park(bay(:deli, 7, 12)))
 expect parse("timetable gold") == :play(:show(:timetable(:gold)))
 expect parse(" SAY  Café, 8:10? ") == :play(:say("Café, 8:10?"))
 expect parse("replay 8:20") == :play(:show(:replay(20)))
+expect parse("Promise d 7 at 8:12") == :play(:promise(rails(:deli, 7, 12)))
+expect parse("promises") == :play(:show(:promises))
+
+expect parse("promise deli") fails :misused(
+  "Type promise PLACE MINUTES, or promise PLACE MINUTES at TIME."
+)
+
 expect parse(" ") == :blank
 expect parse("honk") fails :not_a_command
 expect parse([0xff]) fails :not_a_command
@@ -33,6 +40,10 @@ test "a misused command gets advice" {
     "bay deli 5 at 8:04",
     "bay deli 5 at 8:36",
     "bay deli 5 at 9:10",
+    "promise",
+    "promise xanadu 5",
+    "promise deli 31",
+    "promise deli 5 at 8:04",
   )
   expect parse(line) fails :misused(_)
 }
@@ -44,5 +55,8 @@ test "every stop can be typed" (request: Request) {
 }
 
 test "no line makes the parser panic" (rest: List<u8>) {
-  _ = parse(concat([each("", "join ", "say ", "rails ", "bay d 5 at "), rest])) catch _ {}
+  _ = parse(concat([
+    each("", "join ", "say ", "rails ", "promise ", "bay d 5 at "),
+    rest,
+  ])) catch _ {}
 }

@@ -8,6 +8,7 @@ import ./command { Action, View }
 import ./day { Day }
 import ./house
 import ./plan { Plan, Request }
+import ./promises { Book, Pledge }
 import ./replay
 import ./report { Report }
 import ./wording { columns, is_money, money }
@@ -37,6 +38,7 @@ pub type Game {
   // For everyone who has driven in this game, even if they've left.
   totals: Map<Text, Int> = Map(),
   plans: Map<Text, Plan> = Map(),  // These are secret. A driver who hasn't begun one has none here.
+  book: Book = Book(),             // The players' promises, which are public.
   seconds_left: Int? = none,
   last_plans: List<Plan>? = none,  // These are public, since their round has been run.
 }
@@ -76,6 +78,9 @@ pub fn Game.new(seed: u64, countdown: Countdown) -> Game {
 fn Game.names(self) -> List<Text> { @drivers.map(driver => driver.name) }
 
 fn Game.plan_of(self, name: Str) -> Plan { @plans.get(name) else Plan() }
+
+// What each driver has promised, in the order of their seats.
+fn Game.promised(self) -> List<Plan> { @drivers.map(driver => @book.route_of(driver.name)) }
 
 fn Game.total_of(self, name: Str) -> Int { @totals.get(name) else 0 }
 
@@ -160,6 +165,7 @@ pub fn Game.leave(edit self, name: Str) -> Output {
 
   @drivers.remove(@seat_of(name))
   @plans.swap_remove(name)
+  @book.drop_route(name)
   var announcement = "{name} leaves.\n"
 
   // The house driver only has a plan if this round began with him.
@@ -203,7 +209,7 @@ pub fn Game.act(edit self, name: Str, action: Action) -> Output {
   spec planned = (old self).plan_of(name)
   claim match action {
     :park(request) if planned.can_make(request) => plan.is_added(request, planned, @plan_of(name))
-    :park(_) | :show(_) | :say(_) => @plan_of(name) == planned
+    :park(_) | :show(_) | :say(_) | :promise(_) => @plan_of(name) == planned
     :undo => @plan_of(name).stops == planned.stops[..max(planned.stops.size - 1, 0)]
     :done => true
   }
@@ -241,7 +247,13 @@ pub fn Game.act(edit self, name: Str, action: Action) -> Output {
     }
     :done => @finish_planning(seat)
     :say(speech) => Output { announcement: "<{name}> {speech}\n" }
+    :promise(pledge) => @promise(name, pledge)
   }
+}
+
+fn Game.promise(edit self, name: Str, pledge: Pledge) -> Output {
+  made = @book.add(name, pledge) catch reason { return Output { reply: briefing.refusal(reason) } }
+  Output { announcement: "{name} promises {promises.describe(made)}.\n" }
 }
 
 pub fn Game.is_counting_down(self) -> Bool { @seconds_left is not none }
@@ -272,12 +284,14 @@ fn Game.view(self, name: Str, view: View) -> Text {
     :plan => briefing.forecast(@today, @plan_of(name))
     :replay(minute) => replay.draw(@last_plans else return "No round has been run yet.\n", minute)
     :who => "Round {@round} of {rounds_per_game}\n{@standings()}{@waiting_for()}"
+    :promises => promises.listing(@names(), @promised()) else "Nobody has promised anything.\n"
   }
 }
 
 fn Game.opening(self) -> Text {
   boast = if @names().has(house.name) { house.boast(@plan_of(house.name)) } else { "" }
-  "=== Round {@round} of {rounds_per_game} ===\n{briefing.orders(@today)}{boast}"
+  listing = promises.listing(@names(), @promised()) else ""
+  "=== Round {@round} of {rounds_per_game} ===\n{briefing.orders(@today)}{boast}{listing}"
     + "Add stops, as in `rails {@today.orders[0].place} 7`, and then type `done`. Or try `help`.\n"
 }
 
@@ -369,6 +383,7 @@ fn Game.run_round(edit self) -> Text {
   }
 
   @seconds_left = none
+  @book = Book()
   @today = day.draw(edit @rng)
   @update_house_driver()
   "{text}\n{@opening()}"

@@ -130,3 +130,14 @@ test "nothing that a rival is told depends on my plan" (steps: List<(Request?, A
   expect busy.join("dan") == idle.join("dan")
   expect busy.leave("ann") == idle.leave("ann")
 }
+
+test "promises are listed by seat, and end with the round" {
+  var game = game_of(["ann", "bob"])
+  _ = game.submit("bob", bay(:zoo, 1))
+  _ = game.act("bob", :promise(rails(:elm, 2)))
+  _ = game.act("ann", :promise(rails(:elm, 3, 20)))
+  expect game.act("ann", :show(:promises)).reply
+    == "Promised on the rails\n  ann  Elm  8:20-8:23\n  bob  Elm  8:05-8:07\n"
+  _ = game.submit("ann", bay(:zoo, 1))
+  expect game.act("ann", :show(:promises)).reply == "Nobody has promised anything.\n"
+}

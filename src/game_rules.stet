@@ -79,6 +79,7 @@ spec fn is_same_round(before: Game, after: Game) -> Bool {
     ..before,
     drivers: after.drivers,
     plans: after.plans,
+    book: after.book,
     seconds_left: after.seconds_left,
   })
 }

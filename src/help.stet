@@ -8,17 +8,19 @@ pub const greeting = """
   """
 
 pub const commands = """
-  join NAME [ROOM]               play, in the depot or in a room that you name
-  rails PLACE MINUTES [at TIME]  add a stop on the rails: rails deli 7
-  bay PLACE MINUTES [at TIME]    add a stop in the loading bay: bay z 8 at 8:20
-  undo                           take back your last stop
-  plan                           your stops, and your fine if you drove alone
-  done                           say that you're ready for the round to run
-  map, orders                    the town, and today's parcels and passengers
-  timetable LINE                 when the red, blue, green or gold trams are due
-  replay [TIME]                  a map of the last round's jams
-  who                            the drivers' totals, and who is still planning
-  say TEXT                       talk to the room; you needn't tell the truth
+  join NAME [ROOM]                 play, in the depot or in a room that you name
+  rails PLACE MINUTES [at TIME]    add a stop on the rails: rails deli 7
+  bay PLACE MINUTES [at TIME]      add a stop in the loading bay: bay z 8 at 8:20
+  undo                             take back your last stop
+  plan                             your stops, and your fine if you drove alone
+  done                             say that you're ready for the round to run
+  map, orders                      the town, and today's parcels and passengers
+  timetable LINE                   when the red, blue, green or gold trams are due
+  replay [TIME]                    a map of the last round's jams
+  who                              the drivers' totals, and who is still planning
+  say TEXT                         talk to the room; you needn't tell the truth
+  promise PLACE MINUTES [at TIME]  tell the room that you'll be on the rails
+  promises                         what everyone has promised in this round
   rules, help, quit
   A place's first letter is enough.
 

@@ -7,8 +7,8 @@ import ./game { Countdown, Game, Output }
 
 pub const max_outbox_size = 64 << 10  // A player who falls further behind is disconnected.
 
-// Chatter is any announcement that rivals can repeat at will: talk, joining, leaving and `done`. It
-// may only fill this much of an outbox, so that they can't get a player disconnected.
+// Chatter is any announcement that rivals can repeat at will: talk, promises, joining, leaving and
+// `done`. It may only fill this much of an outbox, so that they can't get a player disconnected.
 const max_chatter_size = 32 << 10
 const output_added = tasks.Notify.new()
 

@@ -277,6 +277,7 @@ fn expect_paced(connection: Str, line: Str) {
 const lines: List<Text> = [
   "", "help", "rules", "join", "join ann", "map", "orders", "timetable", "timetable red", "plan",
   "who", "replay", "rails", "rails deli 7", "bay zoo 1", "undo", "done", "say", "say hi",
+  "promise", "promise deli 7", "promises",
 ]
 
 test "every line that a visitor may send is paced" with scenarios {
@@ -443,5 +444,37 @@ test "a shutdown says goodbye, and doesn't wait for an idle player" with scenari
     expect receive("ann") == "The server is shutting down. Goodbye.\n"
     expect since.exit_codes() == [0]
     expect checkpoint().at - since.at < 1000
+  })
+}
+
+const no_promises = "Nobody has promised anything.\n"
+
+// The first of these players types a line, and they all hear the same news.
+fn news_of(line: Str, names: [Str]) -> Text {
+  news = send(names[0], "{line}\n")
+  for name in names[1..] { expect receive(name) == news }
+  news
+}
+
+test "promises make a public route of their own, which a newcomer is shown" with scenarios {
+  with_server(() => {
+    join_all(["ann", "bob"])
+    expect send("bob", "promises\n") == no_promises
+    expect news_of("promise deli 7", ["ann", "bob"])
+      == "ann promises the rails at Deli, 8:05 to 8:12.\n"
+    expect send("ann", "promise zoo 3 at 8:13\n") == "You can't get there before 8:16.\n"
+    expect send("ann", "promise deli 2 at 8:30\n")
+      == "You already stop there, and may only call once.\n"
+    expect send("ann", "promise zoo 20\n")
+      == "That would take until 8:36, and the shift ends at 8:35.\n"
+    expect receive("bob") == ""
+
+    expect send("ann", "plan\ndone\n") == "You have no stops yet.\nAdd a stop first.\n"
+    _ = send("ann", "bay opera 30\n")
+    expect news_of("promise zoo 3", ["ann", "bob"])
+      == "ann promises the rails at Zoo, 8:16 to 8:19.\n"
+    listing = "Promised on the rails\n  ann  Deli  8:05-8:12\n  ann  Zoo   8:16-8:19\n"
+    expect send("bob", "promises\n") == listing
+    expect send("cy", "join cy\n").contains(listing)
   })
 }
