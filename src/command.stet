@@ -4,7 +4,7 @@ import ./promises { Pledge }
 import ./town { Line }
 
 // What a driver can do inside a game.
-pub type Action = show(View) | park(Request) | undo | done | say(Text) | promise(Pledge)
+pub type Action = show(View) | park(Request) | undo | done | say(Text) | promise(Pledge) | retract
 pub type View = map | orders | timetable(Line) | plan | who | replay(ShiftMinute?) | promises
 
 pub type Command = join(name: Text, room: Text) | play(Action) | help | rules | quit | blank
@@ -39,6 +39,7 @@ pub fn parse(line: [u8]) -> Command {
     ["undo"] => :play(:undo)
     ["done"] => :play(:done)
     ["promise", ..] => :play(:promise(parse_request(:rails, words)))
+    ["retract"] => :play(:retract)
     ["promises"] => :play(:show(:promises))
     ["say", ..] => :play(:say(parse_speech(text.trim()["say".size..].trim())))
     else => fail Mistake.not_a_command

@@ -9,6 +9,7 @@ expect parse("timetable gold") == :play(:show(:timetable(:gold)))
 expect parse(" SAY  Café, 8:10? ") == :play(:say("Café, 8:10?"))
 expect parse("replay 8:20") == :play(:show(:replay(20)))
 expect parse("Promise d 7 at 8:12") == :play(:promise(rails(:deli, 7, 12)))
+expect parse("retract") == :play(:retract)
 expect parse("promises") == :play(:show(:promises))
 
 expect parse("promise deli") fails :misused(

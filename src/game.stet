@@ -209,7 +209,7 @@ pub fn Game.act(edit self, name: Str, action: Action) -> Output {
   spec planned = (old self).plan_of(name)
   claim match action {
     :park(request) if planned.can_make(request) => plan.is_added(request, planned, @plan_of(name))
-    :park(_) | :show(_) | :say(_) | :promise(_) => @plan_of(name) == planned
+    :park(_) | :show(_) | :say(_) | :promise(_) | :retract => @plan_of(name) == planned
     :undo => @plan_of(name).stops == planned.stops[..max(planned.stops.size - 1, 0)]
     :done => true
   }
@@ -248,12 +248,24 @@ pub fn Game.act(edit self, name: Str, action: Action) -> Output {
     :done => @finish_planning(seat)
     :say(speech) => Output { announcement: "<{name}> {speech}\n" }
     :promise(pledge) => @promise(name, pledge)
+    :retract => @retract(name)
   }
 }
 
 fn Game.promise(edit self, name: Str, pledge: Pledge) -> Output {
   made = @book.add(name, pledge) catch reason { return Output { reply: briefing.refusal(reason) } }
   Output { announcement: "{name} promises {promises.describe(made)}.\n" }
+}
+
+fn Game.retract(edit self, name: Str) -> Output {
+  if @is_counting_down() {
+    return Output {
+      reply: "You can't retract during the countdown. Someone may be counting on you.\n",
+    }
+  }
+
+  place = @book.retract(name) else return Output { reply: "You have no promise to retract.\n" }
+  Output { announcement: "{name} retracts the promise at {place.title}.\n" }
 }
 
 pub fn Game.is_counting_down(self) -> Bool { @seconds_left is not none }

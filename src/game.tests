@@ -141,3 +141,13 @@ test "promises are listed by seat, and end with the round" {
   _ = game.submit("ann", bay(:zoo, 1))
   expect game.act("ann", :show(:promises)).reply == "Nobody has promised anything.\n"
 }
+
+test "a promise can be retracted again once the countdown is off" {
+  var game = game_of(["ann", "bob", "cat"])
+  _ = game.act("ann", :promise(rails(:elm, 2)))
+  _ = game.submit("bob", bay(:zoo, 1))
+  expect game.act("ann", :retract).announcement == ""
+  _ = game.leave("bob")
+  expect game.act("ann", :retract) == Output { announcement: "ann retracts the promise at Elm.\n" }
+  expect game.act("ann", :retract) == Output { reply: "You have no promise to retract.\n" }
+}

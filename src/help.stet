@@ -20,6 +20,7 @@ pub const commands = """
   who                              the drivers' totals, and who is still planning
   say TEXT                         talk to the room; you needn't tell the truth
   promise PLACE MINUTES [at TIME]  tell the room that you'll be on the rails
+  retract                          take back your last promise
   promises                         what everyone has promised in this round
   rules, help, quit
   A place's first letter is enough.

@@ -53,3 +53,15 @@ test "a player who is swamped by chatter still gets the report, and hears again 
   lobby.act(edit tx, ann, :say("Phew."))
   expect lobby.take_output(ann) == Outbox { text: "<ann> Phew.\n" }
 }
+
+test "a player who is far behind misses promises, and isn't dropped for them" {
+  var lobby = Lobby { countdown: 60 }, tx = Tx.for_test()
+  for player in [ann, bob] { lobby.join(edit tx, player, 1) }
+  for _ in 0..1000 {
+    lobby.act(edit tx, bob, :promise(rails(:deli, 7)))
+    lobby.act(edit tx, bob, :retract)
+  }
+
+  swamped = lobby.take_output(ann)
+  expect swamped.has_missed_chatter and not swamped.is_last
+}

@@ -277,7 +277,7 @@ fn expect_paced(connection: Str, line: Str) {
 const lines: List<Text> = [
   "", "help", "rules", "join", "join ann", "map", "orders", "timetable", "timetable red", "plan",
   "who", "replay", "rails", "rails deli 7", "bay zoo 1", "undo", "done", "say", "say hi",
-  "promise", "promise deli 7", "promises",
+  "promise", "promise deli 7", "retract", "promises",
 ]
 
 test "every line that a visitor may send is paced" with scenarios {
@@ -476,5 +476,37 @@ test "promises make a public route of their own, which a newcomer is shown" with
     listing = "Promised on the rails\n  ann  Deli  8:05-8:12\n  ann  Zoo   8:16-8:19\n"
     expect send("bob", "promises\n") == listing
     expect send("cy", "join cy\n").contains(listing)
+  })
+}
+
+test "a promise can be retracted, but not during the countdown" with scenarios {
+  with_server(() => {
+    join_all(["ann", "bob"])
+    for line in ["promise deli 7", "promise zoo 3"] { _ = news_of(line, ["ann", "bob"]) }
+    expect news_of("retract", ["ann", "bob"]) == "ann retracts the promise at Zoo.\n"
+    expect send("bob", "promises\n") == "Promised on the rails\n  ann  Deli  8:05-8:12\n"
+    expect send("bob", "retract\n") == "You have no promise to retract.\n"
+    expect receive("ann") == ""
+
+    _ = send("bob", "bay zoo 1\n")
+    _ = news_of("done", ["bob", "ann"])
+    expect send("ann", "retract\n")
+      == "You can't retract during the countdown. Someone may be counting on you.\n"
+    expect news_of("promise zoo 3", ["ann", "bob"])
+      == "ann promises the rails at Zoo, 8:16 to 8:19.\n"
+  })
+}
+
+test "a `retract` that races the first `done` is either heard before it, or refused"
+    with scenarios {
+  with_server(() => {
+    join_all(["ann", "bob", "cy"])
+    _ = news_of("promise deli 7", ["ann", "bob", "cy"])
+    _ = send("bob", "bay zoo 1\n")
+    moves = [("ann", "retract\n"), ("bob", "done\n")]
+    _ = simulate(only: [], () => tasks.map(moves, ((name, line)) => send(name, line)))
+    (before, after) = receive("cy").cut_text("bob is done.")
+    expect after?.contains("retracts") == false
+    expect (send("cy", "promises\n") == no_promises) == before.contains("ann retracts")
   })
 }

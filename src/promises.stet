@@ -1,6 +1,7 @@
 // What drivers have told the room that they'll do. A driver's promises make a route of their own,
 // which is kept as a Plan, so that it has the limits of one. Nothing here is secret.
 import ./plan { Plan, Request }
+import ./town { Place }
 import ./traffic { Obstruction }
 import ./wording { clock, columns }
 
@@ -19,6 +20,14 @@ pub fn Book.add(edit self, name: Str, pledge: Pledge) -> Obstruction {
   edit route = @routes.get_or_insert(name, Plan())
   route.add(pledge)
   route.obstructions().last() else panic("a stop on the rails has just been added")
+}
+
+// Takes back a driver's last promise, and returns where it was.
+pub fn Book.retract(edit self, name: Str) -> Place? {
+  edit route = @routes.get(name) else return none
+  place = try route.stops.last()?.place
+  _ = route.undo()
+  place
 }
 
 pub fn Book.drop_route(edit self, name: Str) { @routes.swap_remove(name) }
