@@ -140,10 +140,12 @@ pub fn Game.join(edit self, name: Str) -> Output {
   if @drivers.size >= max_drivers { fail JoinRefusal.room_full }
   @drivers.push(Driver { name })
   @update_house_driver()
+  @book.restore(name)
+  reminder = promises.reminder(name, @book.route_of(name))
   warning = if @is_counting_down() { @waiting_for() } else { "" }
   Output {
     reply: "\n{briefing.map(@today)}\n{@opening()}{warning}",
-    announcement: "{name} joins. Driving: {@names().join(", ")}.\n",
+    announcement: "{name} joins. Driving: {@names().join(", ")}.\n{reminder}",
   }
 }
 
@@ -165,7 +167,7 @@ pub fn Game.leave(edit self, name: Str) -> Output {
 
   @drivers.remove(@seat_of(name))
   @plans.swap_remove(name)
-  @book.drop_route(name)
+  @book.set_aside(name)
   var announcement = "{name} leaves.\n"
 
   // The house driver only has a plan if this round began with him.

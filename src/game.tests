@@ -1,5 +1,6 @@
 import ./helpers { bay, rails, red_day }
 import ./plan { Request }
+import ./town { Place }
 
 fn game_of(names: [Str]) -> Game {
   var game = Game { ..Game(1, 60), today: red_day() }
@@ -150,4 +151,50 @@ test "a promise can be retracted again once the countdown is off" {
   _ = game.leave("bob")
   expect game.act("ann", :retract) == Output { announcement: "ann retracts the promise at Elm.\n" }
   expect game.act("ann", :retract) == Output { reply: "You have no promise to retract.\n" }
+}
+
+test "a driver's promises aren't listed while they're away, and stand again in the same round" {
+  var game = game_of(["ann", "bob", "cat"])
+  for place in [Place.deli, :zoo] { _ = game.act("ann", :promise(rails(place, 3))) }
+  _ = game.act("cat", :promise(rails(:elm, 2)))
+  _ = game.leave("ann")
+  expect game.act("bob", :show(:promises)).reply == "Promised on the rails\n  cat  Elm  8:05-8:07\n"
+
+  told = game.join("ann")
+  expect told.announcement == """
+    ann joins. Driving: bob, cat, ann.
+    ann's promise stands again: the rails at Deli, 8:05 to 8:08.
+    ann's promise stands again: the rails at Zoo, 8:12 to 8:15.
+
+    """
+  expect told.reply.contains("  cat  Elm   8:05-8:07\n  ann  Deli  8:05-8:08\n  ann  Zoo ")
+  expect game.act("ann", :retract).announcement == "ann retracts the promise at Zoo.\n"
+}
+
+test "the promises of a driver who is away end with the round too" {
+  var game = game_of(["ann", "bob", "cat"])
+  _ = game.act("ann", :promise(rails(:deli, 3)))
+  _ = game.leave("ann")
+  for name in ["bob", "cat"] { _ = game.submit(name, bay(:zoo, 1)) }
+  expect game.join("ann").announcement == "ann joins. Driving: bob, cat, ann.\n"
+}
+
+test "a room remembers the last eight drivers who left with promises" {
+  var game = game_of(["ann", "bob", "cat"])
+  _ = game.act("ann", :promise(rails(:deli, 3)))
+  _ = game.leave("ann")
+  others = each(7, 8)
+
+  // Each of them comes and goes twice, and so does someone who has promised nothing.
+  for visit in 0..2 * others {
+    name = "visitor{visit % others}"
+    _ = game.join(name)
+    _ = game.act(name, :promise(rails(:elm, 1)))
+    _ = game.leave(name)
+    _ = game.join("quiet{visit}")
+    _ = game.leave("quiet{visit}")
+  }
+
+  expect game.join("ann").announcement.contains("stands again") == (others == 7)
+  expect game.join("visitor0").announcement.contains("stands again")
 }

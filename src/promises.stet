@@ -8,8 +8,14 @@ import ./wording { clock, columns }
 // A driver can only promise to be on the rails.
 pub type Pledge = Request where it.parking == :rails
 
-// The promises of one round.
-pub type Book { routes: Map<Text, Plan> = Map() }
+// Without this limit, new names that came and went could fill the server's memory.
+const max_absent = 8
+
+data Absent { name: Text, route: Plan }
+
+// The promises of one round. Only those in `routes` count. `absent` is in the order that they left.
+pub type Book { routes: Map<Text, Plan> = Map(), absent: List<Absent> = [] }
+  claim @absent.size <= max_absent
 
 pub fn Book.new() -> Book { Book {} }
 
@@ -30,10 +36,28 @@ pub fn Book.retract(edit self, name: Str) -> Place? {
   place
 }
 
-pub fn Book.drop_route(edit self, name: Str) { @routes.swap_remove(name) }
+// Keeps the promises of a driver who has left, in case they come back.
+pub fn Book.set_aside(edit self, name: Str) {
+  route = @routes.swap_remove(name) else return
+  if route.stops.is_empty() { return }
+  if @absent.size == max_absent { @absent.remove(0) }
+  @absent.push(Absent { name, route })
+}
+
+pub fn Book.restore(edit self, name: Str) {
+  at = @absent.find_where(driver => driver.name == name) else return
+  @routes[name] = @absent.remove(at).route
+}
 
 pub fn describe(promise: Obstruction) -> Text {
   "the rails at {promise.place.title}, {clock(promise.start)} to {clock(promise.end)}"
+}
+
+// What the room is told when a driver comes back.
+pub fn reminder(name: Str, route: Plan) -> Text {
+  route.obstructions()
+    .map(promise => "{name}'s promise stands again: {describe(promise)}.\n")
+    .join("")
 }
 
 // A promise, as a row of a table.
