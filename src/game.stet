@@ -79,8 +79,12 @@ fn Game.names(self) -> List<Text> { @drivers.map(driver => driver.name) }
 
 fn Game.plan_of(self, name: Str) -> Plan { @plans.get(name) else Plan() }
 
-// What each driver has promised, in the order of their seats.
-fn Game.promised(self) -> List<Plan> { @drivers.map(driver => @book.route_of(driver.name)) }
+// The house driver promises just what he plans.
+fn Game.promised_by(self, name: Str) -> Plan {
+  if name == house.name { @plan_of(name) } else { @book.route_of(name) }
+}
+
+fn Game.promised(self) -> List<Plan> { @drivers.map(driver => @promised_by(driver.name)) }
 
 fn Game.total_of(self, name: Str) -> Int { @totals.get(name) else 0 }
 
@@ -174,7 +178,7 @@ pub fn Game.leave(edit self, name: Str) -> Output {
   proof players_are_counted(@drivers)
   if @players().size == 1 and @plans.get(house.name) is some(planned) {
     @drivers.push(Driver { name: house.name, is_done: true })
-    announcement.add(house.boast(planned))
+    announcement.add(house.boast(planned) + promises.reminder(house.name, planned))
   }
 
   // These keep the proof quick.

@@ -79,7 +79,8 @@ test "the countdown stops if all who were done have left" {
   var game = game_of(["ann", "bob"])
   _ = game.submit("ann", bay(:deli, 4))
   boast = house.boast(house.plan_for(red_day()))
-  expect game.leave("ann").announcement == "ann leaves.\n{boast}The countdown is off.\n"
+  reminder = "Old Reg's promise stands again: the rails at Joiner, 8:05 to 8:12.\n"
+  expect game.leave("ann").announcement == "ann leaves.\n{boast}{reminder}The countdown is off.\n"
   expect not game.is_counting_down()
 }
 
@@ -197,4 +198,25 @@ test "a room remembers the last eight drivers who left with promises" {
 
   expect game.join("ann").announcement.contains("stands again") == (others == 7)
   expect game.join("visitor0").announcement.contains("stands again")
+}
+
+test "the house driver promises his stops on the rails, and no others" {
+  var game = game_of([])
+  is_busy = each(true, false)
+  if not is_busy { game.today.riders[:red] = 5 }
+  listing = "Promised on the rails\n  Old Reg  Joiner  8:05-8:12\n"
+    + if is_busy { "" } else { "  Old Reg  Deli    8:15-8:22\n" }
+  expect game.join("ann").reply.contains("Let 'em wait.\n{listing}Add stops")
+  expect game.act("ann", :show(:promises)).reply == listing
+}
+
+test "his promises come back however many visitors have left with their own" {
+  var game = game_of(["ann"])
+  listing = game.act("ann", :show(:promises)).reply
+  for visit in 0..10 {
+    expect not game.join("visitor{visit}").reply.contains("Old Reg")
+    _ = game.act("visitor{visit}", :promise(rails(:elm, 1)))
+    expect game.leave("visitor{visit}").announcement.contains("Old Reg's promise stands again")
+    expect game.act("ann", :show(:promises)).reply == listing
+  }
 }

@@ -64,11 +64,12 @@ test "a player's mistakes don't end their game" with scenarios {
 
 test "hanging up frees the name, and doesn't stall the round" with scenarios {
   with_server(() => {
-    join_all(["ann", "bob"])
+    opening = send("ann", "join ann\n")
+    join_all(["bob"])
     _ = send("ann", "bay deli 5\ndone\n")
     close("bob")
     told = receive("ann")
-    expect told.starts_with("bob leaves.\n{boast_in(told)}\n\n=== Report of round 1")
+    expect told.starts_with("bob leaves.\n{comeback(opening)}\n=== Report of round 1")
     expect send("bob", "join bob\n").contains("Round 2 of 5")
   })
 }
@@ -163,6 +164,34 @@ fn boast_in(told: Str) -> Text {
   told.lines().first_where(line => line.starts_with("<Old Reg>")) else panic("he didn't boast")
 }
 
+// The name, place, start and end of each promise in the last listing.
+fn promises_in(told: Str) -> List<[Text; 4]> {
+  var found = List<[Text; 4]>()
+  listing = told.split_text("Promised on the rails\n").last() else panic("there's always a part")
+  for line in listing.lines() {
+    row = line.strip_prefix("  ") else break
+    [.., place, times] = row.words().list() else panic("{row} isn't a promise")
+    (start, end) = times.cut('-')
+    found.push([row.cut_text("  ").0, place, start, end else panic("{row} has no end")])
+  }
+
+  found
+}
+
+// What's said when Old Reg comes back to a round that opened like this.
+fn comeback(opening: Str) -> Text {
+  reminders = promises_in(opening).map(
+    ([
+      name,
+      place,
+      start,
+      end,
+    ]) => "{name}'s promise stands again: the rails at {place}, {start} to {end}.\n"
+  )
+  expect not reminders.is_empty()
+  "{boast_in(opening)}\n{reminders.join("")}"
+}
+
 // His boast ends like "at Deli, 8:05 to 8:12. Let 'em wait.", and a report has "8:05-8:12  Deli".
 fn has_boasted_stop(report: Str, boast: Str) -> Bool {
   [.., place, start, "to", end, "Let", "'em", "wait."] = boast.words().list() else return false
@@ -175,7 +204,7 @@ test "Old Reg is back when a visitor leaves, and the visitor's countdown is off"
     _ = send("di", "join di\nbay zoo 1\ndone\n")
     expect who("cy").keys() == ["cy", "di"]
     _ = send("di", "quit\n")
-    expect receive("cy") == "di leaves.\n{boast_in(first)}\nThe countdown is off.\n"
+    expect receive("cy") == "di leaves.\n{comeback(first)}The countdown is off.\n"
     expect who("cy") == totals_after("Totals\n", first)
 
     wait(5m)
@@ -191,7 +220,7 @@ test "a visitor's leaving runs the round with Old Reg, for a player who is done"
     _ = send("cy", "bay zoo 1\ndone\n")
     _ = send("di", "quit\n")
     told = receive("cy")
-    expect told.starts_with("di leaves.\n{boast_in(first)}\n\n=== Report of round 2")
+    expect told.starts_with("di leaves.\n{comeback(first)}\n=== Report of round 2")
     expect has_boasted_stop(told, boast_in(first))
 
     account =

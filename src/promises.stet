@@ -1,5 +1,6 @@
 // What drivers have told the room that they'll do. A driver's promises make a route of their own,
-// which is kept as a Plan, so that it has the limits of one. Nothing here is secret.
+// which is kept as a Plan, so that it has the limits of one. Only its stops on the rails count as
+// promises, which lets the house driver's plan be his route. Nothing here is secret.
 import ./plan { Plan, Request }
 import ./town { Place }
 import ./traffic { Obstruction }
