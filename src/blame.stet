@@ -152,6 +152,16 @@ pub fn settle(today: Day, plans: [Plan]) -> Settlement {
   Settlement { minutes, accounts }
 }
 
+// One van's fine, which takes two runs however many vans there are.
+pub fn fine_of(today: Day, plans: [Plan], van: Int) -> Int {
+  require 0 <= van < plans.size
+  claim result == settle(today, plans).accounts[van].fine
+
+  var others = copy plans
+  others.remove(van)
+  max(passenger_minutes(today, plans) - passenger_minutes(today, others), 0)
+}
+
 // What a plan would come to with no other van in town.
 pub fn account_if_alone(today: Day, planned: Plan) -> Account {
   settle(today, [planned]).accounts[0]

@@ -2,6 +2,7 @@
 import ./blame
 import ./day { Day }
 import ./plan { Plan, Refusal, Stop }
+import ./promises
 import ./street_map
 import ./timetable { Tram }
 import ./town { Line, Place }
@@ -93,6 +94,30 @@ pub fn forecast(today: Day, planned: Plan) -> Text {
   alone = blame.account_if_alone(today, planned)
   columns(planned.stops.map(stop => stop_cells(today, stop)))
     + "That earns {money(alone.earned)}. With no other van about, your fine would be {money(alone.fine)}.\n"
+}
+
+// The lines that follow a forecast. `routes` has what the drivers promised, and not their plans.
+pub fn forecast_on_promises(
+  today: Day,
+  names: [Text],
+  routes: [Plan],
+  seat: Int,
+  planned: Plan,
+) -> Text {
+  rivals = promises.rivals_who_promised(routes, seat)
+  if planned.stops.is_empty() or rivals.is_empty() { return "" }
+  fine = promises.forecast(today, routes, seat, planned)
+  var text = "If your rivals do as they promise, it would be {money(fine)}.\n"
+  if rivals.size == 1 { return text }
+
+  for rival in rivals {
+    var others = copy routes
+    others[rival] = Plan()
+    without = promises.forecast(today, others, seat, planned)
+    text.add("Without {names[rival]}'s van, it would be {money(without)}.\n")
+  }
+
+  text
 }
 
 pub fn refusal(reason: Refusal) -> Text {

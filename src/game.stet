@@ -299,11 +299,17 @@ fn Game.view(self, name: Str, view: View) -> Text {
     :map => briefing.map(@today)
     :orders => briefing.orders(@today)
     :timetable(line) => briefing.times(line)
-    :plan => briefing.forecast(@today, @plan_of(name))
+    :plan => @forecast(name)
     :replay(minute) => replay.draw(@last_plans else return "No round has been run yet.\n", minute)
     :who => "Round {@round} of {rounds_per_game}\n{@standings()}{@waiting_for()}"
     :promises => promises.listing(@names(), @promised()) else "Nobody has promised anything.\n"
   }
+}
+
+fn Game.forecast(self, name: Str) -> Text {
+  planned = @plan_of(name)
+  briefing.forecast(@today, planned)
+    + briefing.forecast_on_promises(@today, @names(), @promised(), @seat_of(name), planned)
 }
 
 fn Game.opening(self) -> Text {

@@ -12,7 +12,7 @@ pub const commands = """
   rails PLACE MINUTES [at TIME]    add a stop on the rails: rails deli 7
   bay PLACE MINUTES [at TIME]      add a stop in the loading bay: bay z 8 at 8:20
   undo                             take back your last stop
-  plan                             your stops, and your fine if you drove alone
+  plan                             your stops, and forecasts of your fine
   done                             say that you're ready for the round to run
   map, orders                      the town, and today's parcels and passengers
   timetable LINE                   when the red, blue, green or gold trams are due
@@ -43,3 +43,5 @@ pub const rules = """
   HINT   If a tram would have been stuck anyway, it isn't your fault.
 
   """
+
+expect (commands + rules).lines().all(line => line.size <= 80)

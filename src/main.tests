@@ -539,3 +539,68 @@ test "a `retract` that races the first `done` is either heard before it, or refu
     expect (send("cy", "promises\n") == no_promises) == before.contains("ann retracts")
   })
 }
+
+// What it costs to hold a Gold tram outside Opera for a minute: a dollar for each of its own
+// riders, and for each who changed from Blue.
+fn gold_minute(connection: Str) -> Int {
+  rows = send(connection, "orders\n").lines().map(line => line.words().map(word => "{word}"))
+  gold = rows.first_where(row => row[0] == "Gold") else panic("Gold is missing")
+  blue = rows.first_where(row => row[0] == "Blue") else panic("Blue is missing")
+  [gold[1], blue[7]].sum(word => word.to_int() else panic("{word} isn't a number"))
+}
+
+// What follows "With no other van about" in the reply to a line.
+fn forecasts(connection: Str, line: Str) -> Text {
+  send(connection, "{line}\n").cut_text("With no other van about, ").1 else panic("no forecast")
+}
+
+fn alone(fine: Int) -> Text { "your fine would be ${fine}.\n" }
+
+fn on_promises(fine: Int) -> Text { "If your rivals do as they promise, it would be ${fine}.\n" }
+
+fn without(rival: Str, fine: Int) -> Text { "Without {rival}'s van, it would be ${fine}.\n" }
+
+// Bob parks at Opera, where Ann and Cy promise to cover some of his stop. Returns what he's
+// forecast.
+fn count_on_two_rivals() -> Text {
+  join_all(["ann", "bob", "cy"])
+  unit = gold_minute("bob")
+  expect forecasts("bob", "rails opera 3 at 8:13") == alone(3 * unit)
+  _ = news_of("promise opera 2 at 8:13", ["ann", "bob", "cy"])
+  expect forecasts("bob", "plan") == alone(3 * unit) + on_promises(unit)
+  _ = news_of("promise opera 1 at 8:13", ["cy", "ann", "bob"])
+  told = forecasts("bob", "plan")
+  expect told
+    == alone(3 * unit) + on_promises(unit) + without("ann", 2 * unit) + without("cy", unit)
+  told
+}
+
+test "my plan gives my fine on my rivals' promises, and whom I depend on" with scenarios {
+  with_server(() => {
+    told = count_on_two_rivals()
+    _ = news_of("promise opera 3 at 8:13", ["bob", "ann", "cy"])
+    expect forecasts("bob", "plan") == told
+    expect forecasts("bob", "bay printer 1") == told
+    expect forecasts("bob", "undo") == told
+    expect send("bob", "undo\n") == "You have no stops yet.\n"
+  })
+}
+
+test "a rival's promise only counts while she's here" with scenarios {
+  with_server(() => {
+    join_all(["ann", "bob", "cy"])
+    unit = gold_minute("bob")
+    _ = news_of("promise opera 2 at 8:13", ["ann", "bob", "cy"])
+    _ = send("bob", "rails opera 3 at 8:13\n")
+    _ = send("ann", "quit\n")
+    expect receive("bob") == "ann leaves.\n"
+    expect forecasts("bob", "plan") == alone(3 * unit)
+    expect send("bob", "promises\n") == no_promises
+
+    _ = send("ann-again", "join ann\n")
+    expect send("ann-again", "plan\n") == "You have no stops yet.\n"
+    expect receive("bob")
+      .ends_with("ann's promise stands again: the rails at Opera, 8:13 to 8:15.\n")
+    expect forecasts("bob", "plan") == alone(3 * unit) + on_promises(unit)
+  })
+}

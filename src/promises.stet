@@ -1,6 +1,8 @@
 // What drivers have told the room that they'll do. A driver's promises make a route of their own,
 // which is kept as a Plan, so that it has the limits of one. Only its stops on the rails count as
 // promises, which lets the house driver's plan be his route. Nothing here is secret.
+import ./blame
+import ./day { Day }
 import ./plan { Plan, Request }
 import ./town { Place }
 import ./traffic { Obstruction }
@@ -48,6 +50,24 @@ pub fn Book.set_aside(edit self, name: Str) {
 pub fn Book.restore(edit self, name: Str) {
   at = @absent.find_where(driver => driver.name == name) else return
   @routes[name] = @absent.remove(at).route
+}
+
+// The seats of the rivals whose promises this driver can count on.
+pub fn rivals_who_promised(routes: [Plan], seat: Int) -> List<Int> {
+  seats = List.filled_by(routes.size, rival => rival)
+  seats.filter(rival => rival != seat and not routes[rival].obstructions().is_empty())
+}
+
+// The round that a driver expects: their real stops, and each rival's promises.
+pub fn expected_plans(routes: [Plan], seat: Int, planned: Plan) -> List<Plan> {
+  var plans = copy routes
+  plans[seat] = planned
+  plans
+}
+
+// A driver's fine if their rivals do as they promise.
+pub fn forecast(today: Day, routes: [Plan], seat: Int, planned: Plan) -> Int {
+  blame.fine_of(today, expected_plans(routes, seat, planned), seat)
 }
 
 pub fn describe(promise: Obstruction) -> Text {
