@@ -5,7 +5,16 @@ import ./town { Line }
 
 // What a driver can do inside a game.
 pub type Action = show(View) | park(Request) | undo | done | say(Text) | promise(Pledge) | retract
-pub type View = map | orders | timetable(Line) | plan | who | replay(ShiftMinute?) | promises
+
+pub type View =
+  | map
+  | orders
+  | timetable(Line)
+  | plan
+  | who
+  | replay(ShiftMinute?)
+  | promises
+  | preview(ShiftMinute?)
 
 pub type Command = join(name: Text, room: Text) | play(Action) | help | rules | quit | blank
 
@@ -34,6 +43,8 @@ pub fn parse(line: [u8]) -> Command {
     ["who"] => :play(:show(:who))
     ["replay"] => :play(:show(:replay(none)))
     ["replay", time] => :play(:show(:replay(parse_time(time))))
+    ["preview"] => :play(:show(:preview(none)))
+    ["preview", time] => :play(:show(:preview(parse_time(time))))
     ["rails", ..] => :play(:park(parse_request(:rails, words)))
     ["bay", ..] => :play(:park(parse_request(:bay, words)))
     ["undo"] => :play(:undo)

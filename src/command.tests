@@ -9,6 +9,8 @@ expect parse("timetable gold") == :play(:show(:timetable(:gold)))
 expect parse(" SAY  Café, 8:10? ") == :play(:say("Café, 8:10?"))
 expect parse("replay 8:20") == :play(:show(:replay(20)))
 expect parse("Promise d 7 at 8:12") == :play(:promise(rails(:deli, 7, 12)))
+expect parse("preview") == :play(:show(:preview(none)))
+expect parse("preview 8:11") == :play(:show(:preview(11)))
 expect parse("retract") == :play(:retract)
 expect parse("promises") == :play(:show(:promises))
 
@@ -41,6 +43,7 @@ test "a misused command gets advice" {
     "bay deli 5 at 8:04",
     "bay deli 5 at 8:36",
     "bay deli 5 at 9:10",
+    "preview 8:36",
     "promise",
     "promise xanadu 5",
     "promise deli 31",

@@ -303,6 +303,10 @@ fn Game.view(self, name: Str, view: View) -> Text {
     :replay(minute) => replay.draw(@last_plans else return "No round has been run yet.\n", minute)
     :who => "Round {@round} of {rounds_per_game}\n{@standings()}{@waiting_for()}"
     :promises => promises.listing(@names(), @promised()) else "Nobody has promised anything.\n"
+    :preview(minute) => {
+      expected = promises.expected_plans(@promised(), @seat_of(name), @plan_of(name))
+      replay.draw(expected, minute, :preview)
+    }
   }
 }
 

@@ -220,3 +220,11 @@ test "his promises come back however many visitors have left with their own" {
     expect game.act("ann", :show(:promises)).reply == listing
   }
 }
+
+test "a preview needs no stops and no promises" {
+  var game = game_of(["ann", "bob"])
+  _ = game.act("bob", :park(rails(:deli, 30)))
+  picture = game.act("ann", :show(:preview(each(none, 5, 35)))).reply
+  expect picture.starts_with("A preview at 8:") and picture.contains("Cinema====Deli")
+  expect not picture.contains("VAN")
+}

@@ -22,6 +22,7 @@ pub const commands = """
   promise PLACE MINUTES [at TIME]  tell the room that you'll be on the rails
   retract                          take back your last promise
   promises                         what everyone has promised in this round
+  preview [TIME]                   a map of your stops and your rivals' promises
   rules, help, quit
   A place's first letter is enough.
 

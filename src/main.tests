@@ -306,7 +306,7 @@ fn expect_paced(connection: Str, line: Str) {
 const lines: List<Text> = [
   "", "help", "rules", "join", "join ann", "map", "orders", "timetable", "timetable red", "plan",
   "who", "replay", "rails", "rails deli 7", "bay zoo 1", "undo", "done", "say", "say hi",
-  "promise", "promise deli 7", "retract", "promises",
+  "promise", "promise deli 7", "retract", "promises", "preview", "preview 8:99",
 ]
 
 test "every line that a visitor may send is paced" with scenarios {
@@ -602,5 +602,27 @@ test "a rival's promise only counts while she's here" with scenarios {
     expect receive("bob")
       .ends_with("ann's promise stands again: the rails at Opera, 8:13 to 8:15.\n")
     expect forecasts("bob", "plan") == alone(3 * unit) + on_promises(unit)
+  })
+}
+
+test "a preview has my stops and my rivals' promises, and is the replay if they're kept"
+    with scenarios {
+  with_server(() => {
+    join_all(["ann", "bob", "cy"])
+    _ = news_of("promise elm 10", ["ann", "bob", "cy"])
+    _ = news_of("promise deli 3 at 8:10", ["cy", "ann", "bob"])
+    _ = send("bob", "rails deli 3 at 8:10\n")
+    bobs = send("bob", "preview 8:11\n").lines().map(line => "{line}")
+    expect bobs[0] == "A preview at 8:11, if rivals do as they promise. Red+3 is a tram 3 min late."
+    expect bobs[4].starts_with("Cinema====Deli======[Elm]")
+    expect bobs[5].starts_with(" Red       2 VANS+4 |VAN ")
+    expect receive("ann") == "" and receive("cy") == ""
+
+    anns = send("ann", "preview 8:11\n")
+    expect anns.lines()[5].starts_with(" Red       VAN      | ") and anns.count("VAN") == 1
+
+    _ = send("bob", "done\n")
+    _ = play_round([("ann", "rails elm 10"), ("cy", "rails deli 3 at 8:10")])
+    expect send("ann", "replay 8:11\n").lines().map(line => "{line}")[1..] == bobs[1..]
   })
 }

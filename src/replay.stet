@@ -1,4 +1,4 @@
-// Draws a minute of a finished round, to show who was holding up what.
+// Draws a minute of a finished round, or of an expected one, to show who was holding up what.
 import ./blame
 import ./plan { Plan, ShiftMinute }
 import ./street_map
@@ -6,8 +6,10 @@ import ./town { Place }
 import ./traffic { Obstruction, Run }
 import ./wording { clock }
 
+pub type Subject = last_round | preview
+
 // With no minute, it shows the worst one.
-pub fn draw(plans: [Plan], wanted: ShiftMinute?) -> Text {
+pub fn draw(plans: [Plan], wanted: ShiftMinute?, subject: Subject = :last_round) -> Text {
   run = blame.run_with(plans)
   minute: Int = wanted else worst_minute(run, plans)
   vans = vans_on_rails(plans, minute)
@@ -29,8 +31,12 @@ pub fn draw(plans: [Plan], wanted: ShiftMinute?) -> Text {
     }
   }
 
-  "The last round at {clock(minute)}, with the vans on the rails. Red+3 is a tram 3 min late.\n"
-    + street_map.draw(notes)
+  heading = match subject {
+    :last_round => "The last round at {clock(minute)}, with the vans on the rails."
+    :preview => "A preview at {clock(minute)}, if rivals do as they promise."
+  }
+
+  "{heading} Red+3 is a tram 3 min late.\n{street_map.draw(notes)}"
 }
 
 fn vans_on_rails(plans: [Plan], minute: Int) -> List<Obstruction> {
