@@ -435,6 +435,7 @@ fn Game.settle(edit self) -> Report {
   claim if have_own_names(old @drivers) { are_paid(old @drivers, result, old self, self) }
 
   plans = @drivers.map(driver => @plan_of(driver.name))
+  promised = @promised()
   @plans.clear()
   settlement = blame.settle(@today, plans)
   for edit driver in @drivers { driver.is_done = false }
@@ -455,7 +456,7 @@ fn Game.settle(edit self) -> Report {
     @totals.get_or_insert(name, 0) += settlement.accounts[seat].net()
   }
 
-  Report { today: @today, names, plans, settlement }
+  Report { today: @today, names, plans, promised, settlement }
 }
 
 fn Game.verdict(self) -> Text {

@@ -111,7 +111,8 @@ spec fn is_last_to_finish(game: Game, name: Str) -> Bool {
 fn report_for(game: Game, drivers: [Driver]) -> Report {
   plans = drivers.map(driver => game.plans.get(driver.name) else Plan())
   names = drivers.map(driver => driver.name)
-  Report { today: game.today, names, plans, settlement: blame.settle(game.today, plans) }
+  promised = drivers.map(driver => game.promised_by(driver.name))
+  Report { today: game.today, names, plans, promised, settlement: blame.settle(game.today, plans) }
 }
 
 proof fn report_goes_by_names(one: Game, ones: [Driver], other: Game, others: [Driver]) {

@@ -626,3 +626,67 @@ test "a preview has my stops and my rivals' promises, and is the replay if they'
     expect send("ann", "replay 8:11\n").lines().map(line => "{line}")[1..] == bobs[1..]
   })
 }
+
+// The lines of a report from its promises up to its totals.
+fn promises_section(report: Str) -> Text {
+  rest = report.cut_text("\nPromises\n").1 else panic("the report has no promises")
+  rest.cut_text("Totals\n").0
+}
+
+fn fine_in(report: Str, name: Str) -> Int {
+  row = report.lines().first_where(line => line.starts_with("  {name} ") and line.count("$") == 3)
+  dollars_at_end((row else panic("{name} has no account")).cut_last(' ').0)
+}
+
+test "the report shows broken promises, and what my fine would have been on them" with scenarios {
+  with_server(() => {
+    told = count_on_two_rivals()
+    unit = gold_minute("bob")
+    _ = send("ann", "rails opera 1 at 8:13\n")
+    _ = send("cy", "bay opera 1 at 8:13\n")
+    expect forecasts("bob", "plan") == told
+
+    for name in ["ann", "cy"] { _ = send(name, "done\n") }
+    report = send("bob", "done\n")
+    expect ["ann", "bob", "cy"].map(name => fine_in(report, name)) == [0, 2 * unit, 0]
+    expect promises_section(report) == """
+        ann  Opera  8:13-8:15  broken
+        cy   Opera  8:13-8:14  broken
+        On the promises, bob's fine would have been ${unit}.
+
+      """
+    expect send("bob", "promises\n") == no_promises
+  })
+}
+
+test "a promise is kept by a longer stop, which is fined as ever" with scenarios {
+  with_server(() => {
+    join_all(["ann", "bob"])
+    unit = gold_minute("ann")
+    _ = send("ann", "promise opera 1 at 8:14\n")
+    report = play_round([("ann", "rails opera 3 at 8:13"), ("bob", "bay zoo 1")])
+    expect promises_section(report) == "  ann  Opera  8:14-8:15  kept\n"
+    expect fine_in(report, "ann") == 3 * unit
+  })
+}
+
+test "a lone player can count on Old Reg's promises" with scenarios {
+  with_server(() => {
+    opening = send("cy", "join cy\n")
+    promised = promises_in(opening)
+    [_, place, start, end] = promised[0]
+    expect boast_in(opening).contains("at {place}, {start} to {end}.") and start == "8:05"
+    minutes = (end.trim_prefix("8:").to_int() else panic("{end} isn't a time")) - 5
+    expect forecasts("cy", "rails {place} {minutes}").ends_with(on_promises(0))
+
+    _ = send("di", "join di\n")
+    expect send("cy", "promises\n").ends_with(no_promises)
+    _ = send("di", "quit\n")
+    expect promises_in(send("cy", "promises\n")) == promised
+
+    report = send("cy", "done\n")
+    expect fine_in(report, "cy") == 0 and report.count("  rails  ") == 1 + promised.size
+    expect promises_section(report).lines().map(line => line.words().list().join(" "))
+      == promised.map(([name, shop, from, to]) => "{name} {shop} {from}-{to} kept")
+  })
+}

@@ -70,6 +70,12 @@ pub fn forecast(today: Day, routes: [Plan], seat: Int, planned: Plan) -> Int {
   blame.fine_of(today, expected_plans(routes, seat, planned), seat)
 }
 
+pub fn is_kept(promise: Obstruction, planned: Plan) -> Bool {
+  planned.obstructions().any(
+    van => van.place == promise.place and van.start <= promise.start and promise.end <= van.end
+  )
+}
+
 pub fn describe(promise: Obstruction) -> Text {
   "the rails at {promise.place.title}, {clock(promise.start)} to {clock(promise.end)}"
 }

@@ -4,17 +4,24 @@ import ./briefing
 import ./day { Day }
 import ./passengers
 import ./plan { Plan }
+import ./promises
 import ./town { Line, Place }
 import ./traffic { Run }
 import ./wording { columns, indented, is_money, money }
 
-// The names, the plans and the settlement's accounts are in the same order.
-pub data Report { today: Day, names: List<Text>, plans: List<Plan>, settlement: Settlement }
+// The names, the plans, the promised routes and the settlement's accounts are in the same order.
+pub data Report {
+  today: Day,
+  names: List<Text>,
+  plans: List<Plan>,
+  promised: List<Plan>,
+  settlement: Settlement,
+}
 
 pub fn Report.text(self) -> Text {
   claim result.contains(@accounts())
 
-  "Stops\n{@stops()}Delays\n{@delays()}Earnings and fines\n{@accounts()}{@remarks()}"
+  "Stops\n{@stops()}Delays\n{@delays()}Earnings and fines\n{@accounts()}{@remarks()}" + @promises()
 }
 
 fn Report.stops(self) -> Text {
@@ -115,6 +122,30 @@ fn Report.remarks(self) -> Text {
     if fine == alone { continue }
     deed = if fine < alone { "hid behind another van" } else { "made a jam worse" }
     lines.push("{name} {deed}: alone, the fine would have been {money(alone)}.")
+  }
+
+  indented(lines)
+}
+
+fn Report.promises(self) -> Text {
+  var rows = List<List<Text>>()
+  for van, route in @promised {
+    for promise in route.obstructions() {
+      outcome = if promises.is_kept(promise, @plans[van]) { "kept" } else { "broken" }
+      rows.push(promises.cells(@names[van], promise) + [outcome])
+    }
+  }
+
+  if rows.is_empty() { "" } else { "Promises\n{columns(rows)}{@missed_forecasts()}" }
+}
+
+fn Report.missed_forecasts(self) -> Text {
+  var lines = List<Text>()
+  for van, name in @names {
+    if promises.rivals_who_promised(@promised, van).is_empty() { continue }
+    forecast = promises.forecast(@today, @promised, van, @plans[van])
+    if forecast == @settlement.accounts[van].fine { continue }
+    lines.push("On the promises, {name}'s fine would have been {money(forecast)}.")
   }
 
   indented(lines)

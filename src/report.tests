@@ -1,9 +1,16 @@
 import ./helpers { bay, plan_of, rails, red_day }
 import ./plan { Request }
 
-fn report_of(today: Day, ann: [Request], bob: [Request]) -> Text {
+fn report_of(today: Day, ann: [Request], bob: [Request], ann_promised: [Request] = []) -> Text {
   plans: List<Plan> = [plan_of(ann), plan_of(bob)]
-  Report { today, names: ["ann", "bob"], plans, settlement: blame.settle(today, plans) }.text()
+  promised: List<Plan> = [plan_of(ann_promised), Plan()]
+  Report {
+    today,
+    names: ["ann", "bob"],
+    plans,
+    promised,
+    settlement: blame.settle(today, plans),
+  }.text()
 }
 
 test "a report has stops, delays, earnings and fines" {
@@ -42,4 +49,29 @@ test "a report counts missed connections" {
 test "a gap between trams isn't safe once a rival has made them late" {
   text = report_of(red_day(), [rails(:inn, 4)], [rails(:joiner, 4, 9)])
   expect text.contains("bob made a jam worse: alone, the fine would have been $0.")
+}
+
+test "a report ends with the promises, and what a broken one did to a fine" {
+  promised = [rails(:joiner, 6), rails(:inn, 1, 20)]
+  text = report_of(red_day(), [rails(:inn, 1, 20)], [rails(:joiner, 6)], promised)
+  expect text.ends_with("""
+    Promises
+      ann  Joiner  8:05-8:11  broken
+      ann  Inn     8:20-8:21  kept
+      On the promises, bob's fine would have been $0.
+
+    """)
+}
+
+test "a promise is kept by being on the rails there for all of its time, or longer" {
+  (stop, outcome) = each(
+    (rails(:deli, 3, 10), "kept"),
+    (rails(:deli, 5, 9), "kept"),
+    (rails(:deli, 2, 10), "broken"),
+    (rails(:deli, 9, 11), "broken"),
+    (rails(:elm, 3, 10), "broken"),
+    (bay(:deli, 3, 10), "broken"),
+  )
+  text = report_of(red_day(), [stop], [], [rails(:deli, 3, 10)])
+  expect text.ends_with("Promises\n  ann  Deli  8:10-8:13  {outcome}\n")
 }
