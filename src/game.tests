@@ -133,6 +133,24 @@ test "nothing that a rival is told depends on my plan" (steps: List<(Request?, A
   expect busy.leave("ann") == idle.leave("ann")
 }
 
+test "nothing that I'm told shows whether a rival's promise is true" (
+  steps: List<(Pledge, Action)>,
+) {
+  // Ann keeps her word in one game and not in the other. Cat is never done.
+  var honest = game_of(["ann", "bob", "cat"]), lying = game_of(["ann", "bob", "cat"])
+  for (pledge, probe) in steps {
+    _ = honest.act("ann", :park(pledge))
+    expect honest.act("ann", :promise(pledge)) == lying.act("ann", :promise(pledge))
+    for action in [probe, :show(:plan), :show(:preview(none))] {
+      expect honest.act("bob", action) == lying.act("bob", action)
+    }
+  }
+
+  expect honest.join("dan") == lying.join("dan")
+  expect honest.leave("ann") == lying.leave("ann")
+  expect honest.join("ann") == lying.join("ann")
+}
+
 test "promises are listed by seat, and end with the round" {
   var game = game_of(["ann", "bob"])
   _ = game.submit("bob", bay(:zoo, 1))
