@@ -1,5 +1,5 @@
 // Tries the built server over real sockets: full rooms play a whole game side by side, with the
-// most stops and the longest jams that the rules allow.
+// most stops, the most promises and the longest jams that the rules allow.
 //
 // The program's path is in PROGRAM, and a free port is in PORT.
 import exec
@@ -9,6 +9,7 @@ import tasks
 import unix
 
 const rooms = 20
+const promising_rooms = 4
 const drivers_per_room = 8
 
 // Reads until `ending` has arrived, and returns all that it read.
@@ -21,12 +22,35 @@ fn read_until(client: net.Conn, ending: Str) -> Text {
   text
 }
 
+fn ten_stops(verb: Str) -> Text {
+  "c d e f g h l n t s".words().map(place => "{verb} {place} 1\n").join("")
+}
+
 fn moves(seat: Int) -> Text {
   if seat < 4 {
     return "rails {["florist", "kiosk", "zoo", "printer"][seat]} 30\n"
   }
 
-  "c d e f g h l n t s".words().map(place => "rails {place} 1\n").join("")
+  ten_stops("rails")
+}
+
+// Everyone makes all the promises that they can, and then asks what follows from them.
+fn trade_promises(clients: [net.Conn]) {
+  for seat, client in clients {
+    client.add(ten_stops("promise").bytes)
+    _ = read_until(client, "driver{seat} promises the rails at Salon")
+  }
+
+  for client in clients {
+    client.add("plan\npromises\npreview\nwho\n".bytes)
+    told = read_until(client, "Waiting for")
+    if told.count("Without driver") != drivers_per_room - 1 { panic("a forecast is missing") }
+    if told.cut_text("A preview").0.count("  driver") != drivers_per_room * 10 {
+      panic("a promise isn't listed")
+    }
+
+    if not told.contains("A preview at") { panic("the preview is missing") }
+  }
 }
 
 fn play_game(port: net.Port, room: Int) {
@@ -39,12 +63,22 @@ fn play_game(port: net.Port, room: Int) {
   }
 
   for round in 1..=5 {
-    for seat, client in clients { client.add("{moves(seat)}done\n".bytes) }
+    for seat, client in clients { client.add(moves(seat).bytes) }
+    has_promises = round == 1 and room < promising_rooms
+    if has_promises { trade_promises(clients) }
+    for client in clients { client.add("done\n".bytes) }
     var reports = Set<Text>()
     for client in clients {
       told = read_until(client, "Or try `help`.\n")
       report = told.cut_text("=== Report of round {round}").1 else panic("no report")
       if report.count("  rails  ") != 4 + 4 * 10 { panic("a stop is missing") }
+
+      // Four drivers keep all ten promises, and the one at Florist keeps that one.
+      judged = if has_promises { (41, 39) } else { (0, 0) }
+      if (report.count("  kept\n"), report.count("  broken\n")) != judged {
+        panic("a promise is misjudged")
+      }
+
       if report.contains("A new game begins") != (round == 5) { panic("a game has five rounds") }
       reports.add(report)
     }
