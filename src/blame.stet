@@ -110,6 +110,13 @@ proof fn same_obstructions_same_minutes(today: Day, one: [Plan], other: [Plan]) 
   }
 }
 
+// The two runs behind a fine don't run out of memory, which a proof that compares them has to know.
+spec fn can_be_counted(today: Day, plans: [Plan], van: Int) -> Bool {
+  0 <= van < plans.size <= 1 << 48
+    and passenger_minutes(today, plans) returns _
+    and passenger_minutes(today, plans.without(van)) returns _
+}
+
 pub fn settle(today: Day, plans: [Plan]) -> Settlement {
   // Whatever the plans, the round ends and is settled.
   claim terminates
@@ -117,6 +124,8 @@ pub fn settle(today: Day, plans: [Plan]) -> Settlement {
 
   claim result.accounts.size == plans.size and result.minutes == passenger_minutes(today, plans)
   claim every van in 0..plans.size { result.accounts[van].earned == today.earnings(plans[van]) }
+
+  claim every van in 0..plans.size { can_be_counted(today, plans, van) }
 
   // A fine is the extra passenger minutes over the same round without that van.
   claim every van in 0..plans.size {
@@ -156,10 +165,30 @@ pub fn settle(today: Day, plans: [Plan]) -> Settlement {
 pub fn fine_of(today: Day, plans: [Plan], van: Int) -> Int {
   require 0 <= van < plans.size
   claim result == settle(today, plans).accounts[van].fine
+  claim can_be_counted(today, plans, van)
 
   var others = copy plans
   others.remove(van)
   max(passenger_minutes(today, plans) - passenger_minutes(today, others), 0)
+}
+
+// A fine depends only on where and when each van is on the rails.
+pub proof fn same_obstructions_same_fine(today: Day, one: [Plan], other: [Plan], van: Int) {
+  require 0 <= van < one.size and one.size == other.size and one.size <= 1 << 48
+  require every at in 0..one.size { one[at].obstructions() == other[at].obstructions() }
+  claim if settle(today, one) returns settled and fine_of(today, other, van) returns fine {
+    settled.accounts[van].fine == fine
+  }
+
+  flat_map_same(one, planned => planned.obstructions(), other, planned => planned.obstructions())
+  flat_map_same(
+    one.without(van),
+    planned => planned.obstructions(),
+    other.without(van),
+    planned => planned.obstructions(),
+  )
+  same_obstructions_same_minutes(today, other, one)
+  same_obstructions_same_minutes(today, other.without(van), one.without(van))
 }
 
 // What a plan would come to with no other van in town.

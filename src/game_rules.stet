@@ -118,7 +118,9 @@ fn report_for(game: Game, drivers: [Driver]) -> Report {
 proof fn report_goes_by_names(one: Game, ones: [Driver], other: Game, others: [Driver]) {
   require identical(one.today, other.today) and ones.size == others.size and ones.size <= 1 << 48
   claim if every seat, driver in ones {
-    driver.name == others[seat].name and one.plans.get(driver.name) == other.plans.get(driver.name)
+    driver.name == others[seat].name
+      and one.plans.get(driver.name) == other.plans.get(driver.name)
+      and one.book.route_of(driver.name) == other.book.route_of(driver.name)
   } {
     if report_for(one, ones) returns report { identical(report, report_for(other, others)) }
   }

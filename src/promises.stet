@@ -24,8 +24,18 @@ pub fn Book.new() -> Book { Book {} }
 
 pub fn Book.route_of(self, name: Str) -> Plan { @routes.get(name) else Plan() }
 
+pub spec fn keeps_other_routes(name: Str, before: Book, after: Book) -> Bool {
+  every other: Text {
+    other == name or after.route_of(other) == before.route_of(other)
+  }
+}
+
 // Returns the promise that was made, or fails as a stop would.
 pub fn Book.add(edit self, name: Str, pledge: Pledge) -> Obstruction {
+  spec was = (old self).route_of(name)
+  claim succeeds == was.can_make(pledge) and keeps_other_routes(name, old self, self)
+  claim if succeeds { plan.is_added(pledge, was, @route_of(name)) } else { @route_of(name) == was }
+
   edit route = @routes.get_or_insert(name, Plan())
   route.add(pledge)
   route.obstructions().last() else panic("a stop on the rails has just been added")
@@ -33,6 +43,10 @@ pub fn Book.add(edit self, name: Str, pledge: Pledge) -> Obstruction {
 
 // Takes back a driver's last promise, and returns where it was.
 pub fn Book.retract(edit self, name: Str) -> Place? {
+  spec was = (old self).route_of(name).stops
+  claim result == was.last()?.place and keeps_other_routes(name, old self, self)
+  claim @route_of(name).stops == was[..max(was.size - 1, 0)]
+
   edit route = @routes.get(name) else return none
   place = try route.stops.last()?.place
   _ = route.undo()
@@ -41,6 +55,8 @@ pub fn Book.retract(edit self, name: Str) -> Place? {
 
 // Keeps the promises of a driver who has left, in case they come back.
 pub fn Book.set_aside(edit self, name: Str) {
+  claim keeps_other_routes(name, old self, self)
+
   route = @routes.swap_remove(name) else return
   if route.stops.is_empty() { return }
   if @absent.size == max_absent { @absent.remove(0) }
@@ -48,6 +64,8 @@ pub fn Book.set_aside(edit self, name: Str) {
 }
 
 pub fn Book.restore(edit self, name: Str) {
+  claim keeps_other_routes(name, old self, self)
+
   at = @absent.find_where(driver => driver.name == name) else return
   @routes[name] = @absent.remove(at).route
 }
@@ -70,7 +88,32 @@ pub fn forecast(today: Day, routes: [Plan], seat: Int, planned: Plan) -> Int {
   blame.fine_of(today, expected_plans(routes, seat, planned), seat)
 }
 
+// The van is on the rails just as promised, and nowhere else.
+pub spec fn does_as_promised(planned: Plan, route: Plan) -> Bool {
+  planned.stops.filter(stop => stop.parking == :rails)
+    == route.stops.filter(stop => stop.parking == :rails)
+}
+
+pub proof fn kept_promises_give_the_forecast(today: Day, plans: [Plan], routes: [Plan], seat: Int) {
+  require 0 <= seat < plans.size and plans.size == routes.size and plans.size <= 1 << 48
+  require every rival in 0..plans.size {
+    rival == seat or does_as_promised(plans[rival], routes[rival])
+  }
+
+  claim if blame.settle(today, plans) returns settled
+      and forecast(today, routes, seat, plans[seat]) returns fine {
+    settled.accounts[seat].fine == fine
+  }
+
+  blame.same_obstructions_same_fine(today, plans, expected_plans(routes, seat, plans[seat]), seat)
+}
+
 pub fn is_kept(promise: Obstruction, planned: Plan) -> Bool {
+  claim if promise.start < promise.end {
+    result
+      == every minute in promise.start..promise.end { planned.is_on_rails(promise.place, minute) }
+  }
+
   planned.obstructions().any(
     van => van.place == promise.place and van.start <= promise.start and promise.end <= van.end
   )
