@@ -96,6 +96,10 @@ pub fn forecast(today: Day, planned: Plan) -> Text {
     + "That earns {money(alone.earned)}. With no other van about, your fine would be {money(alone.fine)}.\n"
 }
 
+pub fn if_promises_are_kept(fine: Int) -> Text {
+  "If your rivals do as they promise, it would be {money(fine)}.\n"
+}
+
 // The lines that follow a forecast. `routes` has what the drivers promised, and not their plans.
 pub fn forecast_on_promises(
   today: Day,
@@ -104,10 +108,14 @@ pub fn forecast_on_promises(
   seat: Int,
   planned: Plan,
 ) -> Text {
+  claim if not planned.stops.is_empty() and promises.has_rival_promised(routes, seat) {
+    promises.forecast(today, routes, seat, planned) returns _
+      and result.starts_with(if_promises_are_kept(promises.forecast(today, routes, seat, planned)))
+  }
+
   rivals = promises.rivals_who_promised(routes, seat)
   if planned.stops.is_empty() or rivals.is_empty() { return "" }
-  fine = promises.forecast(today, routes, seat, planned)
-  var text = "If your rivals do as they promise, it would be {money(fine)}.\n"
+  var text = if_promises_are_kept(promises.forecast(today, routes, seat, planned))
   if rivals.size == 1 { return text }
 
   for rival in rivals {

@@ -60,6 +60,12 @@ pub type Game {
   claim every pub method except [act] {
     if is_in_play(old self) and @round == old @round { keeps_plans(old self, self) }
   }
+  // Once the countdown is running, I can count on every promise of a player who stays.
+  claim every pub method {
+    if is_in_play(old self) and old @seconds_left is not none and @round == old @round {
+      loses_no_promise(old self, self)
+    }
+  }
   // No call puts time back on a countdown.
   claim every pub method {
     @countdown == old @countdown
@@ -203,6 +209,11 @@ spec fn differs_only_in_plan_of(name: Str, before: Game, after: Game) -> Bool {
   }
 }
 
+spec fn differs_only_in_promises_of(name: Str, before: Game, after: Game) -> Bool {
+  identical(after, Game { ..before, book: after.book })
+    and promises.keeps_other_routes(name, before.book, after.book)
+}
+
 pub fn Game.act(edit self, name: Str, action: Action) -> Output {
   claim result.has_report == (@round != old @round)
 
@@ -218,6 +229,18 @@ pub fn Game.act(edit self, name: Str, action: Action) -> Output {
     :park(_) | :show(_) | :say(_) | :promise(_) | :retract => @plan_of(name) == planned
     :undo => @plan_of(name).stops == planned.stops[..max(planned.stops.size - 1, 0)]
     :done => true
+  }
+
+  // A promise is judged against the driver's own promises, and changes nothing but those.
+  spec route = (old @book).route_of(name)
+  claim if action is :promise(_) | :retract { differs_only_in_promises_of(name, old self, self) }
+  claim match action {
+    :promise(pledge) if route.can_make(pledge) => plan.is_added(pledge, route, @book.route_of(name))
+    :retract if old @seconds_left is none =>
+      @book.route_of(name).stops == route.stops[..max(route.stops.size - 1, 0)]
+    :promise(_) | :retract => @book.route_of(name) == route
+    :park(_) | :undo | :show(_) | :say(_) | :done =>
+      result.has_report or identical(@book, old @book)
   }
 
   // The last driver's `done` settles the round, and no other action moves a total.
@@ -311,9 +334,20 @@ fn Game.view(self, name: Str, view: View) -> Text {
 }
 
 fn Game.forecast(self, name: Str) -> Text {
-  planned = @plan_of(name)
-  briefing.forecast(@today, planned)
-    + briefing.forecast_on_promises(@today, @names(), @promised(), @seat_of(name), planned)
+  // If my rivals keep their word, I'm shown the very fine that the report would give me.
+  claim if have_own_names(@drivers) and can_count_on_rivals(self, name) {
+    if report_for(self, @drivers) returns report {
+      result.contains(
+        briefing.if_promises_are_kept(report.settlement.accounts[@seat_of(name)].fine)
+      )
+    }
+  }
+
+  (seat, planned, routes) = (@seat_of(name), @plan_of(name), @promised())
+  alone = briefing.forecast(@today, planned)
+  on_promises = briefing.forecast_on_promises(@today, @names(), routes, seat, planned)
+  proof forecast_is_the_fine(self, seat, routes)
+  alone + on_promises
 }
 
 fn Game.opening(self) -> Text {
@@ -340,6 +374,7 @@ fn Game.finish_planning(edit self, seat: Int) -> Output {
   require 0 <= seat < @drivers.size
   spec was = old self
   claim result.has_report == (@round != was.round)
+  claim result.has_report or identical(@book, was.book)
   claim if is_in_play(was) { pays_only_drivers(was, self) }
   claim if is_in_play(was) {
     is_in_play(self)

@@ -74,6 +74,45 @@ spec fn keeps_plans(before: Game, after: Game) -> Bool {
     }
 }
 
+// Each player who was here and still is has all the promises that they had, and perhaps more.
+spec fn loses_no_promise(before: Game, after: Game) -> Bool {
+  every driver in before.drivers {
+    was = before.book.route_of(driver.name).stops
+    now = after.book.route_of(driver.name).stops
+    if is_seated(driver.name, after.drivers) { was.size <= now.size and now[..was.size] == was }
+  }
+}
+
+// This driver has a stop, and a rival has a promise. Every rival plans to do just as promised.
+spec fn can_count_on_rivals(game: Game, name: Str) -> Bool {
+  not game.plan_of(name).stops.is_empty()
+    and (any rival in game.drivers {
+      rival.name != name and game.promised_by(rival.name).stops.any(stop => stop.parking == :rails)
+    })
+    and every rival in game.drivers {
+      rival.name == name
+        or promises.does_as_promised(game.plan_of(rival.name), game.promised_by(rival.name))
+    }
+}
+
+proof fn forecast_is_the_fine(game: Game, seat: Int, routes: [Plan]) {
+  require 0 <= seat < game.drivers.size and routes.size == game.drivers.size
+  require every at, driver in game.drivers { routes[at] == game.promised_by(driver.name) }
+
+  spec name = game.drivers[seat].name
+  spec is_due = have_own_names(game.drivers) and can_count_on_rivals(game, name)
+  claim if is_due { promises.has_rival_promised(routes, seat) }
+  claim if is_due
+      and report_for(game, game.drivers) returns report
+      and promises.forecast(game.today, routes, seat, game.plan_of(name)) returns fine {
+    report.settlement.accounts[seat].fine == fine
+  }
+
+  if is_due and report_for(game, game.drivers) returns report {
+    promises.kept_promises_give_the_forecast(game.today, report.plans, routes, seat)
+  }
+}
+
 spec fn is_same_round(before: Game, after: Game) -> Bool {
   identical(after, Game {
     ..before,
@@ -127,12 +166,14 @@ proof fn report_goes_by_names(one: Game, ones: [Driver], other: Game, others: [D
 }
 
 // The round of these drivers' plans has been run, and the next one has begun with nobody done and
-// nothing planned. They have been paid, or after a game's last round every name is back at $0.
+// nothing planned or promised by any player. They have been paid, or after a game's last round
+// every name is back at $0.
 spec fn is_settled_once(drivers: [Driver], report: Report, before: Game, after: Game) -> Bool {
   is_game_over = before.round == rounds_per_game
   after.round == (if is_game_over { 1 } else { before.round + 1 })
     and after.last_plans == report.plans
     and after.seconds_left is none
+    and after.book.is_blank()
     and (every name, _ in after.plans { name == house.name })
     and report.settlement.accounts.size == drivers.size
     and (if is_game_over {

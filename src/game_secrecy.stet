@@ -11,6 +11,14 @@ spec fn look_alike(viewer: Str, one: Game, other: Game) -> Bool {
     and other.plans.get(house.name) == one.plans.get(house.name)
 }
 
+proof fn forecasts_look_alike(viewer: Str, one: Game, other: Game) {
+  claim if look_alike(viewer, one, other)
+      and one.forecast(viewer) returns told
+      and other.forecast(viewer) returns also_told {
+    told == also_told
+  }
+}
+
 pub fn a_tick_keeps_secrets(viewer: Str, edit one: Game, edit other: Game) -> ProofOnly<Bool>
     fails nothing {
   proved require look_alike(viewer, one, other)
@@ -96,6 +104,7 @@ pub fn parking_keeps_secrets(
   claim result
 
   (told, also_told) = (one.act(viewer, :park(request)), other.act(viewer, :park(request)))
+  proof forecasts_look_alike(viewer, one, other)  // This keeps the proof quick.
   proof_only(told == also_told and look_alike(viewer, one, other))
 }
 
@@ -119,6 +128,34 @@ pub fn talking_keeps_secrets(
   claim result
 
   (told, also_told) = (one.act(name, :say(speech)), other.act(name, :say(speech)))
+  proof_only(told == also_told and look_alike(viewer, one, other))
+}
+
+// Whether a promise is accepted, and what's said of it, doesn't show whether it's true.
+pub fn promising_keeps_secrets(
+  viewer: Str,
+  name: Str,
+  pledge: Pledge,
+  edit one: Game,
+  edit other: Game,
+) -> ProofOnly<Bool> fails nothing {
+  proved require look_alike(viewer, one, other)
+  claim result
+
+  (told, also_told) = (one.act(name, :promise(pledge)), other.act(name, :promise(pledge)))
+  proof_only(told == also_told and look_alike(viewer, one, other))
+}
+
+pub fn retracting_keeps_secrets(
+  viewer: Str,
+  name: Str,
+  edit one: Game,
+  edit other: Game,
+) -> ProofOnly<Bool> fails nothing {
+  proved require look_alike(viewer, one, other)
+  claim result
+
+  (told, also_told) = (one.act(name, :retract), other.act(name, :retract))
   proof_only(told == also_told and look_alike(viewer, one, other))
 }
 

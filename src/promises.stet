@@ -22,6 +22,8 @@ pub type Book { routes: Map<Text, Plan> = Map(), absent: List<Absent> = [] }
 
 pub fn Book.new() -> Book { Book {} }
 
+pub spec fn Book.is_blank(self) -> Bool { @routes.is_empty() and @absent.is_empty() }
+
 pub fn Book.route_of(self, name: Str) -> Plan { @routes.get(name) else Plan() }
 
 pub spec fn keeps_other_routes(name: Str, before: Book, after: Book) -> Bool {
@@ -70,8 +72,16 @@ pub fn Book.restore(edit self, name: Str) {
   @routes[name] = @absent.remove(at).route
 }
 
+pub spec fn has_rival_promised(routes: [Plan], seat: Int) -> Bool {
+  any rival in 0..routes.size {
+    rival != seat and routes[rival].stops.any(stop => stop.parking == :rails)
+  }
+}
+
 // The seats of the rivals whose promises this driver can count on.
 pub fn rivals_who_promised(routes: [Plan], seat: Int) -> List<Int> {
+  claim result.is_empty() == not has_rival_promised(routes, seat)
+
   seats = List.filled_by(routes.size, rival => rival)
   seats.filter(rival => rival != seat and not routes[rival].obstructions().is_empty())
 }
