@@ -16,8 +16,8 @@ None.
 8. No rival can get me disconnected, or make me miss a report, by talking or by coming and going.
 9. While a game lasts, only a round that I drive in changes my total, however I or anyone else comes
    and goes. The same goes for Old Reg.
-10. If every rival is on the rails just as promised, and nowhere else, my fine is exactly my forecast
-    on their promises.
+10. If every rival is on the rails just as promised, and nowhere else, my fine is exactly my
+    forecast on their promises.
 11. A promise never changes anyone's stops, earnings or fine.
 12. Until the round has run, nothing tells me whether another player's promise is true.
 
@@ -47,18 +47,20 @@ Trams and passengers
 Promises
 - A driver's promises make a second, public route, with the times, limits and refusals of `rails`,
   judged against their own earlier promises alone. They may promise after they're done.
-- `retract` takes back the last one. It's refused if there's none, or while the countdown is running.
+- `retract` takes back the last one. It's refused if there's none, or while the countdown is
+  running.
 - All promises end with the round. One that arrives after the round has run counts for the next.
-- `promises` lists those of everyone who is driving, in the order of the report's stops. If there are
-  any, whoever joins is shown them.
+- `promises` lists those of everyone who is driving, in the order of the report's stops. If there
+  are any, whoever joins is shown them.
 - While a driver is away, their promises count for nothing, and are in no list or report. If they
   come back in the same round, the room is told that each stands again. A room remembers this for
   the last eight drivers who left with promises.
 - Old Reg promises all of his stops on the rails, and they're listed when his round opens. When he
-  comes back, the room is told after his boast that each stands again, however many others have left.
-- While a rival has a promise, a plan that has stops also gives its fine with each rival on the rails
-  just as promised, and nowhere else. The driver's own promises play no part. If two or more rivals
-  have promises, it then gives the fine without each one's, in the same order.
+  comes back, the room is told after his boast that each stands again, however many others have
+  left.
+- While a rival has a promise, a plan that has stops also gives its fine with each rival on the
+  rails just as promised, and nowhere else. The driver's own promises play no part. If two or more
+  rivals have promises, it then gives the fine without each one's, in the same order.
 - `preview` takes and chooses its time as `replay` does, and works with no stops or no promises.
 - If a driver in the round has promises, the report gives each just before the totals. It's kept if
   that van was on the rails there for the whole promised time, or longer.

@@ -33,6 +33,33 @@ changes that). The richest after five rounds wins. A report lists the stops and 
       ann hid behind another van: alone, the fine would have been $437.
       Old Reg hid behind another van: alone, the fine would have been $337.
 
+### Promises
+
+`promise deli 7` or `promise zoo 3 at 8:20` tells the room that your van will be on the rails there.
+Your promises make a second, public route, with the same limits as `rails`. They add no stop,
+needn't be true, and cost nothing to break. `retract` takes back the last one, except during the
+countdown, and `promises` lists everyone's. They end with the round. While you're away they count
+for nothing, and they stand again if you're back in the same round. Old Reg promises all of his
+stops on the rails, and keeps his word.
+
+While a rival has a promise, your plan also gives your fine with each rival on the rails just as
+promised, and nowhere else. If two or more have promises, it shows whom you depend on:
+
+    That earns $0. With no other van about, your fine would be $30.
+    If your rivals do as they promise, it would be $10.
+    Without ann's van, it would be $20.
+    Without cy's van, it would be $10.
+
+`preview [TIME]` draws that round for you alone, as `replay` would. The report then says who was on
+the rails for all of the promised time, and gives each forecast that differs from the real fine:
+
+    Promises
+      ann  Opera  8:13-8:15  broken
+      cy   Opera  8:13-8:14  kept
+      On the promises, bob's fine would have been $10.
+
+### Coming and going
+
 If you quit or your line drops, join the same room under the same name to get your total back. A
 room keeps it until the game ends, or until no player is left there.
 
@@ -67,6 +94,18 @@ The proofs take the map and the timetable as given, and don't cover running out 
 - A van is never at two stops at once, and never calls twice at a place. A stop is paid for the
   parcels that it has time to deliver, and never for more than the shop ordered.
 
+**Promises**
+
+- If every rival plans to be on the rails just as promised, and nowhere else, the forecast on their
+  promises that's written for my plan is the fine that the round would give me.
+- A promise is accepted just if a van could make it after that driver's earlier promises, and is
+  recorded as it was asked for. `retract` takes back the last one, unless the countdown is running.
+  Neither changes anything else, and earnings and fines are worked out from the real stops alone.
+- While the countdown is running, a player who stays loses no promise. A new round begins with none
+  from any player.
+- A promise is judged kept just if the van was on the rails there in every minute of it. Writing
+  that in the report is only tested.
+
 **Rounds and totals**
 
 - The last `done`, the leaving of the last rival who wasn't done, or the end of the countdown
@@ -84,10 +123,11 @@ The proofs take the map and the timetable as given, and don't cover running out 
 
 **Secrecy** (src/game_secrecy.stet and src/lobby.stet)
 
-- Until the round is run, nothing that the game tells a player depends on a rival's plan. That covers
-  their own commands and refusals, anyone's joining, leaving, talk and `done`, and the countdown.
-  There are two exceptions: `done` shows that its driver has a stop at that moment, and Old Reg's
-  plan is no secret. The proof says nothing of how long a reply takes.
+- Until the round is run, nothing that the game tells a player depends on a rival's plan. That
+  covers their own commands, forecasts, previews and refusals, anyone's joining, leaving, talk,
+  promises, `retract` and `done`, and the countdown. So nothing shows whether a player's promise is
+  true. There are two exceptions: `done` shows that its driver has a stop at that moment, and Old
+  Reg's plan is no secret. The proof says nothing of how long a reply takes.
 - Planning puts nothing in anyone else's outbox. A reply goes only to the outbox of the player who
   asked, and an announcement only to their room. A connection acts as the player whom it joined as,
   and takes only that player's outbox. A name that's in use in a room is refused.
@@ -97,8 +137,8 @@ The proofs take the map and the timetable as given, and don't cover running out 
 - Nothing that a rival does can overflow a player's outbox, which would disconnect them, or use the
   half of it that's kept for replies and reports. The one exception is running the round.
 
-The claims about rounds, secrecy, floods and changes to a plan are about commands that don't panic.
-A panic would leave the game as it was.
+The claims about rounds, promises, secrecy, floods and changes to a plan are about commands that
+don't panic. A panic would leave the game as it was.
 
 ## What's only tested
 
@@ -110,11 +150,15 @@ A panic would leave the game as it was.
   src/whole_game.tests reads full rooms' reports back and compares them with the model.
 - That Old Reg joins a round that opens with one player, and repeats his boast when he comes back.
   src/coming_and_going.tests compares who is driving, and on what total, with a model.
+- The news and the list of promises, Old Reg's, those of a driver who leaves and comes back, the
+  forecast when a rival is lying, the "Without" lines, `preview`, the report's "Promises", and the
+  width of all these. src/word_and_deed.tests compares them with a model.
 - That a room's game is kept just while it has a player, and that a name's case is ignored.
 - That writing the report, drawing the next day and planning Old Reg's round don't panic.
 - That everyone in a room gets each report, and the talk if they keep up, that an outbox reaches its
   socket, that the countdown ticks once a second, and that hanging up counts as leaving.
-- The commands, the forecast, `timetable`, the replay, players who act at once or stop reading, and
-  the pace of lines and joins.
+- The commands, the forecast for a van alone, `timetable`, the replay, players who act at once or
+  stop reading, and the pace of lines and joins.
 
-test/run.stet plays whole games in 20 full rooms against the built server.
+test/run.stet plays whole games in 20 full rooms against the built server. In four of them, every
+driver makes the most promises that they can.

@@ -41,6 +41,13 @@ pub const rules = """
     and late passengers miss their connections.
   FINES  The round is run with every van, and again without yours. You pay $1
     for each passenger minute that your van added, and never less than $0.
+  PROMISES  `promise` tells the room where you'll be on the rails. It has the
+    limits of `rails` but adds no stop, and breaking it costs nothing. You can
+    `retract` your last one, but not during the countdown. Promises end with the
+    round, and don't count while you're away. Old Reg always keeps his.
+  FORECASTS  `plan` gives your fine if your rivals do just as they promise, and
+    with two or more, without each one's van. `preview` shows it on the map. The
+    report says who kept their word, and what you'd have paid on the promises.
   HINT   If a tram would have been stuck anyway, it isn't your fault.
 
   """
