@@ -133,9 +133,10 @@ test "nothing that a rival is told depends on my plan" (steps: List<(Request?, A
   expect busy.leave("ann") == idle.leave("ann")
 }
 
-test "nothing that I'm told shows whether a rival's promise is true" (
-  steps: List<(Pledge, Action)>,
-) {
+// A route is full after ten promises.
+type Probes = List<(Pledge, Action)> where it.size <= 16
+
+test "nothing that I'm told shows whether a rival's promise is true" (steps: Probes) {
   // Ann keeps her word in one game and not in the other. Cat is never done.
   var honest = game_of(["ann", "bob", "cat"]), lying = game_of(["ann", "bob", "cat"])
   for (pledge, probe) in steps {
