@@ -11,6 +11,14 @@ spec fn look_alike(viewer: Str, one: Game, other: Game) -> Bool {
     and other.plans.get(house.name) == one.plans.get(house.name)
 }
 
+proof fn openings_look_alike(viewer: Str, one: Game, other: Game) {
+  claim if look_alike(viewer, one, other)
+      and one.opening() returns told
+      and other.opening() returns also_told {
+    told == also_told
+  }
+}
+
 proof fn forecasts_look_alike(viewer: Str, one: Game, other: Game) {
   claim if look_alike(viewer, one, other)
       and one.forecast(viewer) returns told
@@ -62,6 +70,7 @@ pub fn joining_keeps_secrets(
   claim result
 
   (told, also_told) = (admission(edit one, name), admission(edit other, name))
+  proof openings_look_alike(viewer, one, other)  // This keeps the proof quick.
   proof_only(told == also_told and look_alike(viewer, one, other))
 }
 
