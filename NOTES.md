@@ -1,7 +1,10 @@
 # Notes
 
 ## Open questions
-None.
+- Should rivals see "no stop yet" on my promises? The ticket that added the mark asks for it in the
+  list "wherever it's shown". On a rival's row it would give away their plan and expose every bluff,
+  against rules 5 and 12. So each player sees it on their own rows alone, which is all that the
+  ticket's cases show. To show it to everyone, the owner would have to give up those two rules.
 
 ## Rules that must always hold
 1. My fine is exactly the passenger minutes that the round took with my van, less those it takes
@@ -20,6 +23,9 @@ None.
     forecast on their promises.
 11. A promise never changes anyone's stops, earnings or fine.
 12. Until the round has run, nothing tells me whether another player's promise is true.
+13. If the round runs with my plan and promises as they stand, the report calls broken just those
+    promises that `plan` reminds me of.
+14. A mark or a reminder never changes a stop, a promise, a forecast or a fine.
 
 ## Other rules
 Vans
@@ -46,12 +52,19 @@ Trams and passengers
 
 Promises
 - A driver's promises make a second, public route, with the times, limits and refusals of `rails`,
-  judged against their own earlier promises alone. They may promise after they're done.
+  judged against their own earlier promises alone. They may promise after they're done. A second
+  promise at one place has its own refusal, "You've already promised to be there."
 - `retract` takes back the last one. It's refused if there's none, or while the countdown is
   running.
 - All promises end with the round. One that arrives after the round has run counts for the next.
 - `promises` lists those of everyone who is driving, in the order of the report's stops. If there
   are any, whoever joins is shown them.
+- A promise has no stop behind it if the report would call it broken on the plan as it stands. Its
+  own driver, and nobody else, sees "no stop yet" at the end of its row in any list.
+- A plan, even one with no stops, ends with a reminder of each such promise, in order.
+- A `done` that leaves its driver waiting for a rival, first or repeated, gives that driver alone the
+  same reminders, just before saying who is waited for. One that runs the round gives none, and nor
+  does one that's refused for want of a stop.
 - While a driver is away, their promises count for nothing, and are in no list or report. If they
   come back in the same round, the room is told that each stands again. A room remembers this for
   the last eight drivers who left with promises.
