@@ -136,3 +136,8 @@ pub fn refusal(reason: Refusal) -> Text {
       "That would take until {clock(minute)}, and the shift ends at {clock(plan.shift_end)}.\n"
   }
 }
+
+pub fn refusal_of_promise(reason: Refusal) -> Text {
+  if reason is :already_stopped_there { return "You've already promised to be there.\n" }
+  refusal(reason)
+}

@@ -282,7 +282,10 @@ pub fn Game.act(edit self, name: Str, action: Action) -> Output {
 }
 
 fn Game.promise(edit self, name: Str, pledge: Pledge) -> Output {
-  made = @book.add(name, pledge) catch reason { return Output { reply: briefing.refusal(reason) } }
+  made = @book.add(name, pledge) catch reason {
+    return Output { reply: briefing.refusal_of_promise(reason) }
+  }
+
   Output { announcement: "{name} promises {promises.describe(made)}.\n" }
 }
 

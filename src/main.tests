@@ -492,8 +492,7 @@ test "promises make a public route of their own, which a newcomer is shown" with
     expect news_of("promise deli 7", ["ann", "bob"])
       == "ann promises the rails at Deli, 8:05 to 8:12.\n"
     expect send("ann", "promise zoo 3 at 8:13\n") == "You can't get there before 8:16.\n"
-    expect send("ann", "promise deli 2 at 8:30\n")
-      == "You already stop there, and may only call once.\n"
+    expect send("ann", "promise deli 2 at 8:30\n") == "You've already promised to be there.\n"
     expect send("ann", "promise zoo 20\n")
       == "That would take until 8:36, and the shift ends at 8:35.\n"
     expect receive("bob") == ""
@@ -688,5 +687,15 @@ test "a lone player can count on Old Reg's promises" with scenarios {
     expect fine_in(report, "cy") == 0 and report.count("  rails  ") == 1 + promised.size
     expect promises_section(report).lines().map(line => line.words().list().join(" "))
       == promised.map(([name, shop, from, to]) => "{name} {shop} {from}-{to} kept")
+  })
+}
+
+test "a second promise at one place is refused in other words than a second stop" with scenarios {
+  with_server(() => {
+    join_all(["ann", "bob"])
+    _ = send("ann", "promise deli 7\nrails deli 7\n")
+    expect send("ann", "promise deli 2 at 8:30\n") == "You've already promised to be there.\n"
+    expect send("ann", "rails deli 2 at 8:30\n")
+      == "You already stop there, and may only call once.\n"
   })
 }
