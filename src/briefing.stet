@@ -6,6 +6,7 @@ import ./promises
 import ./street_map
 import ./timetable { Tram }
 import ./town { Line, Place }
+import ./traffic { Obstruction }
 import ./wording { clock, columns, money }
 
 pub fn map(today: Day) -> Text {
@@ -123,6 +124,16 @@ pub fn forecast_on_promises(
     others[rival] = Plan()
     without = promises.forecast(today, others, seat, planned)
     text.add("Without {names[rival]}'s van, it would be {money(without)}.\n")
+  }
+
+  text
+}
+
+pub fn no_stop_yet(unbacked: [Obstruction]) -> Text {
+  var text = ""
+  for promise in unbacked {
+    times = "{clock(promise.start)} to {clock(promise.end)}"
+    text.add("No stop yet for your promise at {promise.place.title}, {times}.\n")
   }
 
   text

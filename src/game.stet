@@ -325,7 +325,7 @@ fn Game.view(self, name: Str, view: View) -> Text {
     :map => briefing.map(@today)
     :orders => briefing.orders(@today)
     :timetable(line) => briefing.times(line)
-    :plan => @forecast(name)
+    :plan => @forecast(name) + @reminders(name)
     :replay(minute) => replay.draw(@last_plans else return "No round has been run yet.\n", minute)
     :who => "Round {@round} of {rounds_per_game}\n{@standings()}{@waiting_for()}"
     :promises => promises.listing(@names(), @promised()) else "Nobody has promised anything.\n"
@@ -351,6 +351,11 @@ fn Game.forecast(self, name: Str) -> Text {
   on_promises = briefing.forecast_on_promises(@today, @names(), routes, seat, planned)
   proof forecast_is_the_fine(self, seat, routes)
   alone + on_promises
+}
+
+// These give a driver's plan away, so they only ever go in a reply.
+fn Game.reminders(self, name: Str) -> Text {
+  briefing.no_stop_yet(promises.unbacked(@promised_by(name), @plan_of(name)))
 }
 
 fn Game.opening(self) -> Text {

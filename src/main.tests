@@ -477,6 +477,7 @@ test "a shutdown says goodbye, and doesn't wait for an idle player" with scenari
 }
 
 const no_promises = "Nobody has promised anything.\n"
+const no_deli = "No stop yet for your promise at Deli, 8:05 to 8:12.\n"
 
 // The first of these players types a line, and they all hear the same news.
 fn news_of(line: Str, names: [Str]) -> Text {
@@ -497,7 +498,7 @@ test "promises make a public route of their own, which a newcomer is shown" with
       == "That would take until 8:36, and the shift ends at 8:35.\n"
     expect receive("bob") == ""
 
-    expect send("ann", "plan\ndone\n") == "You have no stops yet.\nAdd a stop first.\n"
+    expect send("ann", "plan\ndone\n") == "You have no stops yet.\n{no_deli}Add a stop first.\n"
     _ = send("ann", "bay opera 30\n")
     expect news_of("promise zoo 3", ["ann", "bob"])
       == "ann promises the rails at Zoo, 8:16 to 8:19.\n"
@@ -581,7 +582,8 @@ test "my plan gives my fine on my rivals' promises, and whom I depend on" with s
     expect forecasts("bob", "plan") == told
     expect forecasts("bob", "bay printer 1") == told
     expect forecasts("bob", "undo") == told
-    expect send("bob", "undo\n") == "You have no stops yet.\n"
+    expect send("bob", "undo\n")
+      == "You have no stops yet.\nNo stop yet for your promise at Opera, 8:13 to 8:16.\n"
   })
 }
 
@@ -597,7 +599,8 @@ test "a rival's promise only counts while she's here" with scenarios {
     expect send("bob", "promises\n") == no_promises
 
     _ = send("ann-again", "join ann\n")
-    expect send("ann-again", "plan\n") == "You have no stops yet.\n"
+    expect send("ann-again", "plan\n")
+      == "You have no stops yet.\nNo stop yet for your promise at Opera, 8:13 to 8:15.\n"
     expect receive("bob")
       .ends_with("ann's promise stands again: the rails at Opera, 8:13 to 8:15.\n")
     expect forecasts("bob", "plan") == alone(3 * unit) + on_promises(unit)
@@ -697,5 +700,49 @@ test "a second promise at one place is refused in other words than a second stop
     expect send("ann", "promise deli 2 at 8:30\n") == "You've already promised to be there.\n"
     expect send("ann", "rails deli 2 at 8:30\n")
       == "You already stop there, and may only call once.\n"
+  })
+}
+
+test "my plan reminds me of a promise until its stop is added, and again once it's undone"
+    with scenarios {
+  with_server(() => {
+    join_all(["ann", "bob"])
+    _ = news_of("promise deli 7", ["ann", "bob"])
+    expect send("ann", "plan\n") == "You have no stops yet.\n{no_deli}"
+    expect not forecasts("ann", "rails deli 7").contains("No stop yet")
+    expect send("ann", "undo\n") == "You have no stops yet.\n{no_deli}"
+    expect send("bob", "plan\n") == "You have no stops yet.\n"
+  })
+}
+
+test "only a stop on the rails there, for all of the time, is behind a promise" with scenarios {
+  with_server(() => {
+    join_all(["ann", "bob"])
+    _ = send("ann", "promise opera 3 at 8:13\n")
+    for near_miss in [
+      "bay opera 3 at 8:13",
+      "rails opera 3 at 8:14",
+      "rails opera 2 at 8:13",
+      "rails printer 3 at 8:13",
+    ] {
+      expect forecasts("ann", near_miss)
+        .ends_with("No stop yet for your promise at Opera, 8:13 to 8:16.\n")
+      _ = send("ann", "undo\n")
+    }
+
+    expect not forecasts("ann", "rails opera 5 at 8:12").contains("No stop yet")
+  })
+}
+
+test "reminders follow the forecast in order, and go with a stop or a `retract`" with scenarios {
+  with_server(() => {
+    join_all(["ann", "bob"])
+    _ = send("ann", "promise deli 7\npromise zoo 3\n")
+    no_zoo = "No stop yet for your promise at Zoo, 8:16 to 8:19.\n"
+    expect forecasts("ann", "bay opera 1") == alone(0) + no_deli + no_zoo
+    _ = send("ann", "undo\n")
+    expect forecasts("ann", "rails deli 7").cut('\n').1 == no_zoo
+    _ = send("ann", "retract\n")
+    expect forecasts("ann", "plan").cut('\n').1 == ""
   })
 }

@@ -1,6 +1,7 @@
 // What drivers have told the room that they'll do. A driver's promises make a route of their own,
 // which is kept as a Plan, so that it has the limits of one. Only its stops on the rails count as
-// promises, which lets the house driver's plan be his route. Nothing here is secret.
+// promises, which lets the house driver's plan be his route. A route is public, but whether a plan
+// keeps it is as secret as the plan.
 import ./blame
 import ./day { Day }
 import ./plan { Plan, Request }
@@ -127,6 +128,11 @@ pub fn is_kept(promise: Obstruction, planned: Plan) -> Bool {
   planned.obstructions().any(
     van => van.place == promise.place and van.start <= promise.start and promise.end <= van.end
   )
+}
+
+// The promises that have no stop behind them, in order.
+pub fn unbacked(route: Plan, planned: Plan) -> List<Obstruction> {
+  route.obstructions().filter(promise => not is_kept(promise, planned))
 }
 
 pub fn describe(promise: Obstruction) -> Text {

@@ -31,6 +31,19 @@ fn row(van: Van, stop: Stop) -> Text {
   "{van.name} {stop.place.title} 8:{stop.start.zero_pad(2)}-8:{stop.end.zero_pad(2)}"
 }
 
+fn Van.keeps(self, promise: Stop) -> Bool {
+  every minute in promise.start..promise.end {
+    on_rails(@deed).any(stop => stop.place == promise.place and stop.start <= minute < stop.end)
+  }
+}
+
+fn Van.reminders(self) -> List<Text> {
+  on_rails(@word).filter(promise => not @keeps(promise)).map(promise => {
+    times = "8:{promise.start.zero_pad(2)} to 8:{promise.end.zero_pad(2)}"
+    "No stop yet for your promise at {promise.place.title}, {times}."
+  })
+}
+
 // Every round here begins with one player, so Old Reg drives whenever there's just one.
 fn Model.driving(self) -> List<Van> {
   here = @vans.filter(van => van.is_here)
@@ -68,7 +81,8 @@ fn Model.expect_views(self, edit room: Game, me: Van) {
     }
   }
 
-  expect spaced(room.act(me.name, :show(:plan)).reply)[me.deed.stops.size + 1..] == lines
+  shown = spaced(room.act(me.name, :show(:plan)).reply)
+  expect shown[me.deed.stops.size + 1..] == lines + me.reminders()
 
   preview = room.act(me.name, :show(:preview(none))).reply
   as_run = replay.draw(rivals.map(van => van.word) + [me.deed], none)
@@ -80,12 +94,7 @@ fn Model.expect_report(self, told: Str) {
   var lines = List<Text>()
   for van in @driving() {
     for promise in on_rails(van.word) {
-      is_kept = every minute in promise.start..promise.end {
-        on_rails(van.deed)
-          .any(stop => stop.place == promise.place and stop.start <= minute < stop.end)
-      }
-
-      lines.push("{row(van, promise)} {if is_kept { "kept" } else { "broken" }}")
+      lines.push("{row(van, promise)} {if van.keeps(promise) { "kept" } else { "broken" }}")
     }
   }
 
