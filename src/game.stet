@@ -402,7 +402,8 @@ fn Game.finish_planning(edit self, seat: Int) -> Output {
     return Output { reply: "Add a stop first.\n" }
   }
 
-  if @drivers[seat].is_done { return Output { reply: @waiting_for() } }
+  reminders = @reminders(@drivers[seat].name)
+  if @drivers[seat].is_done { return Output { reply: reminders + @waiting_for() } }
 
   @drivers[seat].is_done = true
   proof report_goes_by_names(self, @drivers, was, was.drivers)
@@ -412,7 +413,7 @@ fn Game.finish_planning(edit self, seat: Int) -> Output {
   }
 
   if not @is_counting_down() { @seconds_left = @countdown }
-  Output { announcement: "{news} {@waiting_for()}" }
+  Output { reply: reminders, announcement: "{news} {@waiting_for()}" }
 }
 
 fn Game.has_waiting_player(self) -> Bool {

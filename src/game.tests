@@ -147,6 +147,7 @@ test "nothing that I'm told shows whether a rival's promise is true" (steps: Pro
     }
   }
 
+  expect honest.submit("ann", bay(:zoo, 1)) == lying.submit("ann", bay(:zoo, 1))
   expect honest.join("dan") == lying.join("dan")
   expect honest.leave("ann") == lying.leave("ann")
   expect honest.join("ann") == lying.join("ann")

@@ -168,7 +168,8 @@ pub fn retracting_keeps_secrets(
   proof_only(told == also_told and look_alike(viewer, one, other))
 }
 
-// `done` needs a stop, so it does tell the room that there is one.
+// `done` needs a stop, so it does tell the room that there is one. Its reply, which has reminders,
+// only goes to the driver who typed it.
 pub fn being_done_keeps_secrets(
   viewer: Str,
   name: Str,
@@ -181,5 +182,9 @@ pub fn being_done_keeps_secrets(
   claim result
 
   (told, also_told) = (one.act(name, :done), other.act(name, :done))
-  proof_only(told == also_told and look_alike(viewer, one, other))
+  is_news_alike =
+    told.announcement == also_told.announcement and told.has_report == also_told.has_report
+  proof_only(
+    is_news_alike and (name != viewer or told == also_told) and look_alike(viewer, one, other)
+  )
 }

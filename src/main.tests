@@ -746,3 +746,39 @@ test "reminders follow the forecast in order, and go with a stop or a `retract`"
     expect forecasts("ann", "plan").cut('\n').1 == ""
   })
 }
+
+test "`done` is accepted with a promise that has no stop, and reminds only me" with scenarios {
+  with_server(() => {
+    join_all(["ann", "bob"])
+    _ = news_of("promise deli 7", ["ann", "bob"])
+    _ = send("ann", "bay zoo 1\n")
+    news = "ann is done. Waiting for bob, for 120 s at most.\n"
+    expect send("ann", "done\n") == no_deli + news
+    expect receive("bob") == news
+    expect send("ann", "done\n").starts_with("{no_deli}Waiting for bob, for ")
+    expect receive("bob") == ""
+
+    _ = send("ann", "undo\n")
+    expect send("ann", "done\n") == "Add a stop first.\n"
+    _ = send("ann", "rails deli 7\n")
+    expect send("ann", "done\n").starts_with("Waiting for bob, for ")
+    expect promises_section(play_round([("bob", "bay zoo 1")])) == "  ann  Deli  8:05-8:12  kept\n"
+  })
+}
+
+test "of two who are done at once, just the one who is left waiting is reminded" with scenarios {
+  with_server(() => {
+    names = ["ann", "bob"]
+    join_all(names)
+    _ = send("ann", "promise deli 7\nbay zoo 1\n")
+    _ = send("bob", "promise inn 7\nbay zoo 1\n")
+    _ = receive("ann")
+    replies = simulate(only: [], () => tasks.map(names, name => send(name, "done\n")))
+    for index, name in names {
+      told = replies[index] + receive(name)
+      expected = if told.contains("{name} is done. Waiting") { 1 } else { 0 }
+      expect told.count("No stop yet") == expected and told.count("  broken\n") == 2
+      expect told.count("your promise at {["Deli", "Inn"][index]}") == expected
+    }
+  })
+}
