@@ -154,7 +154,7 @@ pub fn Game.join(edit self, name: Str) -> Output {
   reminder = promises.reminder(name, @book.route_of(name))
   warning = if @is_counting_down() { @waiting_for() } else { "" }
   Output {
-    reply: "\n{briefing.map(@today)}\n{@opening()}{warning}",
+    reply: "\n{briefing.map(@today)}\n{@opening(newcomer: name)}{warning}",
     announcement: "{name} joins. Driving: {@names().join(", ")}.\n{reminder}",
   }
 }
@@ -328,7 +328,8 @@ fn Game.view(self, name: Str, view: View) -> Text {
     :plan => @forecast(name) + @reminders(name)
     :replay(minute) => replay.draw(@last_plans else return "No round has been run yet.\n", minute)
     :who => "Round {@round} of {rounds_per_game}\n{@standings()}{@waiting_for()}"
-    :promises => promises.listing(@names(), @promised()) else "Nobody has promised anything.\n"
+    :promises => promises.listing(@names(), @promised(), name, @plan_of(name))
+      else "Nobody has promised anything.\n"
     :preview(minute) => {
       expected = promises.expected_plans(@promised(), @seat_of(name), @plan_of(name))
       replay.draw(expected, minute, :preview)
@@ -358,9 +359,10 @@ fn Game.reminders(self, name: Str) -> Text {
   briefing.no_stop_yet(promises.unbacked(@promised_by(name), @plan_of(name)))
 }
 
-fn Game.opening(self) -> Text {
+// This is for the whole room, or else for a newcomer, who has no stops yet.
+fn Game.opening(self, newcomer: Str? = none) -> Text {
   boast = if @names().has(house.name) { house.boast(@plan_of(house.name)) } else { "" }
-  listing = promises.listing(@names(), @promised()) else ""
+  listing = promises.listing(@names(), @promised(), newcomer, Plan()) else ""
   "=== Round {@round} of {rounds_per_game} ===\n{briefing.orders(@today)}{boast}{listing}"
     + "Add stops, as in `rails {@today.orders[0].place} 7`, and then type `done`. Or try `help`.\n"
 }

@@ -142,7 +142,7 @@ test "nothing that I'm told shows whether a rival's promise is true" (steps: Pro
   for (pledge, probe) in steps {
     _ = honest.act("ann", :park(pledge))
     expect honest.act("ann", :promise(pledge)) == lying.act("ann", :promise(pledge))
-    for action in [probe, :show(:plan), :show(:preview(none))] {
+    for action in [probe, :show(:plan), :show(:promises), :show(:preview(none))] {
       expect honest.act("bob", action) == lying.act("bob", action)
     }
   }
@@ -159,7 +159,7 @@ test "promises are listed by seat, and end with the round" {
   _ = game.act("bob", :promise(rails(:elm, 2)))
   _ = game.act("ann", :promise(rails(:elm, 3, 20)))
   expect game.act("ann", :show(:promises)).reply
-    == "Promised on the rails\n  ann  Elm  8:20-8:23\n  bob  Elm  8:05-8:07\n"
+    == "Promised on the rails\n  ann  Elm  8:20-8:23  no stop yet\n  bob  Elm  8:05-8:07\n"
   _ = game.submit("ann", bay(:zoo, 1))
   expect game.act("ann", :show(:promises)).reply == "Nobody has promised anything.\n"
 }
@@ -188,7 +188,9 @@ test "a driver's promises aren't listed while they're away, and stand again in t
     ann's promise stands again: the rails at Zoo, 8:12 to 8:15.
 
     """
-  expect told.reply.contains("  cat  Elm   8:05-8:07\n  ann  Deli  8:05-8:08\n  ann  Zoo ")
+  expect told.reply.contains(
+    "  cat  Elm   8:05-8:07\n  ann  Deli  8:05-8:08  no stop yet\n  ann  Zoo "
+  )
   expect game.act("ann", :retract).announcement == "ann retracts the promise at Zoo.\n"
 }
 

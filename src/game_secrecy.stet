@@ -11,10 +11,10 @@ spec fn look_alike(viewer: Str, one: Game, other: Game) -> Bool {
     and other.plans.get(house.name) == one.plans.get(house.name)
 }
 
-proof fn openings_look_alike(viewer: Str, one: Game, other: Game) {
+proof fn openings_look_alike(viewer: Str, newcomer: Str, one: Game, other: Game) {
   claim if look_alike(viewer, one, other)
-      and one.opening() returns told
-      and other.opening() returns also_told {
+      and one.opening(newcomer) returns told
+      and other.opening(newcomer) returns also_told {
     told == also_told
   }
 }
@@ -70,7 +70,7 @@ pub fn joining_keeps_secrets(
   claim result
 
   (told, also_told) = (admission(edit one, name), admission(edit other, name))
-  proof openings_look_alike(viewer, one, other)  // This keeps the proof quick.
+  proof openings_look_alike(viewer, name, one, other)  // This keeps the proof quick.
   proof_only(told == also_told and look_alike(viewer, one, other))
 }
 

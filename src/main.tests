@@ -782,3 +782,50 @@ test "of two who are done at once, just the one who is left waiting is reminded"
     }
   })
 }
+
+const deli_listed = "Promised on the rails\n  ann  Deli  8:05-8:12\n"
+const deli_marked = "Promised on the rails\n  ann  Deli  8:05-8:12  no stop yet\n"
+
+test "my promise is marked while it has no stop, and rivals never see the mark" with scenarios {
+  with_server(() => {
+    join_all(["ann", "bob"])
+    for (line, listing) in [
+      ("promise deli 7", deli_marked),
+      ("rails deli 7", deli_listed),
+      ("undo", deli_marked),
+    ] {
+      _ = send("ann", "{line}\n")
+      _ = receive("bob")
+      expect send("ann", "promises\n") == listing
+      expect send("bob", "promises\n") == deli_listed
+    }
+
+    expect send("cy", "join cy\n").contains(deli_listed)
+  })
+}
+
+test "a driver who comes back has no stops, so her promise is marked as she joins" with scenarios {
+  with_server(() => {
+    join_all(["ann", "bob"])
+    _ = send("ann", "promise deli 7\nrails deli 7\nquit\n")
+    expect send("ann-again", "join ann\n").contains(deli_marked)
+    expect not receive("bob").lower_ascii().contains("no stop yet")
+  })
+}
+
+test "a lone player's promise is marked, and Old Reg's aren't, until the round runs"
+    with scenarios {
+  with_server(() => {
+    expect not send("cy", "join cy\npromise opera 1 at 8:14\n").contains("no stop yet")
+    listing = send("cy", "promises\n")
+    expect listing.lines()[1].words().list().join(" ") == "cy Opera 8:14-8:15 no stop yet"
+    expect listing.contains("Old Reg") and listing.count("no stop yet") == 1
+    expect send("cy", "bay zoo 1\n")
+      .ends_with("No stop yet for your promise at Opera, 8:14 to 8:15.\n")
+
+    report = send("cy", "done\n")
+    expect promises_section(report).contains("8:14-8:15  broken\n")
+    expect report.contains("Round 2 of 5") and not report.lower_ascii().contains("no stop yet")
+    expect send("cy", "plan\n") == "You have no stops yet.\n"
+  })
+}

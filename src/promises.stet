@@ -152,10 +152,15 @@ pub fn cells(name: Str, promise: Obstruction) -> List<Text> {
 }
 
 // The names and the routes are in the same order. Returns none if nobody has promised anything.
-pub fn listing(names: [Text], routes: [Plan]) -> Text? {
+// `planned` is the reader's plan. Only their rows are marked, or the list would expose every bluff.
+pub fn listing(names: [Text], routes: [Plan], reader: Str?, planned: Plan) -> Text? {
   var rows = List<List<Text>>()
   for seat, route in routes {
-    for promise in route.obstructions() { rows.push(cells(names[seat], promise)) }
+    for promise in route.obstructions() {
+      var row = cells(names[seat], promise)
+      if reader == names[seat] and not is_kept(promise, planned) { row.push("no stop yet") }
+      rows.push(row)
+    }
   }
 
   if rows.is_empty() { none } else { "Promised on the rails\n{columns(rows)}" }

@@ -68,7 +68,10 @@ fn Model.forecast(self, me: Van, left_out: Str = "") -> Int {
 }
 
 fn Model.expect_views(self, edit room: Game, me: Van) {
-  rows = @driving().flat_map(van => on_rails(van.word).map(stop => row(van, stop)))
+  rows = @driving().flat_map(van => on_rails(van.word).map(stop => {
+    row(van, stop) + if van.name == me.name and not me.keeps(stop) { " no stop yet" } else { "" }
+  }))
+
   listing = spaced(room.act(me.name, :show(:promises)).reply)
   expect listing[1..] == rows and (listing[0] == "Nobody has promised anything.") == rows.is_empty()
 
