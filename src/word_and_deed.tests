@@ -7,7 +7,8 @@ import ./game { Game }
 import ./helpers { bay, plan_of, rails, totals_after }
 import ./house
 import ./model { modeled_minutes }
-import ./plan { Plan, Request, Stay, Stop }
+import ./plan { Plan, Request, ShiftMinute, Stay, Stop }
+import ./promises { Pledge }
 import ./replay
 import ./town { Place }
 
@@ -205,4 +206,31 @@ test "if my rivals keep their word, my fine is my forecast" (
     account = told.cut_text(" Net\n").1?.lines().first() else panic("there are no accounts")
     expect account.words().get(4) == rest.cut('.').0
   }
+}
+
+// My stops are at the places of my promises, and begin and end a little early or late.
+test "the report calls broken just the promises that I was reminded of, and shown marked" (
+  pledges: [Pledge; 4],
+  seed: u32,
+) {
+  var room = Game(seed, 1), rng = random.new(seed)
+  for name in names[..2] { _ = room.join(name) }
+  me = names[0]
+  for pledge in pledges { _ = room.act(me, :promise(pledge)) }
+  for promise in plan_of(pledges.map(pledge => Request { ..pledge })).stops {
+    start = ShiftMinute.of(promise.start + rng.between(-1, 1)) else continue
+    minutes = Stay.of(promise.end + rng.between(-1, 1) - start) else continue
+    _ = room.act(me, :park(rails(promise.place, minutes, start)))
+  }
+
+  shown = spaced(room.act(me, :show(:plan)).reply)
+  reminded = shown
+    .filter_map(line => line.strip_prefix("No stop yet for your promise at ")?.strip_suffix("."))
+    .map(promise => "{me} {promise.replace(",", "").replace(" to ", "-")}")
+  expect rows_marked("no stop yet", room.act(me, :show(:promises)).reply) == reminded
+  expect rows_marked("broken", finish(edit room, names[1])) == reminded
+}
+
+fn rows_marked(mark: Str, told: Str) -> List<Text> {
+  told.lines().filter_map(line => line.strip_suffix(mark)).flat_map(line => spaced(line))
 }

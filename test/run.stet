@@ -34,6 +34,11 @@ fn moves(seat: Int) -> Text {
   ten_stops("rails")
 }
 
+// Four drivers keep all ten promises, and the one at Florist keeps that one.
+fn broken_promises(seat: Int) -> Int {
+  if seat == 0 { 9 } else if seat < 4 { 10 } else { 0 }
+}
+
 // Everyone makes all the promises that they can, and then asks what follows from them.
 fn trade_promises(clients: [net.Conn]) {
   for seat, client in clients {
@@ -41,12 +46,17 @@ fn trade_promises(clients: [net.Conn]) {
     _ = read_until(client, "driver{seat} promises the rails at Salon")
   }
 
-  for client in clients {
+  for seat, client in clients {
     client.add("plan\npromises\npreview\nwho\n".bytes)
     told = read_until(client, "Waiting for")
     if told.count("Without driver") != drivers_per_room - 1 { panic("a forecast is missing") }
     if told.cut_text("A preview").0.count("  driver") != drivers_per_room * 10 {
       panic("a promise isn't listed")
+    }
+
+    broken = broken_promises(seat)
+    if (told.count("No stop yet for"), told.count("  no stop yet\n")) != (broken, broken) {
+      panic("the wrong promises are pointed out")
     }
 
     if not told.contains("A preview at") { panic("the preview is missing") }
@@ -72,8 +82,6 @@ fn play_game(port: net.Port, room: Int) {
       told = read_until(client, "Or try `help`.\n")
       report = told.cut_text("=== Report of round {round}").1 else panic("no report")
       if report.count("  rails  ") != 4 + 4 * 10 { panic("a stop is missing") }
-
-      // Four drivers keep all ten promises, and the one at Florist keeps that one.
       judged = if has_promises { (41, 39) } else { (0, 0) }
       if (report.count("  kept\n"), report.count("  broken\n")) != judged {
         panic("a promise is misjudged")
