@@ -11,6 +11,7 @@ import ./plan { Plan, Request }
 import ./promises { Book, Pledge }
 import ./replay
 import ./report { Report }
+import ./traffic { Obstruction }
 import ./wording { columns, is_money, money }
 
 pub const max_drivers = 8
@@ -321,6 +322,8 @@ pub fn Game.tick(edit self) -> Text {
 }
 
 fn Game.view(self, name: Str, view: View) -> Text {
+  claim if view is :plan { result.ends_with(@reminders(name)) }
+
   match view {
     :map => briefing.map(@today)
     :orders => briefing.orders(@today)
@@ -356,6 +359,16 @@ fn Game.forecast(self, name: Str) -> Text {
 
 // These give a driver's plan away, so they only ever go in a reply.
 fn Game.reminders(self, name: Str) -> Text {
+  // They're for just the promises that the report would call broken.
+  claim any briefing.no_stop_yet(reminded) returned text {
+    text == result
+      and if is_seated(name, @drivers) and report_for(self, @drivers) returns report {
+        every promise: Obstruction {
+          reminded.has(promise) == report.calls_broken(@seat_of(name), promise)
+        }
+      }
+  }
+
   briefing.no_stop_yet(promises.unbacked(@promised_by(name), @plan_of(name)))
 }
 
@@ -385,6 +398,13 @@ fn Game.finish_planning(edit self, seat: Int) -> Output {
   spec was = old self
   claim result.has_report == (@round != was.round)
   claim result.has_report or identical(@book, was.book)
+
+  // An accepted `done` that leaves me waiting gives my reminders.
+  spec name = was.drivers[seat].name
+  claim if not result.has_report and not was.plan_of(name).stops.is_empty() {
+    result.reply.starts_with(was.reminders(name))
+  }
+
   claim if is_in_play(was) { pays_only_drivers(was, self) }
   claim if is_in_play(was) {
     is_in_play(self)

@@ -132,6 +132,12 @@ pub fn is_kept(promise: Obstruction, planned: Plan) -> Bool {
 
 // The promises that have no stop behind them, in order.
 pub fn unbacked(route: Plan, planned: Plan) -> List<Obstruction> {
+  // I'm warned of each promise that my van would miss a minute of, and of no other.
+  claim every promise in route.obstructions() {
+    result.has(promise)
+      == any minute in promise.start..promise.end { not planned.is_on_rails(promise.place, minute) }
+  }
+
   route.obstructions().filter(promise => not is_kept(promise, planned))
 }
 

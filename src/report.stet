@@ -6,7 +6,7 @@ import ./passengers
 import ./plan { Plan }
 import ./promises
 import ./town { Line, Place }
-import ./traffic { Run }
+import ./traffic { Obstruction, Run }
 import ./wording { columns, indented, is_money, money }
 
 // The names, the plans, the promised routes and the settlement's accounts are in the same order.
@@ -127,10 +127,46 @@ fn Report.remarks(self) -> Text {
   indented(lines)
 }
 
+pub spec fn Report.calls_broken(self, van: Int, promise: Obstruction) -> Bool {
+  route = @promised.get(van) else return false
+  planned = @plans.get(van) else return false
+  route.obstructions().has(promise) and not promises.is_kept(promise, planned)
+}
+
+spec fn Report.has_verdict(self, van: Int, promise: Obstruction, rows: [List<Text>]) -> Bool {
+  name = @names.get(van) else return false
+  any row in rows {
+    row.size == 4
+      and row[0] == name
+      and row[1] == promise.place.title
+      and row[3] == if @calls_broken(van, promise) { "broken" } else { "kept" }
+  }
+}
+
+// Each promise of the first drivers has a row with its verdict.
+spec fn Report.has_verdicts(self, vans: Int, rows: [List<Text>]) -> Bool {
+  every van, route in @promised {
+    if van < vans {
+      every promise in route.obstructions() { @has_verdict(van, promise, rows) }
+    }
+  }
+}
+
 fn Report.promises(self) -> Text {
+  // Each promise has a row with its verdict, and there's no other row.
+  claim before columns(rows, _) {
+    rows.size == @promised.sum(route => route.obstructions().size)
+      and @has_verdicts(@promised.size, rows)
+  }
+
   var rows = List<List<Text>>()
   for van, route in @promised {
-    for promise in route.obstructions() {
+    invariant @has_verdicts(van, rows)
+
+    for at, promise in route.obstructions() {
+      invariant @has_verdicts(van, rows)
+      invariant every earlier in route.obstructions()[..at] { @has_verdict(van, earlier, rows) }
+
       outcome = if promises.is_kept(promise, @plans[van]) { "kept" } else { "broken" }
       rows.push(promises.cells(@names[van], promise) + [outcome])
     }
