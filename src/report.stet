@@ -161,8 +161,6 @@ fn Report.promises(self) -> Text {
 
   var rows = List<List<Text>>()
   for van, route in @promised {
-    invariant @has_verdicts(van, rows)
-
     for at, promise in route.obstructions() {
       invariant @has_verdicts(van, rows)
       invariant every earlier in route.obstructions()[..at] { @has_verdict(van, earlier, rows) }
