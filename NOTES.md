@@ -62,9 +62,9 @@ Promises
 - A promise has no stop behind it if the report would call it broken on the plan as it stands. Its
   own driver, and nobody else, sees "no stop yet" at the end of its row in any list.
 - A plan, even one with no stops, ends with a reminder of each such promise, in order.
-- A `done` that leaves its driver waiting for a rival, first or repeated, gives that driver alone the
-  same reminders, just before saying who is waited for. One that runs the round gives none, and nor
-  does one that's refused for want of a stop.
+- A `done` that leaves its driver waiting for a rival, first or repeated, gives that driver alone
+  the same reminders, just before saying who is waited for. One that runs the round gives none, and
+  nor does one that's refused for want of a stop.
 - While a driver is away, their promises count for nothing, and are in no list or report. If they
   come back in the same round, the room is told that each stands again. A room remembers this for
   the last eight drivers who left with promises.

@@ -42,6 +42,17 @@ countdown, and `promises` lists everyone's. They end with the round. While you'r
 for nothing, and they stand again if you're back in the same round. Old Reg promises all of his
 stops on the rails, and keeps his word.
 
+If your plan as it stands would break one of your promises, the list marks it. Only you see the
+mark, so a rival's row without one may still be a bluff:
+
+    Promised on the rails
+      ann  Deli  8:05-8:12  no stop yet
+      bob  Zoo   8:20-8:23
+
+The mark goes once you have a stop on the rails there for all of that time. Until then your plan
+ends with "No stop yet for your promise at Deli, 8:05 to 8:12." A `done` that leaves you waiting for
+a rival reminds you too, and is still accepted.
+
 While a rival has a promise, your plan also gives your fine with each rival on the rails just as
 promised, and nowhere else. If two or more have promises, it shows whom you depend on:
 
@@ -103,8 +114,13 @@ The proofs take the map and the timetable as given, and don't cover running out 
   Neither changes anything else, and earnings and fines are worked out from the real stops alone.
 - While the countdown is running, a player who stays loses no promise. A new round begins with none
   from any player.
-- A promise is judged kept just if the van was on the rails there in every minute of it. Writing
-  that in the report is only tested.
+- A promise is judged kept just if the van was on the rails there in every minute of it. The
+  report's table of promises is made from a row for each, with its driver, place and verdict.
+- The promises that I'm reminded of are just those that the report would call broken, were the round
+  run as it stands. The reminders end my plan, and an accepted `done` that leaves me waiting gives
+  them too. Their wording and order, and which of my rows are marked, are only tested.
+- Looking at my plan or the list changes nobody's stops, promises or total, and nor does a `done`
+  that leaves me waiting.
 
 **Rounds and totals**
 
@@ -124,10 +140,10 @@ The proofs take the map and the timetable as given, and don't cover running out 
 **Secrecy** (src/game_secrecy.stet and src/lobby.stet)
 
 - Until the round is run, nothing that the game tells a player depends on a rival's plan. That
-  covers their own commands, forecasts, previews and refusals, anyone's joining, leaving, talk,
-  promises, `retract` and `done`, and the countdown. So nothing shows whether a player's promise is
-  true. There are two exceptions: `done` shows that its driver has a stop at that moment, and Old
-  Reg's plan is no secret. The proof says nothing of how long a reply takes.
+  covers their own commands, forecasts, previews, marks, reminders and refusals, anyone's joining,
+  leaving, talk, promises, `retract` and `done`, and the countdown. So nothing shows a rival whether
+  a player's promise is true. There are two exceptions: `done` shows that its driver has a stop at
+  that moment, and Old Reg's plan is no secret. The proof says nothing of how long a reply takes.
 - Planning puts nothing in anyone else's outbox. A reply goes only to the outbox of the player who
   asked, and an announcement only to their room. A connection acts as the player whom it joined as,
   and takes only that player's outbox. A name that's in use in a room is refused.
@@ -151,8 +167,9 @@ don't panic. A panic would leave the game as it was.
 - That Old Reg joins a round that opens with one player, and repeats his boast when he comes back.
   src/coming_and_going.tests compares who is driving, and on what total, with a model.
 - The news and the list of promises, Old Reg's, those of a driver who leaves and comes back, the
-  forecast when a rival is lying, the "Without" lines, `preview`, the report's "Promises", and the
-  width of all these. src/word_and_deed.tests compares them with a model.
+  forecast when a rival is lying, the "Without" lines, `preview`, the marks, the text of the
+  reminders and of the report's "Promises", and the width of all these. src/word_and_deed.tests
+  compares them with a model.
 - That a room's game is kept just while it has a player, and that a name's case is ignored.
 - That writing the report, drawing the next day and planning Old Reg's round don't panic.
 - That everyone in a room gets each report, and the talk if they keep up, that an outbox reaches its

@@ -45,6 +45,8 @@ pub const rules = """
     limits of `rails` but adds no stop, and breaking it costs nothing. You can
     `retract` your last one, but not during the countdown. Promises end with the
     round, and don't count while you're away. Old Reg always keeps his.
+    `promises` marks yours "no stop yet" if your plan as it stands would break
+    it, and `plan` and `done` remind you. Rivals see neither, so you may bluff.
   FORECASTS  `plan` gives your fine if your rivals do just as they promise, and
     with two or more, without each one's van. `preview` shows it on the map. The
     report says who kept their word, and what you'd have paid on the promises.
