@@ -86,8 +86,8 @@ The proofs take the map and the timetable as given, and don't cover running out 
 
 - A run begins where the timetable does at 8:00, and ends with every tram through the town.
 - Trams on a line never overtake, and two trams are never in one place.
-- Each minute a tram goes one place, unless some plan has a van on the rails there just then, that
-  place had a tram a minute ago, or a tram that's listed earlier takes it. Then it waits.
+- Each minute a tram moves on to the next place. It waits instead if that place has a van on the
+  rails, had a tram a minute ago, or is taken by a tram that's earlier in the timetable.
 - With no vans on the rails, every tram is where the timetable says at every minute.
 
 **Fines**
@@ -101,14 +101,16 @@ The proofs take the map and the timetable as given, and don't cover running out 
 **Vans**
 
 - A stop that the van can make is added just as it was asked for. Any other is refused, and changes
-  nothing. Until the round is run, only a player's own stops and `undo` change their plan.
+  nothing.
+- Until the round is run, only a player's own stops and `undo` change their plan, as long as they
+  stay. A player who leaves loses their stops.
 - A van is never at two stops at once, and never calls twice at a place. A stop is paid for the
   parcels that it has time to deliver, and never for more than the shop ordered.
 
 **Promises**
 
-- If every rival plans to be on the rails just as promised, and nowhere else, the forecast on their
-  promises that's written for my plan is the fine that the round would give me.
+- If every rival plans to be on the rails just as promised, and nowhere else, my forecast on their
+  promises is the fine that the round would give me.
 - A promise is accepted just if a van could make it after that driver's earlier promises, and is
   recorded as it was asked for. `retract` takes back the last one, unless the countdown is running.
   Neither changes anything else, and earnings and fines are worked out from the real stops alone.
@@ -116,11 +118,13 @@ The proofs take the map and the timetable as given, and don't cover running out 
   from any player.
 - A promise is judged kept just if the van was on the rails there in every minute of it. The
   report's table of promises is made from a row for each, with its driver, place and verdict.
-- The promises that I'm reminded of are just those that the report would call broken, were the round
-  run as it stands. The reminders end my plan, and an accepted `done` that leaves me waiting gives
-  them too. Their wording and order, and which of my rows are marked, are only tested.
+- The promises picked for my reminders are just those that the report would call broken, were the
+  round run as it stands.
 - Looking at my plan or the list changes nobody's stops, promises or total, and nor does a `done`
   that leaves me waiting.
+
+These proofs cover working out the forecast, the reminders and the verdicts. That each one is then
+printed in the reply or the report is only tested, as is which of my rows are marked.
 
 **Rounds and totals**
 
@@ -144,14 +148,19 @@ The proofs take the map and the timetable as given, and don't cover running out 
   leaving, talk, promises, `retract` and `done`, and the countdown. So nothing shows a rival whether
   a player's promise is true. There are two exceptions: `done` shows that its driver has a stop at
   that moment, and Old Reg's plan is no secret. The proof says nothing of how long a reply takes.
-- Planning puts nothing in anyone else's outbox. A reply goes only to the outbox of the player who
-  asked, and an announcement only to their room. A connection acts as the player whom it joined as,
-  and takes only that player's outbox. A name that's in use in a room is refused.
+- Planning sends nothing to anyone else. A reply goes only to the player who asked, and an
+  announcement only to their room.
+- A connection acts only as the player whom it joined as, and gets only that player's messages. A
+  name that's in use in a room is refused.
 
 **Floods**
 
-- Nothing that a rival does can overflow a player's outbox, which would disconnect them, or use the
-  half of it that's kept for replies and reports. The one exception is running the round.
+- The server holds up to 64 KB of unsent messages for each player, in their outbox. Rivals' talk,
+  promises, `done`, joining and leaving can only fill half of it. The rest is kept for replies,
+  reports (even one that a rival sets off) and the countdown's last call.
+
+That doesn't prove that rivals can't get you disconnected. If your client reads slowly or pauses, a
+flood of talk can still make your reports late, and get you dropped (see REVIEWS.md).
 
 The claims about rounds, promises, secrecy, floods and changes to a plan are about commands that
 don't panic. A panic would leave the game as it was.
