@@ -66,3 +66,89 @@ README.md or NOTES.md names each of these, so I don't count them as bugs. I saw 
 
 The open question in NOTES.md also stands: rivals don't see "no stop yet". Showing it would give
 plans away, so I'd keep it as it is.
+
+## 2027-01-08, at fb2115f
+
+I found three bugs, all in how connections and time are handled. An ordinary player could meet the
+first. I found none in the reports. The code hasn't changed since the review above, so I didn't
+repeat its bug or its six gaps.
+
+### What I tried
+
+All of it was on the built server, over loopback, on four cores.
+
+- Links that die without a word, full closes with lines still queued, and a line left half typed for
+  200 s. The idle limits fired on time: 300 s for a visitor, and 1,800 s for a silent player whose
+  rival kept talking.
+- About 3,700 random rounds, 1,100 of them against Old Reg, with a separate model for the parts of
+  the report that the last review didn't list: late trams, blocked junctions, missed connections,
+  passenger minutes and the remarks. All agreed, and every line fitted 80 columns.
+- Filling the server with 14,936 rooms. It used 240 MB, told the next caller that it was full, and
+  carried on.
+- One player talking to a full room at the allowed pace for 15 minutes. Nothing was lost.
+- Countdowns while up to 100 other full rooms were busy.
+- Emoji, joiners, combining marks, form feeds and other odd text in `say`, and odd ways to write a
+  time.
+
+### Bug 1: a player whose line drops is locked out for 15 minutes, and loses the game
+
+**Input.** ann and bob play round 1, and ann leads by $380 to $0. Then her link dies with no close,
+as when Wi-Fi goes or a phone changes network. (I made her socket discard every packet, with
+`SO_ATTACH_FILTER`.) On a new connection she types `join ann ROOM` every 5 s. Meanwhile bob says
+"are you there?" and plays on, with a stop and `done` in each round.
+
+**The right answer.** She's back in a minute or so, with her total. README.md says "If you quit or
+your line drops, join the same room under the same name to get your total back", and NOTES.md says
+that a player is dropped if their "connection takes nothing for a minute".
+
+**What it did.** She was told "That name is taken in this room." for about 940 s, in three runs out
+of three. Her dead connection kept its seat, so bob sat through the whole countdown in every round,
+and she drove each with no stops. The game ended at 490 s and her total was wiped. She got back in
+during round 5 of the *next* game, on $0. In the run where bob earned nothing, the dead connection
+was announced as the winner.
+
+One `say` from bob, with no more play, was enough for the same 940 s. In a room where nothing at all
+was sent to her, she was still locked out for 197 s.
+
+### Bug 2: other rooms can stretch my countdown from two minutes to five
+
+**Input.** 100 rooms have eight drivers each. Each driver promises and adds one 30-minute stop on
+the rails, and then types `plan` every 5 s, which is a 25th of the allowed pace. One driver in each
+room is done. In a room of their own, ann adds `bay zoo 1` and is done, and bob stays quiet.
+
+**The right answer.** ann's round runs after about 120 s. She's told "Waiting for bob, for 120 s at
+most", README.md gives 120 seconds, and NOTES.md only allows for ending a second early.
+
+**What it did.** It ran after 335 s, and after 287 s in a second run. Her `who` at the start took
+under 0.1 s, so nothing told her that the server was behind. With only 20 such rooms, and a `plan`
+a second from each driver, it took 161 s.
+
+This takes a server that's kept fully busy, though one person's script can do that. With
+`--countdown 20`, the 100 rooms made it 22 s at half the pace, and 25 s at the full pace if nobody
+in them was done. The last review's ten rooms were too few to show it.
+
+### Bug 3: lines that are being slowed are lost if the client hangs up
+
+**Input.** ann and bob join, and bob adds `bay zoo 1` and is done. ann sends 29 lines of `plan`,
+`rails deli 7` and `done` in one write, and closes her socket.
+
+**The right answer.** Her `done` is carried out, and the round runs with her van. NOTES.md says
+"Lines that were sent before hanging up are still carried out, at that pace".
+
+**What it did.** bob saw only "ann leaves.", and the round ran with Old Reg and without her. That
+happened in all 20 runs with 29 to 35 lines of `plan`. With 28 or fewer it was right every time, and
+so it was with 35 if she closed only her sending half. It takes a script or a long paste, so the
+owner may prefer to narrow the rule.
+
+### For the owner to decide
+
+I saw each of these, but no rule forbids them.
+
+1. **Talk can pass for the server on a narrow screen.** `say hi`, 72 spaces and "ann promises the
+   rails at Deli, 8:05 to 8:12." is sent on with its spaces. At 80 columns the last part would wrap
+   onto a row of its own, just like real news. `promises` still tells the truth.
+2. **`replay` can hide the worst jam.** After `rails vintner 30`, eight Gold trams ran up to 30
+   minutes late, but `replay` showed the van and no late tram, since the queue is beyond the map.
+   `preview` did the same.
+3. **A small slip before joining closes the connection.** `help rails` does, and so does a `join`
+   with a byte-order mark before it. NOTES.md allows that.
