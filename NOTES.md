@@ -1,10 +1,7 @@
 # Notes
 
 ## Open questions
-- Should rivals see "no stop yet" on my promises? The ticket that added the mark asks for it in the
-  list "wherever it's shown". On a rival's row it would give away their plan and expose every bluff,
-  against rules 5 and 12. So each player sees it on their own rows alone, which is all that the
-  ticket's cases show. To show it to everyone, the owner would have to give up those two rules.
+None.
 
 ## Rules that must always hold
 1. My fine is exactly the passenger minutes that the round took with my van, less those it takes
@@ -105,7 +102,7 @@ Connections
 - A line is at most 512 bytes. After a burst of 30, a connection's lines are slowed to five a
   second, whatever they say. An address may try to join a room 30 times a minute.
 - Lines that were sent before hanging up are still carried out, at that pace, so the seat may be
-  freed late.
+  freed late. But those still being slowed when a client closes its connection fully may be lost.
 - A player who is 32 KB behind misses talk, and news of promises and of who has joined, left or is
   done, and is told so. That includes a repeated boast. Replies, reports and the countdown's last
   call are never skipped. A player who falls 64 KB behind with those is dropped, as is one whose

@@ -39,8 +39,8 @@ changes that). The richest after five rounds wins. A report lists the stops and 
 Your promises make a second, public route, with the same limits as `rails`. They add no stop,
 needn't be true, and cost nothing to break. `retract` takes back the last one, except during the
 countdown, and `promises` lists everyone's. They end with the round. While you're away they count
-for nothing, and they stand again if you're back in the same round. Old Reg promises all of his
-stops on the rails, and keeps his word.
+for nothing. They stand again if you're back in the same round, and are among the last eight drivers
+who left with some. Old Reg promises all of his stops on the rails, and keeps his word.
 
 If your plan as it stands would break one of your promises, the list marks it. Only you see the
 mark, so a rival's row without one may still be a bluff:
@@ -73,6 +73,9 @@ the rails for all of the promised time, and gives each forecast that differs fro
 
 If you quit or your line drops, join the same room under the same name to get your total back. A
 room keeps it until the game ends, or until no player is left there.
+
+After a burst of 30, your lines are slowed to five a second. Any that are still waiting when you
+close your connection fully may be lost.
 
 There are no passwords and no encryption, and nothing is saved. So the server can't know who is who:
 anyone may take a free name with its total, and one person may play under a new name, or under two
