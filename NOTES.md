@@ -23,6 +23,7 @@ None.
 13. If the round runs with my plan and promises as they stand, the report calls broken just those
     promises that `plan` reminds me of.
 14. A mark or a reminder never changes a stop, a promise, a forecast or a fine.
+15. Nobody can take my seat while I'm connected.
 
 ## Other rules
 Vans
@@ -99,6 +100,8 @@ Games
 Connections
 - Before joining, a line that isn't a command closes the connection, as does five minutes' silence.
   After joining, a mistake gets advice, and 30 minutes' silence is allowed.
+- A player whose link is dead has left within two minutes, whether or not anything is sent to them.
+  A ten-second outage drops nobody.
 - A line is at most 512 bytes. After a burst of 30, a connection's lines are slowed to five a
   second, whatever they say. An address may try to join a room 30 times a minute.
 - Lines that were sent before hanging up are still carried out, at that pace, so the seat may be
@@ -106,4 +109,4 @@ Connections
 - A player who is 32 KB behind misses talk, and news of promises and of who has joined, left or is
   done, and is told so. That includes a repeated boast. Replies, reports and the countdown's last
   call are never skipped. A player who falls 64 KB behind with those is dropped, as is one whose
-  connection takes nothing for a minute.
+  connection takes nothing for 50 seconds.

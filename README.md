@@ -72,7 +72,9 @@ the rails for all of the promised time, and gives each forecast that differs fro
 ### Coming and going
 
 If you quit or your line drops, join the same room under the same name to get your total back. A
-room keeps it until the game ends, or until no player is left there.
+room keeps it until the game ends, or until no player is left there. If your link dies without
+closing, as when Wi-Fi goes, your name is free again within two minutes. That relies on Linux's TCP
+options at the server.
 
 After a burst of 30, your lines are slowed to five a second. Any that are still waiting when you
 close your connection fully may be lost.

@@ -1,5 +1,6 @@
 // These tests run the real main on a simulated network and clock, so a wait takes no time and a
 // race can be repeated.
+import sockets { SocketOption, Sockets }
 import tasks
 import server/scenarios { checkpoint, close, send_sigterm, wait, write_bytes }
 import ./help
@@ -262,6 +263,28 @@ test "a silent rival holds the round up for two minutes, and in the end is dropp
     expect receive("ann") == "bob leaves.\n"
     expect receive("bob").ends_with("You've been quiet for too long. Goodbye.\n")
   })
+}
+
+test "a quiet player keeps her name and her stops" with scenarios {
+  with_server(() => {
+    join_all(["ann", "bob"])
+    planned = send("ann", "rails deli 7\n")
+    wait(each(5m, 29m))
+    expect send("thief", "join ann\n").ends_with("That name is taken in this room.\n")
+    expect send("ann", "plan\n") == planned
+  })
+}
+
+fn time_set_for(option: SocketOption) -> Duration {
+  call = Sockets.set_option.calls.last_where(call => call.args.what == option)
+  if call?.args.value is some(:time(time)) { time } else { forever }
+}
+
+// The simulated network ignores these options. slow/dead_links.py tries what they do.
+test "the system is asked to outlast an outage, and to break a dead link in time" with scenarios {
+  with_server(() => join_all(["ann"]))
+  between_probes = max(time_set_for(:keepalive_idle), time_set_for(:keepalive_interval))
+  expect 10s + between_probes * 2 < time_set_for(:user_timeout) < 1m
 }
 
 test "the room hears what's said, and a flood is slowed" with scenarios {

@@ -2,6 +2,7 @@
 import net
 import rate_limit { Bucket, BucketLimit }
 import shared_state
+import sockets { Sockets }
 import tasks
 import server/listener
 import server/rate
@@ -11,6 +12,11 @@ import ./lobby { Player, Shared }
 
 const max_line_size = 512
 const player_idle_timeout = 30m
+
+// A link is dead once it has answered nothing for this long. The wait starts again if a quiet link
+// is then sent something, so twice this has to be under two minutes.
+const link_timeout = 50s
+const probe_interval = 10s
 
 // A faster client is slowed, so that it can't flood a room or keep the server busy.
 const line_pace = BucketLimit { n: 5, per: 1s, burst: 30 }
@@ -46,6 +52,7 @@ pub fn handle_connection(edit connection: listener.Connection) {
     last lobby.Lobby.join(_, _, joined, _) returned _ and joined == player
   }
 
+  watch_link(connection.socket)
   connection.send(help.greeting)
   var allowance = Bucket.full(line_pace, Clock.monotonic())
   if admit(edit connection, edit allowance) is some(membership) {
@@ -53,6 +60,14 @@ pub fn handle_connection(edit connection: listener.Connection) {
   }
 
   connection.send("Goodbye.\n")
+}
+
+// Has the system probe a quiet link and break a dead one. A socket that lacks these options, as a
+// Unix socket does, is served without them.
+fn watch_link(socket: net.Conn) {
+  _ = Sockets.set_option(socket, :keepalive_idle, :time(probe_interval))
+  _ = Sockets.set_option(socket, :keepalive_interval, :time(probe_interval))
+  _ = Sockets.set_option(socket, :user_timeout, :time(link_timeout))
 }
 
 // Talks to a visitor until they join. Returns none if the connection should end instead.
@@ -128,6 +143,9 @@ fn play(edit connection: listener.Connection, edit allowance: Bucket, player: Pl
 fn wait_for_turn(edit connection: listener.Connection, edit allowance: Bucket) {
   while allowance.try_take(line_pace, Clock.monotonic()) is :wait(pause) {
     connection.flush()
+
+    // Otherwise a backlog of lines that need no reply would hide a dead link.
+    if Net.peek(connection.socket) is :broken { fail listener.EndReason.aborted }
     if tasks.sleep(pause) is not :woke { fail listener.EndReason.draining }
   }
 }
