@@ -249,6 +249,49 @@ test "a visitor's hang-up and a lone player's `done` together run one round, wit
   })
 }
 
+test "a lone player who hangs up has their game back nine minutes later" with scenarios {
+  with_server(() => {
+    first = play_alone()
+    seen = send("cy", "orders\npromises\nwho\n")
+    _ = send("cy", "bay zoo 1\n")
+    close("cy")
+    wait(9m)
+    opening = send("cy", "join cy\n")
+    expect opening.contains("Round 2 of 5") and boast_in(opening) == boast_in(first)
+    expect send("cy", "orders\npromises\nwho\nplan\n") == "{seen}You have no stops yet.\n"
+    expect has_boasted_stop(play_round([("cy", "bay zoo 1")]), boast_in(first))
+  })
+}
+
+fn is_new_game_for(name: Str) -> Bool {
+  told = send(name, "who\n")
+  told.starts_with("Round 1") and totals_after(" of 5\n", told).values() == [0, 0]
+}
+
+test "a lone player's game ends with `quit`, or after ten minutes away" with scenarios {
+  with_server(() => {
+    _ = play_alone()
+    (last_line, away) = each(("quit\n", 0s), ("", 11m))
+    _ = send("cy", last_line)
+    close("cy")
+    wait(away)
+    join_all(["cy"])
+    expect is_new_game_for("cy")
+  })
+}
+
+test "another name that joins an empty room first begins a new game" with scenarios {
+  with_server(() => {
+    join_all(["cy"])
+    _ = play_round([("cy", "rails elm 30")])
+    close("cy")
+    join_all(["di"])
+    expect is_new_game_for("di")
+    join_all(["cy"])
+    expect is_new_game_for("cy")
+  })
+}
+
 test "a silent rival holds the round up for two minutes, and in the end is dropped" with scenarios {
   with_server(() => {
     join_all(["ann", "bob"])
