@@ -65,8 +65,12 @@ fn Model.take_step(edit self, edit room: Game, step: Step) {
       @players.push(who.name)
       if @reg == :driving { @reg = :went_home }
     }
-    // The last player stays, since the lobby would drop the game.
-    :come_or_go(who) => if @players.size > 1 { @leave(who.name, room.leave(who.name).announcement) }
+    :come_or_go(who) if @players.size > 1 => @leave(who.name, room.leave(who.name).announcement)
+    // The last player comes back, to find the round as it was.
+    :come_or_go(who) => {
+      _ = room.leave(who.name)
+      expect boasts_in(room.join(who.name).reply) == if @reg == :driving { [@boast] } else { [] }
+    }
     :finish(who) => if @players.has(who.name) {
       _ = room.act(
         who.name,

@@ -292,6 +292,64 @@ test "another name that joins an empty room first begins a new game" with scenar
   })
 }
 
+type Regular = ann | bob
+type Visit = come_or_quit(Regular) | come_or_hang_up(Regular) | play | six_minutes_pass
+
+// What a room should hold. Each round's totals are read from its report.
+data Room {
+  players: List<Text> = [],
+  round: Int = 1,
+  totals: Map<Text, Int> = Map(),
+  last_to_hang_up: Text? = none,
+  minutes_since: Int = 0,
+}
+
+fn Room.follow(edit self, visit: Visit) {
+  match visit {
+    :come_or_quit(regular) | :come_or_hang_up(regular) => {
+      name = regular.name
+      if not @players.has(name) {
+        is_kept = @last_to_hang_up == name and @minutes_since < 10
+        if @players.is_empty() and not is_kept { self = Room {} }
+        @players.push(name)
+        return join_all([name])
+      }
+
+      if visit is :come_or_quit(_) { _ = send(name, "quit\n") }
+      close(name)
+      @players.retain(player => player != name)
+      @last_to_hang_up = if visit is :come_or_quit(_) { none } else { name }
+      @minutes_since = 0
+    }
+    :play => if not @players.is_empty() {
+      report = play_round(@players.map(name => (name[..], "rails elm 9")))
+      for name, total in totals_after("Totals\n", report) { @totals[name] = total }
+      if @round == 5 { @totals.clear() }
+      @round = @round % 5 + 1
+    }
+    :six_minutes_pass => {
+      wait(6m)
+      @minutes_since += 6
+    }
+  }
+}
+
+test "whoever quits or hangs up, and for how long, a room has the right round and totals" (
+  visits: [Visit; 12],
+) with scenarios {
+  with_server(() => {
+    var room = Room {}
+    first_round: List<Visit> = [:come_or_quit(:ann), :play]
+    for visit in first_round + visits[..] {
+      room.follow(visit)
+      for name in room.players {
+        totals = totals_after("Round {room.round} of 5\n", send(name, "who\n"))
+        expect totals.all((driver, total) => total == (room.totals.get(driver) else 0))
+      }
+    }
+  })
+}
+
 test "a silent rival holds the round up for two minutes, and in the end is dropped" with scenarios {
   with_server(() => {
     join_all(["ann", "bob"])
