@@ -15,7 +15,7 @@ None.
 7. No rival can stall my game by going quiet or hanging up.
 8. No rival can get me disconnected, or make me miss a report, by talking or by coming and going.
 9. While a game lasts, only a round that I drive in changes my total, however I or anyone else comes
-   and goes. The same goes for Old Reg.
+   and goes, and even if my line drops when I'm alone. The same goes for Old Reg.
 10. If every rival is on the rails just as promised, and nowhere else, my fine is exactly my
     forecast on their promises.
 11. A promise never changes anyone's stops, earnings or fine.
@@ -80,11 +80,16 @@ Promises
 - All that the game prints about promises fits 80 columns.
 
 Games
-- A room has up to eight drivers, and lasts while it has a player. Anyone who names it may join, at
-  any time. Names are up to 12 letters and digits, and their case is ignored.
+- A room has up to eight drivers. Anyone who names it may join, at any time. Names are up to 12
+  letters and digits, and their case is ignored.
+- The last player's `quit` ends a room's game. If they go in any other way, it's kept for ten
+  minutes, and nothing runs. At most 1,000 games are kept, and the oldest is forgotten first.
+- If that player is the first to join again, the round resumes with the same orders and totals, and
+  with Old Reg and his plan just if he was driving in it. Any other name begins a new game, even one
+  that had a total in the kept one.
 - Rooms have no lock, kick or mute. A room's name is its only privacy.
-- A room keeps each name's total until its game ends, or it has no player left. Whoever joins under
-  that name has it, loss or gain, and has no stops and isn't done. A new name starts on $0.
+- A room keeps each name's total until its game ends. Whoever joins under that name has it, loss or
+  gain, and has no stops and isn't done. A new name starts on $0.
 - A driver who has left or hung up has no van and no seat, is in no table, is never waited for, and
   can't win.
 - `done` needs at least one stop. A plan can still be changed until the round runs, and runs as it

@@ -72,9 +72,12 @@ the rails for all of the promised time, and gives each forecast that differs fro
 ### Coming and going
 
 If you quit or your line drops, join the same room under the same name to get your total back. A
-room keeps it until the game ends, or until no player is left there. If your link dies without
-closing, as when Wi-Fi goes, your name is free again within two minutes. That relies on Linux's TCP
-options at the server.
+room keeps it until the game ends. If your link dies without closing, as when Wi-Fi goes, your name
+is free again within two minutes. That relies on Linux's TCP options at the server.
+
+The last player's `quit` ends the game. If you were the last and your line dropped, the game waits
+ten minutes for you, unless another name joins the room first. The server keeps the latest 1,000
+such games.
 
 After a burst of 30, your lines are slowed to five a second. Any that are still waiting when you
 close your connection fully may be lost.

@@ -98,6 +98,11 @@ fn Game.total_of(self, name: Str) -> Int { @totals.get(name) else 0 }
 // The drivers who have a connection.
 pub fn Game.players(self) -> List<Text> { @names().filter(name => name != house.name) }
 
+// It has had players, and they have all left.
+fn Game.is_deserted(self) -> Bool {
+  @players().is_empty() and (not @drivers.is_empty() or @last_plans is not none)
+}
+
 // Seats the house driver and plans his round if there's a lone player, or else sends him home.
 // His plan stays behind, in case he's back before the round is run.
 fn Game.update_house_driver(edit self) {
@@ -149,8 +154,14 @@ pub fn Game.join(edit self, name: Str) -> Output {
   }
 
   if @drivers.size >= max_drivers { fail JoinRefusal.room_full }
-  @drivers.push(Driver { name })
-  @update_house_driver()
+  if @is_deserted() {
+    // The round goes on as it was left, with the house driver or without him.
+    @drivers.insert(0, Driver { name })
+  } else {
+    @drivers.push(Driver { name })
+    @update_house_driver()
+  }
+
   @book.restore(name)
   reminder = promises.reminder(name, @book.route_of(name))
   warning = if @is_counting_down() { @waiting_for() } else { "" }

@@ -66,9 +66,11 @@ proof fn players_are_counted(drivers: [Driver]) {
   if drivers.size > 0 { players_are_counted(drivers[..drivers.size - 1]) }
 }
 
-// The house driver's plan is made when the first player joins, and is kept even if he goes home.
+// The house driver's plan is made when the first player joins, and is kept even if he goes home,
+// or every player does.
 spec fn keeps_plans(before: Game, after: Game) -> Bool {
-  (if has_player(before.drivers) { after.plans.get(house.name) == before.plans.get(house.name) })
+  has_begun = not before.drivers.is_empty() or before.last_plans is not none
+  (if has_begun { after.plans.get(house.name) == before.plans.get(house.name) })
     and every driver in after.drivers {
       driver.name == house.name or after.plans.get(driver.name) == before.plans.get(driver.name)
     }

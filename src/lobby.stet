@@ -1,6 +1,6 @@
 // The state that all connections share: a game for each room, and an outbox for each player. A
 // change runs on a draft, so if it fails or panics, the state stays as it was.
-import shared_state { SharedState, Table, Tx, Visitor }
+import shared_state { KeyQueue, SharedState, Table, Tx, Visitor }
 import tasks
 import ./command { Action }
 import ./game { Countdown, Game, Output }
@@ -12,6 +12,9 @@ pub const max_outbox_size = 64 << 10  // A player who falls further behind is di
 const max_chatter_size = 32 << 10
 const output_added = tasks.Notify.new()
 
+const keeping_time = 10m
+const max_kept_games = 1000
+
 pub data Player { room: Text, name: Text }
 
 // This is woken when the player has something new to be sent.
@@ -20,17 +23,27 @@ pub fn Player.notify(self) -> tasks.Notify { output_added.derive_from_text("{@ro
 // What a player has yet to be sent. If `is_last` is set, their connection ends after that.
 pub data Outbox { text: Text = "", has_missed_chatter: Bool = false, is_last: Bool = false }
 
+// A player is `dropped` if their connection ends in any way but by `quit`.
+pub type Parting = quit | dropped
+
+// The game of an empty room, which waits for the player who was last in it.
+data KeptGame { game: Game, name: Text, since: MonotonicTime }
+
 pub shared port Shared = SharedState<Lobby>
 
 pub type Lobby {
   countdown: Countdown,
   games: Table<Text, Game> = Table(),
   outboxes: Table<Player, Outbox> = Table(),
+  kept_games: Table<Text, KeptGame> = Table(),
+  kept_rooms: KeyQueue<Text> = KeyQueue(),  // The keys of `kept_games`, oldest first.
 }
 
 fn Lobby.visit_tables(edit self, edit visitor: Visitor) {
   @games.visit(edit visitor)
   @outboxes.visit(edit visitor)
+  @kept_games.visit(edit visitor)
+  @kept_rooms.visit(edit visitor)
 }
 
 pub fn new(countdown: Countdown) -> SharedState<Lobby> {
@@ -75,25 +88,42 @@ spec fn crowds_out_nobody(player: Player, before: Lobby, after: Lobby) -> Bool {
   every other: Player { other == player or is_no_more_crowded(other, before, after) }
 }
 
-// A room lasts while it has players, so there are never more rooms than connections.
-pub fn Lobby.join(edit self, edit tx: Tx, player: Player, seed: u64) {
+// Only a room that has players is in `games`, so there are never more of those than connections.
+pub fn Lobby.join(edit self, edit tx: Tx, player: Player, seed: u64, now: MonotonicTime) {
   claim keeps_other_rooms(player.room, old self, self)
   claim crowds_out_nobody(player, old self, self)
   claim before Game.join(game, name) {
     name == player.name and if (old @games).get(player.room) is some(was) { identical(game, was) }
   }
 
+  // In an empty room, I join the game that I was dropped from in the last ten minutes, if it has
+  // been kept. Otherwise I join a new one, so I never get a game that was kept for another name.
+  claim before Game.join(game, _) {
+    (old @games).has(player.room)
+      or if (old @kept_games).get(player.room) is some(kept)
+          and kept.name == player.name
+          and now - kept.since <= 10m {
+            identical(game, kept.game)
+          } else {
+            last Game.new returned fresh and identical(game, fresh)
+          }
+  }
+
   claim before Lobby.tell(_, _, to, text) {
     last Game.join returned output and is_meant_for(to, text, player, output)
   }
 
-  if not @games.has(player.room) { @games.put(player.room, Game(seed, @countdown)) }
+  if not @games.has(player.room) {
+    @games.put(player.room, @game_kept_for(player, now) else Game(seed, @countdown))
+    @forget_game(player.room)
+  }
+
   output = @games.at_to_edit(player.room).join(player.name)
   @outboxes.put(player, Outbox {})
   @deliver(edit tx, player, output)
 }
 
-pub fn Lobby.leave(edit self, edit tx: Tx, player: Player) {
+pub fn Lobby.leave(edit self, edit tx: Tx, player: Player, parting: Parting, now: MonotonicTime) {
   claim keeps_other_rooms(player.room, old self, self)
   claim has_run_round(player.room, old self, self) or crowds_out_nobody(player, old self, self)
   claim before Game.leave(_, name) { name == player.name }
@@ -101,13 +131,39 @@ pub fn Lobby.leave(edit self, edit tx: Tx, player: Player) {
     last Game.leave returned output and to.room == player.room and text == output.announcement
   }
 
+  // A dropped line never ends a game.
+  claim if parting == :dropped and not @games.has(player.room) {
+    @kept_games.get(player.room) is some(kept) and kept.name == player.name and kept.since == now
+  }
+
   output = @games.at_to_edit(player.room).leave(player.name)
   @outboxes.remove(player)
   if @games.at(player.room).players().is_empty() {
+    if parting == :dropped { @keep_game(player, now) }
     @games.remove(player.room)
   } else {
     @tell_room(edit tx, player.room, output)
   }
+}
+
+fn Lobby.keep_game(edit self, player: Player, now: MonotonicTime) {
+  if @kept_rooms.size() == max_kept_games and @kept_rooms.first() is some(oldest) {
+    @forget_game(oldest)
+  }
+
+  kept = KeptGame { game: @games.at(player.room), name: player.name, since: now }
+  @kept_games.put(player.room, kept)
+  @kept_rooms.push_back(player.room)
+}
+
+fn Lobby.game_kept_for(self, player: Player, now: MonotonicTime) -> Game? {
+  kept = try @kept_games.get(player.room)
+  if kept.name == player.name and now - kept.since <= keeping_time { kept.game } else { none }
+}
+
+fn Lobby.forget_game(edit self, room: Str) {
+  @kept_games.remove(room)
+  @kept_rooms.remove(room)
 }
 
 pub fn Lobby.act(edit self, edit tx: Tx, player: Player, action: Action) {

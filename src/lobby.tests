@@ -2,35 +2,51 @@ import ./helpers { bay, rails }
 
 const ann = Player { room: "depot", name: "ann" }
 const bob = Player { room: "depot", name: "bob" }
+const start = MonotonicTime.distant_past()
 
-test "nothing is kept of a room once its last player has left" {
+test "nothing is kept of a room once its last player has quit" {
   var lobby = Lobby { countdown: 60 }, tx = Tx.for_test()
-  for player in [ann, bob] { lobby.join(edit tx, player, 1) }
-  lobby.leave(edit tx, ann)
+  for player in [ann, bob] { lobby.join(edit tx, player, 1, start) }
+  lobby.leave(edit tx, ann, :quit, start)
   expect lobby.games.size() == 1
-  lobby.leave(edit tx, bob)
-  expect lobby.games.is_empty() and lobby.outboxes.is_empty()
+  lobby.leave(edit tx, bob, :quit, start)
+  expect lobby.games.is_empty() and lobby.outboxes.is_empty() and lobby.kept_games.is_empty()
 }
 
-test "a room's totals last only while it has a player" {
+test "a room's totals last until its last player quits" {
   var lobby = Lobby { countdown: 60 }, tx = Tx.for_test()
-  for player in [ann, bob] { lobby.join(edit tx, player, 1) }
+  for player in [ann, bob] { lobby.join(edit tx, player, 1, start) }
   for (player, request) in [(ann, rails(:elm, 30)), (bob, bay(:zoo, 1))] {
     lobby.act(edit tx, player, :park(request))
     lobby.act(edit tx, player, :done)
   }
 
   is_emptied = each(true, false)
-  lobby.leave(edit tx, ann)
-  if is_emptied { lobby.leave(edit tx, bob) }
-  lobby.join(edit tx, ann, 1)
+  lobby.leave(edit tx, ann, :quit, start)
+  if is_emptied { lobby.leave(edit tx, bob, :quit, start) }
+  lobby.join(edit tx, ann, 1, start)
   lobby.act(edit tx, ann, :show(:who))
   expect lobby.take_output(ann).text.contains("ann  -$") == not is_emptied
 }
 
+test "a thousand games are kept, and the one that has waited longest is forgotten first" {
+  var lobby = Lobby { countdown: 60 }, tx = Tx.for_test()
+  for number in List.filled_by(1000, number => number) + [0, 1000, 1001] {
+    player = Player { room: "{number}", name: "ann" }
+    lobby.join(edit tx, player, 1, start)
+    lobby.leave(edit tx, player, :dropped, start)
+  }
+
+  expect lobby.kept_games.size() == 1000 and lobby.games.is_empty()
+  for number in 0..=1001 {
+    kept = lobby.game_kept_for(Player { room: "{number}", name: "ann" }, start + 10m)
+    expect (kept is none) == (number is 1 | 2)
+  }
+}
+
 test "an outbox that nobody empties stops growing, and ends its connection" {
   var lobby = Lobby { countdown: 60 }, tx = Tx.for_test()
-  lobby.join(edit tx, ann, 1)
+  lobby.join(edit tx, ann, 1, start)
   for _ in 0..200 { lobby.announce(edit tx, "depot", "x".repeat(1000)) }
   outbox = lobby.take_output(ann)
   expect outbox.is_last and outbox.text.size < max_outbox_size + 100
@@ -39,13 +55,18 @@ test "an outbox that nobody empties stops growing, and ends its connection" {
 test "a player who is swamped by chatter still gets the report, and hears again once caught up" {
   var lobby = Lobby { countdown: 60 }, tx = Tx.for_test()
   for player in [ann, bob] {
-    lobby.join(edit tx, player, 1)
+    lobby.join(edit tx, player, 1, start)
     lobby.act(edit tx, player, :park(bay(:zoo, 1)))
   }
 
   lobby.act(edit tx, ann, :done)
   for _ in 0..10_000 { lobby.act(edit tx, bob, :say("beep")) }
-  if each(true, false) { lobby.act(edit tx, bob, :done) } else { lobby.leave(edit tx, bob) }
+  if each(true, false) {
+    lobby.act(edit tx, bob, :done)
+  } else {
+    lobby.leave(edit tx, bob, :quit, start)
+  }
+
   swamped = lobby.take_output(ann)
   expect swamped.has_missed_chatter and not swamped.is_last
   expect swamped.text.count("=== Report of round 1") == 1
@@ -56,7 +77,7 @@ test "a player who is swamped by chatter still gets the report, and hears again 
 
 test "a player who is far behind misses promises, and isn't dropped for them" {
   var lobby = Lobby { countdown: 60 }, tx = Tx.for_test()
-  for player in [ann, bob] { lobby.join(edit tx, player, 1) }
+  for player in [ann, bob] { lobby.join(edit tx, player, 1, start) }
   for _ in 0..1000 {
     lobby.act(edit tx, bob, :promise(rails(:deli, 7)))
     lobby.act(edit tx, bob, :retract)

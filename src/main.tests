@@ -292,6 +292,19 @@ test "another name that joins an empty room first begins a new game" with scenar
   })
 }
 
+test "of two names that join an empty room at once, the first decides its game" with scenarios {
+  with_server(() => {
+    _ = play_alone()
+    close("cy")
+    wait(1s)
+    names = ["cy", "di"]
+    replies = simulate(only: [], () => tasks.map(names, name => send(name, "join {name}\n")))
+    told = replies[0] + receive("cy")
+    round = if told.contains("Driving: cy, di.") { 2 } else { 1 }
+    for name in names { expect send(name, "who\n").contains("Round {round} of 5\n") }
+  })
+}
+
 type Regular = ann | bob
 type Visit = come_or_quit(Regular) | come_or_hang_up(Regular) | play | six_minutes_pass
 

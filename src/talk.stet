@@ -8,7 +8,7 @@ import server/listener
 import server/rate
 import ./command { Command, Mistake }
 import ./help
-import ./lobby { Player, Shared }
+import ./lobby { Parting, Player, Shared }
 
 const max_line_size = 512
 const player_idle_timeout = 30m
@@ -34,29 +34,38 @@ pub const options: listener.Options = listener.Options {
 
 // However the connection ends, its Membership is dropped, and that takes the player out of the
 // room.
-unique type Membership { player: Player } cleanup leave(player)
+unique type Membership { player: Player } cleanup leave(player, :dropped)
 
-fn leave(player: Player) {
-  shared_state.change(Shared, (state, tx) => state.leave(edit tx, player))
+fn Membership.end(take self, parting: Parting) {
+  leave(@player, parting)
+  @cancel_cleanup()
+}
+
+fn leave(player: Player, parting: Parting) {
+  shared_state.change(
+    Shared,
+    (state, tx) => state.leave(edit tx, player, parting, Clock.monotonic()),
+  )
 }
 
 fn join(player: Player) -> Membership {
   seed = Random.bytes(8).load_le64(0)
-  shared_state.change(Shared, (state, tx) => state.join(edit tx, player, seed))
+  shared_state.change(Shared, (state, tx) => state.join(edit tx, player, seed, Clock.monotonic()))
   Membership { player }
 }
 
 pub fn handle_connection(edit connection: listener.Connection) {
   // It plays as the player whom it has just added to the lobby.
   claim before play(_, _, player) {
-    last lobby.Lobby.join(_, _, joined, _) returned _ and joined == player
+    last lobby.Lobby.join(_, _, joined, _, _) returned _ and joined == player
   }
 
   watch_link(connection.socket)
   connection.send(help.greeting)
   var allowance = Bucket.full(line_pace, Clock.monotonic())
   if admit(edit connection, edit allowance) is some(membership) {
-    play(edit connection, edit allowance, membership.player)
+    parting = play(edit connection, edit allowance, membership.player)
+    membership.end(parting)
   }
 
   connection.send("Goodbye.\n")
@@ -113,7 +122,7 @@ fn admit(edit connection: listener.Connection, edit allowance: Bucket) -> Member
 }
 
 // Returns when the player quits, or falls too far behind.
-fn play(edit connection: listener.Connection, edit allowance: Bucket, player: Player) {
+fn play(edit connection: listener.Connection, edit allowance: Bucket, player: Player) -> Parting {
   // A connection acts as its own player, and is sent nobody else's outbox.
   claim before lobby.Lobby.act(_, _, actor, _) { actor == player }
   claim before lobby.Lobby.take_output(_, owner) { owner == player }
@@ -122,7 +131,7 @@ fn play(edit connection: listener.Connection, edit allowance: Bucket, player: Pl
   loop {
     outbox = shared_state.change(Shared, (state, _) => state.take_output(player))
     connection.send(outbox.text)
-    if outbox.is_last { return }
+    if outbox.is_last { return :dropped }
     if outbox.has_missed_chatter {
       connection.send("The room was too noisy, and you missed some of it. Try `who`.\n")
     }
@@ -134,7 +143,7 @@ fn play(edit connection: listener.Connection, edit allowance: Bucket, player: Pl
         shared_state.change(Shared, (state, tx) => state.act(edit tx, player, action))
       :help => connection.send(help.commands)
       :rules => connection.send(help.rules)
-      :quit => return
+      :quit => return :quit
       :blank => {}
     }
   }
