@@ -1,5 +1,6 @@
 // These tests run the real main on a simulated network and clock, so a wait takes no time and a
 // race can be repeated.
+import net
 import sockets { SocketOption, Sockets }
 import tasks
 import server/scenarios { checkpoint, close, send_sigterm, wait, write_bytes }
@@ -590,6 +591,82 @@ test "a stranger's talk can't cost a player on a slow link their seat or a repor
     expect told.count("You fell too far behind") == 0 and told.count("=== Report of round 1") == 1
     expect told.ends_with("The room was too noisy, and you missed some of it. Try `who`.\n")
     expect send("ann", "who\n").ends_with("Waiting for ann, bob.\n")
+  })
+}
+
+// These clients use their sockets directly, so that a test can choose how much they read.
+fn connect_as(name: Str) -> net.Conn {
+  link = net.connect("127.0.0.1", 8090)
+  link.add("join {name}\n")
+  link
+}
+
+fn read_from(link: net.Conn, max_bytes: Int = 64 << 10) -> Text {
+  var arrived = List<u8>()
+  loop {
+    :ok(count) =
+      Net.read_some(link, edit arrived, max_bytes - arrived.size) else panic("the server hung up")
+    if count == 0 { return arrived.utf8_lossy() }
+  }
+}
+
+const beat = 200ms
+const too_noisy = "The room was too noisy, and you missed some of it. Try `who`.\n"
+
+// Ann reads 200 bytes at each beat, and her seven rivals read all that they're sent.
+unique type FullRoom {
+  ann: net.Conn,
+  rivals: List<net.Conn>,
+  ann_read: Text = "",
+  round_ran_at: MonotonicTime? = none,
+}
+
+fn FullRoom.new() -> FullRoom {
+  ann = connect_as("ann")
+  ann.add("rails deli 7\n")
+  rivals = List.filled_by(7, rival => connect_as("rivaldriver{rival}"))
+  wait(1s)
+  FullRoom { ann, rivals }
+}
+
+fn FullRoom.has_read_report(self) -> Bool { @ann_read.contains("=== Round 2 of 5") }
+
+fn FullRoom.pass_beat(edit self) {
+  _ = tasks.sleep(beat)
+  @ann_read.add(read_from(@ann, 200))
+  for rival in @rivals {
+    if read_from(rival).contains("=== Report of round 1") { @round_ran_at = Clock.monotonic() }
+  }
+
+  if @round_ran_at is some(ran) { expect Clock.monotonic() - ran < 1m or @has_read_report() }
+}
+
+test "a slow reader has the report within a minute, and keeps her seat, in a flood of talk"
+    with scenarios {
+  with_server(() => {
+    var room = FullRoom()
+    for count in 0..7 * 60 * 5 {
+      for rival in room.rivals { rival.add("say {"x".repeat(500)}\n") }
+      if beat * count == 20s { room.ann.add("done\n") }
+      room.pass_beat()
+    }
+
+    expect room.has_read_report() and room.ann_read.contains(too_noisy)
+    expect send("thief", "join ann\n").ends_with("That name is taken in this room.\n")
+  })
+}
+
+test "a slow reader misses none of a full room's ordinary talk" with scenarios {
+  with_server(() => {
+    var room = FullRoom()
+    speech = "x".repeat(80)
+    for _ in 0..210 {
+      room.ann.add("say {speech}\n")
+      for rival in room.rivals { rival.add("say {speech}\n") }
+      for _ in 0..10 { room.pass_beat() }
+    }
+
+    expect room.ann_read.count(speech) == 8 * 210 and not room.ann_read.contains(too_noisy)
   })
 }
 
