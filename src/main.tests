@@ -1,11 +1,13 @@
 // These tests run the real main on a simulated network and clock, so a wait takes no time and a
 // race can be repeated.
+import fake_net
 import net
 import sockets { SocketOption, Sockets }
 import tasks
 import server/scenarios { checkpoint, close, send_sigterm, wait, write_bytes }
 import ./help
 import ./helpers { dollars_at_end, totals_after }
+import ./town { Place }
 
 fn with_server(scenario: fn()) {
   scenarios.run(main, settings: ["--listen", "127.0.0.1:8090"], scenario)
@@ -656,6 +658,39 @@ test "a slow reader has the report within a minute, and keeps her seat, in a flo
   })
 }
 
+type Letters = Int where 1 <= it <= 508
+type Noise = talk(Letters) | longest_talk | promises | coming_and_going
+
+test "the same holds whatever noise each rival makes" (noises: [Noise; 7]) with scenarios {
+  scenarios.run(main, settings: ["--listen", "127.0.0.1:8090", "--countdown", "60"], () => {
+    var room = FullRoom(), count = 0
+    room.ann.add("done\n")
+    while not room.has_read_report() {
+      count += 1
+      for rival, noise in noises {
+        edit link = room.rivals[rival]
+        match noise {
+          :talk(letters) => link.add("say {"x".repeat(letters)}\n")
+          :longest_talk => link.add(long_speech)
+          :promises => link.add(if count % 2 == 0 { "retract\n" } else { "promise deli 7\n" })
+          :coming_and_going => {
+            link.add("quit\n")
+            while link.next() is not none {}
+            fake_net.at(fake_net.nth_address(count))
+            link = connect_as("rivaldriver{rival}")
+            link.add("promise {Place.all[count % 24]} 1\nsay {"x".repeat(80)}\n")
+          }
+        }
+      }
+
+      room.pass_beat()
+      expect beat * count < 2m
+    }
+
+    expect send("thief", "join ann\n").ends_with("That name is taken in this room.\n")
+  })
+}
+
 test "a slow reader misses none of a full room's ordinary talk" with scenarios {
   with_server(() => {
     var room = FullRoom()
@@ -667,6 +702,30 @@ test "a slow reader misses none of a full room's ordinary talk" with scenarios {
     }
 
     expect room.ann_read.count(speech) == 8 * 210 and not room.ann_read.contains(too_noisy)
+  })
+}
+
+test "ordinary talk, and what I say myself, arrive even while rivals flood the room"
+    with scenarios {
+  with_server(() => {
+    FullRoom { ann, rivals, .. } = FullRoom()
+    flooders = each(1, 6)
+    flood = "say {"x".repeat(each(1, 80, 508))}\n"
+    speech = "y".repeat(80)
+    var told = ""
+    for count in 0..1000 {
+      for rival in rivals[..flooders] { rival.add(flood) }
+      if count % 10 == 0 {
+        for rival in rivals[flooders..] { rival.add("say {speech}\n") }
+      }
+
+      ann.add("say Quiet!\n")
+      _ = tasks.sleep(beat)
+      told.add(read_from(ann))
+      for rival in rivals { _ = read_from(rival) }
+    }
+
+    expect told.count(speech) == (7 - flooders) * 100 and told.count("<ann> Quiet!") == 1000
   })
 }
 
