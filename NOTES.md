@@ -13,7 +13,9 @@ None.
    that I have a stop. This doesn't cover how long a reply takes.
 6. My van is never in two places at once, and nobody is paid twice for a parcel.
 7. No rival can stall my game by going quiet or hanging up.
-8. No rival can get me disconnected, or make me miss a report, by talking or by coming and going.
+8. If I read 1 KB a second, no rival can get me disconnected, make me miss a report or delay it by
+   over a minute, by talking, promising or coming and going. A slower or stopped client may be
+   dropped.
 9. While a game lasts, only a round that I drive in changes my total, however I or anyone else comes
    and goes, and even if my line drops when I'm alone. The same goes for Old Reg.
 10. If every rival is on the rails just as promised, and nowhere else, my fine is exactly my
@@ -111,7 +113,13 @@ Connections
   second, whatever they say. An address may try to join a room 30 times a minute.
 - Lines that were sent before hanging up are still carried out, at that pace, so the seat may be
   freed late. But those still being slowed when a client closes its connection fully may be lost.
-- A player who is 32 KB behind misses talk, and news of promises and of who has joined, left or is
-  done, and is told so. That includes a repeated boast. Replies, reports and the countdown's last
-  call are never skipped. A player who falls 64 KB behind with those is dropped, as is one whose
-  connection takes nothing for 50 seconds.
+- Chatter is talk, and news of promises and of who has joined, left or is done, with any repeated
+  boast. However fast a player reads, they're sent 600 bytes a second of their rivals' chatter at
+  most, after a burst of 32 KB. That leaves 400 of rule 8's 1 KB for reports and their own replies.
+- A player's chatter is ordinary up to 85 bytes a second, with each line counted as 62 bytes longer.
+  They can save up 24 seconds of that, and join with five. The rest is a flood, which may only use
+  17 KB of the burst. So ordinary talk all arrives, except in a flood of coming and going.
+- Chatter beyond that is skipped, and so is any for a player with 32 KB still to be sent. The player
+  is told so once for each gap.
+- Replies, reports and the countdown's last call are never skipped. A player who falls 64 KB behind
+  with those is dropped, as is one whose connection takes nothing for 50 seconds.

@@ -79,6 +79,10 @@ The last player's `quit` ends the game. If you were the last and your line dropp
 ten minutes for you, unless another name joins the room first. The server keeps the latest 1,000
 such games.
 
+If your client reads 1 KB a second, rivals' talk, promises, coming and going can't get you dropped,
+or delay a report by over a minute. A slower or stopped client may be dropped. Ordinary talk all
+arrives, but most of a flood is skipped, and you're told that the room was too noisy.
+
 After a burst of 30, your lines are slowed to five a second. Any that are still waiting when you
 close your connection fully may be lost.
 
@@ -167,8 +171,7 @@ printed in the reply or the report is only tested, as is which of my rows are ma
   promises, `done`, joining and leaving can only fill half of it. The rest is kept for replies,
   reports (even one that a rival sets off) and the countdown's last call.
 
-That doesn't prove that rivals can't get you disconnected. If your client reads slowly or pauses, a
-flood of talk can still make your reports late, and get you dropped (see REVIEWS.md).
+That a client that reads 1 KB a second keeps its seat, and has its reports in time, is only tested.
 
 The claims about rounds, promises, secrecy, floods and changes to a plan are about commands that
 don't panic. A panic would leave the game as it was.

@@ -2,13 +2,15 @@
 // change runs on a draft, so if it fails or panics, the state stays as it was.
 import shared_state { KeyQueue, SharedState, Table, Tx, Visitor }
 import tasks
+import ./airtime { Meter }
 import ./command { Action }
 import ./game { Countdown, Game, Output }
 
 pub const max_outbox_size = 64 << 10  // A player who falls further behind is disconnected.
 
 // Chatter is any announcement that rivals can repeat at will: talk, promises, joining, leaving and
-// `done`. It may only fill this much of an outbox, so that they can't get a player disconnected.
+// `done`. It's rationed, and may only fill this much of an outbox, so that they can't get a player
+// disconnected.
 const max_chatter_size = 32 << 10
 const output_added = tasks.Notify.new()
 
@@ -35,6 +37,7 @@ pub type Lobby {
   countdown: Countdown,
   games: Table<Text, Game> = Table(),
   outboxes: Table<Player, Outbox> = Table(),
+  meters: Table<Player, Meter> = Table(),
   kept_games: Table<Text, KeptGame> = Table(),
   kept_rooms: KeyQueue<Text> = KeyQueue(),  // The keys of `kept_games`, oldest first.
 }
@@ -42,6 +45,7 @@ pub type Lobby {
 fn Lobby.visit_tables(edit self, edit visitor: Visitor) {
   @games.visit(edit visitor)
   @outboxes.visit(edit visitor)
+  @meters.visit(edit visitor)
   @kept_games.visit(edit visitor)
   @kept_rooms.visit(edit visitor)
 }
@@ -120,7 +124,8 @@ pub fn Lobby.join(edit self, edit tx: Tx, player: Player, seed: u64, now: Monoto
 
   output = @games.at_to_edit(player.room).join(player.name)
   @outboxes.put(player, Outbox {})
-  @deliver(edit tx, player, output)
+  @meters.put(player, Meter(now))
+  @deliver(edit tx, player, output, now)
 }
 
 pub fn Lobby.leave(edit self, edit tx: Tx, player: Player, parting: Parting, now: MonotonicTime) {
@@ -142,8 +147,10 @@ pub fn Lobby.leave(edit self, edit tx: Tx, player: Player, parting: Parting, now
     if parting == :dropped { @keep_game(player, now) }
     @games.remove(player.room)
   } else {
-    @tell_room(edit tx, player.room, output)
+    @tell_room(edit tx, player, output, now)
   }
+
+  @meters.remove(player)
 }
 
 fn Lobby.keep_game(edit self, player: Player, now: MonotonicTime) {
@@ -166,7 +173,7 @@ fn Lobby.forget_game(edit self, room: Str) {
   @kept_rooms.remove(room)
 }
 
-pub fn Lobby.act(edit self, edit tx: Tx, player: Player, action: Action) {
+pub fn Lobby.act(edit self, edit tx: Tx, player: Player, action: Action, now: MonotonicTime) {
   // Nobody else is sent anything when a player plans.
   claim if action is :park(_) | :undo | :show(_) { keeps_other_outboxes(player, old self, self) }
   claim keeps_other_rooms(player.room, old self, self)
@@ -180,7 +187,7 @@ pub fn Lobby.act(edit self, edit tx: Tx, player: Player, action: Action) {
   }
 
   output = @games.at_to_edit(player.room).act(player.name, action)
-  @deliver(edit tx, player, output)
+  @deliver(edit tx, player, output, now)
 }
 
 fn Lobby.tick(edit self, edit tx: Tx, room: Str) {
@@ -211,7 +218,7 @@ pub fn keep_time() {
   }
 }
 
-pub fn Lobby.has_output(self, player: Player) -> Bool { @outboxes.at(player).text != "" }
+pub fn Lobby.has_output(self, player: Player) -> Bool { @outboxes.at(player) != Outbox {} }
 
 pub fn Lobby.take_output(edit self, player: Player) -> Outbox {
   claim result == (old @outboxes).at(player)
@@ -220,18 +227,18 @@ pub fn Lobby.take_output(edit self, player: Player) -> Outbox {
   replace(edit @outboxes.at_to_edit(player), Outbox {})
 }
 
-fn Lobby.deliver(edit self, edit tx: Tx, player: Player, output: Output) {
+fn Lobby.deliver(edit self, edit tx: Tx, player: Player, output: Output, now: MonotonicTime) {
   @tell(edit tx, player, output.reply)
-  @tell_room(edit tx, player.room, output)
+  @tell_room(edit tx, player, output, now)
 }
 
-fn Lobby.tell_room(edit self, edit tx: Tx, room: Str, output: Output) {
+fn Lobby.tell_room(edit self, edit tx: Tx, speaker: Player, output: Output, now: MonotonicTime) {
   claim if output.has_report { Lobby.offer never called }
 
   if output.has_report {
-    @announce(edit tx, room, output.announcement)
+    @announce(edit tx, speaker.room, output.announcement)
   } else {
-    @chatter(edit tx, room, output.announcement)
+    @chatter(edit tx, speaker, output.announcement, now)
   }
 }
 
@@ -242,13 +249,26 @@ fn Lobby.announce(edit self, edit tx: Tx, room: Str, text: Str) {
   for name in @games.at(room).players() { @tell(edit tx, Player { room, name }, text) }
 }
 
-fn Lobby.chatter(edit self, edit tx: Tx, room: Str, text: Str) {
-  claim keeps_other_rooms(room, old self, self) and identical(@games, old @games)
+fn Lobby.chatter(edit self, edit tx: Tx, speaker: Player, text: Str, now: MonotonicTime) {
+  claim keeps_other_rooms(speaker.room, old self, self) and identical(@games, old @games)
   claim if text.is_empty() { identical(self, old self) }
   claim every player: Player { is_no_more_crowded(player, old self, self) }
 
   if text.is_empty() { return }
-  for name in @games.at(room).players() { @offer(edit tx, Player { room, name }, text) }
+  volume = @meters.at_to_edit(speaker).speak(text.size, now)
+  for name in @games.at(speaker.room).players() {
+    player = Player { room: speaker.room, name }
+    if player == speaker {
+      @offer(edit tx, player, text)  // It's all the answer that they get, so it isn't rationed.
+      continue
+    }
+
+    match @meters.at_to_edit(player).listen(text.size, volume, now) {
+      :hears => @offer(edit tx, player, text)
+      :begins_to_miss => @note_missed_chatter(edit tx, player)
+      :still_misses => {}
+    }
+  }
 }
 
 fn Lobby.offer(edit self, edit tx: Tx, player: Player, text: Str) {
@@ -268,8 +288,13 @@ fn Lobby.offer(edit self, edit tx: Tx, player: Player, text: Str) {
   if @outboxes.at(player).text.size + text.size <= max_chatter_size {
     @tell(edit tx, player, text)
   } else {
-    @outboxes.at_to_edit(player).has_missed_chatter = true
+    @note_missed_chatter(edit tx, player)
   }
+}
+
+fn Lobby.note_missed_chatter(edit self, edit tx: Tx, player: Player) {
+  @outboxes.at_to_edit(player).has_missed_chatter = true
+  tx.wake_all(player.notify())
 }
 
 fn Lobby.tell(edit self, edit tx: Tx, player: Player, text: Str) {

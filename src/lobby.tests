@@ -17,15 +17,15 @@ test "a room's totals last until its last player quits" {
   var lobby = Lobby { countdown: 60 }, tx = Tx.for_test()
   for player in [ann, bob] { lobby.join(edit tx, player, 1, start) }
   for (player, request) in [(ann, rails(:elm, 30)), (bob, bay(:zoo, 1))] {
-    lobby.act(edit tx, player, :park(request))
-    lobby.act(edit tx, player, :done)
+    lobby.act(edit tx, player, :park(request), start)
+    lobby.act(edit tx, player, :done, start)
   }
 
   is_emptied = each(true, false)
   lobby.leave(edit tx, ann, :quit, start)
   if is_emptied { lobby.leave(edit tx, bob, :quit, start) }
   lobby.join(edit tx, ann, 1, start)
-  lobby.act(edit tx, ann, :show(:who))
+  lobby.act(edit tx, ann, :show(:who), start)
   expect lobby.take_output(ann).text.contains("ann  -$") == not is_emptied
 }
 
@@ -56,13 +56,13 @@ test "a player who is swamped by chatter still gets the report, and hears again 
   var lobby = Lobby { countdown: 60 }, tx = Tx.for_test()
   for player in [ann, bob] {
     lobby.join(edit tx, player, 1, start)
-    lobby.act(edit tx, player, :park(bay(:zoo, 1)))
+    lobby.act(edit tx, player, :park(bay(:zoo, 1)), start)
   }
 
-  lobby.act(edit tx, ann, :done)
-  for _ in 0..10_000 { lobby.act(edit tx, bob, :say("beep")) }
+  lobby.act(edit tx, ann, :done, start)
+  for _ in 0..10_000 { lobby.act(edit tx, bob, :say("beep"), start) }
   if each(true, false) {
-    lobby.act(edit tx, bob, :done)
+    lobby.act(edit tx, bob, :done, start)
   } else {
     lobby.leave(edit tx, bob, :quit, start)
   }
@@ -71,7 +71,7 @@ test "a player who is swamped by chatter still gets the report, and hears again 
   expect swamped.has_missed_chatter and not swamped.is_last
   expect swamped.text.count("=== Report of round 1") == 1
 
-  lobby.act(edit tx, ann, :say("Phew."))
+  lobby.act(edit tx, ann, :say("Phew."), start)
   expect lobby.take_output(ann) == Outbox { text: "<ann> Phew.\n" }
 }
 
@@ -79,8 +79,8 @@ test "a player who is far behind misses promises, and isn't dropped for them" {
   var lobby = Lobby { countdown: 60 }, tx = Tx.for_test()
   for player in [ann, bob] { lobby.join(edit tx, player, 1, start) }
   for _ in 0..1000 {
-    lobby.act(edit tx, bob, :promise(rails(:deli, 7)))
-    lobby.act(edit tx, bob, :retract)
+    lobby.act(edit tx, bob, :promise(rails(:deli, 7)), start)
+    lobby.act(edit tx, bob, :retract, start)
   }
 
   swamped = lobby.take_output(ann)

@@ -565,6 +565,7 @@ fn catch_up(connection: Str) -> Text {
 
 // The longest line that a player may send.
 const long_speech = "say {"x".repeat(508)}\n"
+const too_noisy = "The room was too noisy, and you missed some of it. Try `who`.\n"
 
 test "rivals who all talk at once can't throw out a player who is being slowed" with scenarios {
   with_server(() => {
@@ -591,7 +592,7 @@ test "a stranger's talk can't cost a player on a slow link their seat or a repor
     wait(20s)
     told = catch_up("ann")
     expect told.count("You fell too far behind") == 0 and told.count("=== Report of round 1") == 1
-    expect told.ends_with("The room was too noisy, and you missed some of it. Try `who`.\n")
+    expect told.cut_text("Time's up.").0.ends_with("{too_noisy}pest leaves.\n")
     expect send("ann", "who\n").ends_with("Waiting for ann, bob.\n")
   })
 }
@@ -613,7 +614,6 @@ fn read_from(link: net.Conn, max_bytes: Int = 64 << 10) -> Text {
 }
 
 const beat = 200ms
-const too_noisy = "The room was too noisy, and you missed some of it. Try `who`.\n"
 
 // Ann reads 200 bytes at each beat, and her seven rivals read all that they're sent.
 unique type FullRoom {

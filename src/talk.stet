@@ -6,6 +6,7 @@ import sockets { Sockets }
 import tasks
 import server/listener
 import server/rate
+import ./airtime
 import ./command { Command, Mistake }
 import ./help
 import ./lobby { Parting, Player, Shared }
@@ -124,7 +125,7 @@ fn admit(edit connection: listener.Connection, edit allowance: Bucket) -> Member
 // Returns when the player quits, or falls too far behind.
 fn play(edit connection: listener.Connection, edit allowance: Bucket, player: Player) -> Parting {
   // A connection acts as its own player, and is sent nobody else's outbox.
-  claim before lobby.Lobby.act(_, _, actor, _) { actor == player }
+  claim before lobby.Lobby.act(_, _, actor, _, _) { actor == player }
   claim before lobby.Lobby.take_output(_, owner) { owner == player }
 
   connection.idle_timeout = player_idle_timeout
@@ -132,15 +133,15 @@ fn play(edit connection: listener.Connection, edit allowance: Bucket, player: Pl
     outbox = shared_state.change(Shared, (state, _) => state.take_output(player))
     connection.send(outbox.text)
     if outbox.is_last { return :dropped }
-    if outbox.has_missed_chatter {
-      connection.send("The room was too noisy, and you missed some of it. Try `who`.\n")
-    }
+    if outbox.has_missed_chatter { connection.send(airtime.notice) }
 
     given = next_command(edit connection, edit allowance, player) else continue
     match given {
       :join(_, _) => connection.send("You've already joined.\n")
-      :play(action) =>
-        shared_state.change(Shared, (state, tx) => state.act(edit tx, player, action))
+      :play(action) => shared_state.change(
+        Shared,
+        (state, tx) => state.act(edit tx, player, action, Clock.monotonic()),
+      )
       :help => connection.send(help.commands)
       :rules => connection.send(help.rules)
       :quit => return :quit
