@@ -382,6 +382,18 @@ test "a silent rival holds the round up for two minutes, and in the end is dropp
   })
 }
 
+test "a countdown goes on while the server is held up" with scenarios {
+  with_server(() => {
+    join_all(["ann", "bob"])
+    _ = send("ann", "bay zoo 1\ndone\n")
+    scenarios.main_host().pause(80s)
+    wait(118s)
+    expect receive("ann") == "Waiting for bob, for 20 s at most.\n"
+    wait(2s)
+    expect receive("ann").starts_with("Time's up.\n\n=== Report of round 1")
+  })
+}
+
 test "a quiet player keeps her name and her stops" with scenarios {
   with_server(() => {
     join_all(["ann", "bob"])
