@@ -741,6 +741,35 @@ test "ordinary talk, and what I say myself, arrive even while rivals flood the r
   })
 }
 
+type Tenths = Int where 0 <= it <= 400
+
+test "a countdown follows the clock, whenever it begins and however the server is held up" (
+  held_before: Tenths,
+  held_from: Tenths,
+  held_for: Tenths,
+  follows_another: Bool,
+) with scenarios {
+  scenarios.run(main, settings: ["--listen", "127.0.0.1:8090", "--countdown", "30"], () => {
+    join_all(["bob", "cy"])
+    ann = connect_as("ann")
+    if follows_another { _ = send("cy", "bay zoo 1\ndone\nquit\n") }
+    scenarios.main_host().pause(100ms * held_before)
+    ann.add("bay zoo 1\ndone\n")
+    while not read_from(ann).contains("ann is done.") { wait(100ms) }
+
+    var told = "", tenths = 0
+    while not told.contains("=== Report of round 1") {
+      if tenths == held_from { scenarios.main_host().pause(100ms * held_for) }
+      _ = tasks.sleep(100ms)
+      tenths += 1
+      told.add(read_from(ann))
+      expect tenths <= 302 or held_from < tenths <= held_from + held_for + 6
+    }
+
+    expect tenths >= 290 and told.count("Waiting for") == 1
+  })
+}
+
 test "a ninth player is turned away, and can join another room" with scenarios {
   with_server(() => {
     join_all(["a", "b", "c", "d", "e", "f", "g", "h"])
