@@ -97,7 +97,9 @@ Games
 - `done` needs at least one stop. A plan can still be changed until the round runs, and runs as it
   stands when time is up. Rivals see who is done, and nothing else.
 - A stop or `done` that arrives after time is up counts for the next round.
-- The countdown stops if every player who was done has left. It may end up to a second early.
+- The countdown stops if every player who was done has left.
+- It follows the clock, however busy the server is, and gives its last call once. It may end up to a
+  second early. With 100 other full rooms typing `plan` every five seconds, it's five late at most.
 - Totals can be negative, a tie is shared, and a new game starts at once after the fifth round.
 - Old Reg goes home when a second player joins, and his total is kept like anyone's. If the room is
   down to one player again in that same round, he's back at once with the same plan, and repeats his

@@ -40,7 +40,7 @@ pub type Game {
   totals: Map<Text, Int> = Map(),
   plans: Map<Text, Plan> = Map(),  // These are secret. A driver who hasn't begun one has none here.
   book: Book = Book(),             // The players' promises, which are public.
-  seconds_left: Int? = none,
+  pub readonly seconds_left: Int? = none,
   last_plans: List<Plan>? = none,  // These are public, since their round has been run.
 }
   // No call leaves a driver who is done waiting without a countdown, or a lone player without the

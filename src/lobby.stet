@@ -17,6 +17,9 @@ const output_added = tasks.Notify.new()
 const keeping_time = 10m
 const max_kept_games = 1000
 
+// How often the countdowns are looked at. One ends up to this much early, so as not to be late.
+const clock_interval = 500ms
+
 pub data Player { room: Text, name: Text }
 
 // This is woken when the player has something new to be sent.
@@ -36,6 +39,7 @@ pub shared port Shared = SharedState<Lobby>
 pub type Lobby {
   countdown: Countdown,
   games: Table<Text, Game> = Table(),
+  deadlines: Table<Text, MonotonicTime> = Table(),  // When each room's latest countdown is up.
   outboxes: Table<Player, Outbox> = Table(),
   meters: Table<Player, Meter> = Table(),
   kept_games: Table<Text, KeptGame> = Table(),
@@ -44,6 +48,7 @@ pub type Lobby {
 
 fn Lobby.visit_tables(edit self, edit visitor: Visitor) {
   @games.visit(edit visitor)
+  @deadlines.visit(edit visitor)
   @outboxes.visit(edit visitor)
   @meters.visit(edit visitor)
   @kept_games.visit(edit visitor)
@@ -146,6 +151,7 @@ pub fn Lobby.leave(edit self, edit tx: Tx, player: Player, parting: Parting, now
   if @games.at(player.room).players().is_empty() {
     if parting == :dropped { @keep_game(player, now) }
     @games.remove(player.room)
+    @deadlines.remove(player.room)
   } else {
     @tell_room(edit tx, player, output, now)
   }
@@ -186,7 +192,20 @@ pub fn Lobby.act(edit self, edit tx: Tx, player: Player, action: Action, now: Mo
     last Game.act returned output and is_meant_for(to, text, player, output)
   }
 
-  output = @games.at_to_edit(player.room).act(player.name, action)
+  // A countdown's deadline is set as it begins, and no command moves it.
+  claim if (old @games).at(player.room).is_counting_down() {
+    identical(@deadlines, old @deadlines)
+  } else if @games.at(player.room).is_counting_down() {
+    @deadlines.get(player.room) == now + 1s * @countdown
+  }
+
+  edit running = @games.at_to_edit(player.room)
+  was_counting_down = running.is_counting_down()
+  output = running.act(player.name, action)
+  if running.is_counting_down() and not was_counting_down {
+    @deadlines.put(player.room, now + 1s * @countdown)
+  }
+
   @deliver(edit tx, player, output, now)
 }
 
@@ -196,25 +215,42 @@ fn Lobby.tick(edit self, edit tx: Tx, room: Str) {
     last Game.tick returned announcement and to.room == room and text == announcement
   }
 
-  edit running = @games.get_to_edit(room) else return  // Its last player has just left.
-  announcement = running.tick()
+  announcement = @games.at_to_edit(room).tick()
   @announce(edit tx, room, announcement)
+}
+
+fn Lobby.is_tick_due(self, room: Str, now: MonotonicTime) -> Bool {
+  seconds = @games.get(room)?.seconds_left else return false
+  @deadlines.at(room) - now < 1s * (seconds - 1) + clock_interval
+}
+
+// Gives a room's countdown all the ticks that it's owed, however long the server has been busy.
+fn Lobby.catch_up(edit self, edit tx: Tx, room: Str, now: MonotonicTime) {
+  // A countdown whose deadline has come is over.
+  claim if (old @deadlines).get(room) is some(deadline) and deadline <= now {
+    @games.get(room)?.seconds_left is not some(1..=1200)
+  }
+
+  while @is_tick_due(room, now) { @tick(edit tx, room) }
 }
 
 // Runs every room's countdown until the server stops.
 pub fn keep_time() {
-  while tasks.sleep(1s) is :woke {
+  while tasks.sleep(clock_interval) is :woke {
+    now = Clock.monotonic()
     rooms = shared_state.read(
       Shared,
-      state => state.games.keys_where((_, running) => running.is_counting_down()),
+      state => state.deadlines.keys_where((room, _) => state.is_tick_due(room, now)),
     )
-    for room in rooms {
+
+    // Each of these waits behind other work, so they all wait at once.
+    tasks.each_index(rooms.size, index => {
       tasks.isolated(
-        () => shared_state.change(Shared, (state, tx) => state.tick(edit tx, room))
+        () => shared_state.change(Shared, (state, tx) => state.catch_up(edit tx, rooms[index], now))
       ) catch why {
         Log.line("a room's countdown failed: {why}")
       }
-    }
+    })
   }
 }
 

@@ -4,11 +4,12 @@
 
 import cli
 import net
+import semaphore { Semaphore }
 import tasks
 import server/listener
 import ./game
 import ./lobby { Shared }
-import ./talk
+import ./talk { ActionQueue }
 
 data Options is cli.Cli {
   listen: net.Address,              // where players connect
@@ -18,7 +19,7 @@ data Options is cli.Cli {
 // The exit code is 2 for a bad option, and 1 for any other failure.
 fn main() {
   Options { listen: address, countdown } = cli.read<Options>("back-in-five")
-  with Shared = lobby.new(countdown) {
+  with Shared = lobby.new(countdown), ActionQueue = Semaphore(1) {
     has_listened = listener.serve(
       address.host,
       address.port,

@@ -1,13 +1,14 @@
 // Handles one connection: it reads each line, and sends the replies and the news from the room.
 import net
 import rate_limit { Bucket, BucketLimit }
+import semaphore { Semaphore }
 import shared_state
 import sockets { Sockets }
 import tasks
 import server/listener
 import server/rate
 import ./airtime
-import ./command { Command, Mistake }
+import ./command { Action, Command, Mistake }
 import ./help
 import ./lobby { Parting, Player, Shared }
 
@@ -32,6 +33,9 @@ pub const options: listener.Options = listener.Options {
   memory_per_connection: 3 * lobby.max_outbox_size,
   limits: tasks.Limits { cpu: :per_slice(10s), memory: 8 << 20 },
 }
+
+// Players' actions wait in line for its one permit.
+pub shared port ActionQueue = Semaphore
 
 // However the connection ends, its Membership is dropped, and that takes the player out of the
 // room.
@@ -138,15 +142,26 @@ fn play(edit connection: listener.Connection, edit allowance: Bucket, player: Pl
     given = next_command(edit connection, edit allowance, player) else continue
     match given {
       :join(_, _) => connection.send("You've already joined.\n")
-      :play(action) => shared_state.change(
-        Shared,
-        (state, tx) => state.act(edit tx, player, action, Clock.monotonic()),
-      )
+      :play(action) => act(player, action)
       :help => connection.send(help.commands)
       :rules => connection.send(help.rules)
       :quit => return :quit
       :blank => {}
     }
+  }
+}
+
+// A forecast takes milliseconds, and hundreds may be asked for at once. Letting other tasks run
+// between actions keeps the countdowns and their reports from waiting behind them all.
+fn act(player: Player, action: Action) {
+  semaphore.with_permit(ActionQueue, () => {
+    _ = tasks.sleep(0s)
+    shared_state.change(
+      Shared,
+      (state, tx) => state.act(edit tx, player, action, Clock.monotonic()),
+    )
+  }) catch _ {
+    fail listener.EndReason.draining
   }
 }
 
