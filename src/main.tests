@@ -943,6 +943,38 @@ test "a preview has my stops and my rivals' promises, and is the replay if they'
   })
 }
 
+// What a replay or a preview has under its map.
+fn queues(connection: Str, line: Str) -> Text {
+  picture = send(connection, "{line}\n")
+  map = picture.cut_text("Waiting").0
+  expect map.contains("Zoo\n") and map.ends_with("\n")
+  picture[map.size..]
+}
+
+test "a replay shows the trams that are waiting to enter town" with scenarios {
+  with_server(() => {
+    join_all(["ann", "bob"])
+    _ = play_round([("ann", "rails vintner 30"), ("bob", "bay zoo 1")])
+    expect send("ann", "replay\n").starts_with("The last round at 8:34")
+    expect queues("ann", "replay") == "Waiting to enter town: 6 Gold trams, since 8:06.\n"
+    expect queues("ann", "replay 8:06") == "Waiting to enter town: 1 Gold tram, since 8:06.\n"
+    expect queues("ann", "replay 8:05") == ""
+  })
+}
+
+test "a preview shows the queues behind my stops and my rivals' promises" with scenarios {
+  with_server(() => {
+    join_all(["ann", "bob"])
+    _ = send("ann", "rails deli 30\n")
+    _ = send("bob", "rails vintner 30\n")
+    red = "Waiting to enter town: 2 Red trams, since 8:11.\n"
+    expect queues("ann", "preview 8:20") == red
+    _ = news_of("promise vintner 30", ["bob", "ann"])
+    expect queues("ann", "preview 8:20")
+      == "{red}Waiting to enter town: 3 Gold trams, since 8:06.\n"
+  })
+}
+
 // The lines of a report from its promises up to its totals.
 fn promises_section(report: Str) -> Text {
   rest = report.cut_text("\nPromises\n").1 else panic("the report has no promises")
