@@ -134,6 +134,12 @@ pub fn modeled_trams_at(minute: Int, stops: [Stop]) -> Map<Place, (Line, Int)> {
   found
 }
 
+// When each of a line's trams was due, of those that should have entered town and haven't.
+pub fn modeled_queue_at(minute: Int, line: Line, stops: [Stop]) -> List<Int> {
+  due = frames(stops)[minute].filter(car => car.line == line and car.enters <= minute)
+  due.filter(car => car.step < 0).map(car => car.enters)
+}
+
 // A tram needs one minute to pass a place, and blocks it for any more that it spends there.
 pub fn modeled_blocking(place: Place, stops: [Stop]) -> Int {
   occupied = frames(stops).count(cars => cars.any(car => car.place() == place))

@@ -1,6 +1,6 @@
 import ./helpers { bay, plan_of, rails }
 import ./game
-import ./model { modeled_trams_at }
+import ./model { modeled_queue_at, modeled_trams_at }
 import ./plan { Request }
 import ./town { Line }
 
@@ -48,7 +48,8 @@ fn vans_in(note: Str) -> Int {
   }
 }
 
-// Each van makes one stop. Every place's note is read back, and compared with the model.
+// Each van makes one stop. Every place's note and every queue is read back, and compared with the
+// model.
 fn expect_all_shown(requests: [Request], minute: ShiftMinute) {
   plans = requests.map(request => plan_of([request]))
   stops = plans.flat_map(planned => planned.stops)
@@ -56,8 +57,19 @@ fn expect_all_shown(requests: [Request], minute: ShiftMinute) {
   trams = modeled_trams_at(minute, stops)
   picture = draw(plans, minute)
   expect picture.lines().all(line => line.size <= 80)
+
+  var queues = ""
+  for line in [Line.red, :blue, :green, :gold] {
+    queue = modeled_queue_at(minute, line, stops)
+    first = queue.min() else continue
+    waiting = "{queue.size} {line.title} {if queue.size == 1 { "tram" } else { "trams" }}"
+    queues.add("Waiting to enter town: {waiting}, since 8:{first.zero_pad(2)}.\n")
+  }
+
+  map = picture.cut_text("Waiting").0
+  expect picture[map.size..] == queues
   for place in Place.all {
-    note = note_at(picture, place)
+    note = note_at(map, place)
     vans = parked.count(stop => stop.place == place)
     expect note.size <= 8  // This leaves a gap before the next.
     expect vans_in(note) == vans
@@ -83,4 +95,9 @@ test "so can any number of vans that pull in where a tram is held" {
   (count, minute) = each((1, 34), (2, 14), (7, 34))
   behind = List.filled(count, rails(route[step - 1], 23, 12))
   expect_all_shown([rails(route[step], 30)] + behind, minute)
+}
+
+test "so can the queues when every line is blocked" {
+  step = each(0, 2)
+  expect_all_shown(Line.all.map(line => rails(line.route()[step], 22)), each(5..=35))
 }
