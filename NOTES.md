@@ -49,6 +49,8 @@ Trams and passengers
   `-` for a time outside the shift.
 - Where vans share a place with a held tram, `replay` shows how many and how late, as in `VAN, +4`,
   `2 VANS+4` or `2VANS+14`. The map stays within 80 columns, and no note runs into another.
+- Under the map, `replay` and `preview` have a row for each line with trams that were due in town by
+  that minute and haven't entered: Red, Blue, Green, then Gold. Its time is when the first was due.
 
 Promises
 - A driver's promises make a second, public route, with the times, limits and refusals of `rails`,

@@ -33,6 +33,10 @@ changes that). The richest after five rounds wins. A report lists the stops and 
       ann hid behind another van: alone, the fine would have been $437.
       Old Reg hid behind another van: alone, the fine would have been $337.
 
+Under its map, `replay` lists any trams that the jam has kept out of town, and so does `preview`:
+
+    Waiting to enter town: 6 Gold trams, since 8:06.
+
 ### Promises
 
 `promise deli 7` or `promise zoo 3 at 8:20` tells the room that your van will be on the rails there.

@@ -2,7 +2,7 @@
 import ./blame
 import ./plan { Plan, ShiftMinute }
 import ./street_map
-import ./town { Place }
+import ./town { Line, Place }
 import ./traffic { Obstruction, Run }
 import ./wording { clock }
 
@@ -36,7 +36,21 @@ pub fn draw(plans: [Plan], wanted: ShiftMinute?, subject: Subject = :last_round)
     :preview => "A preview at {clock(minute)}, if rivals do as they promise."
   }
 
-  "{heading} Red+3 is a tram 3 min late.\n{street_map.draw(notes)}"
+  "{heading} Red+3 is a tram 3 min late.\n{street_map.draw(notes)}{queues(run, minute)}"
+}
+
+// There's a row for each line that has trams held beyond the map.
+fn queues(run: Run, minute: Int) -> Text {
+  var text = ""
+  for line in Line.all {
+    outside = run.trams_on(line).filter(tram => run.steps[minute][tram] < 0)
+    overdue = outside.map(tram => run.trams[tram].enters()).filter(due => due <= minute)
+    since = overdue.min() else continue
+    waiting = overdue.size.with_noun("{line.title} tram", "{line.title} trams")
+    text.add("Waiting to enter town: {waiting}, since {clock(since)}.\n")
+  }
+
+  text
 }
 
 fn vans_on_rails(plans: [Plan], minute: Int) -> List<Obstruction> {
