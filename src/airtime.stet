@@ -43,6 +43,23 @@ pub type Hearing = hears | begins_to_miss | still_misses
 
 // Decides whether this player is sent a piece of a rival's chatter.
 pub fn Meter.listen(edit self, size: Size, volume: Volume, now: MonotonicTime) -> Hearing {
+  // A client that reads chatter at 600 bytes a second has read all of it, notices included, by
+  // `heard_until`, and no chatter is sent that it would take over 53 seconds to reach the end of.
+  spec sent = match result {
+    :hears => size
+    :begins_to_miss => notice.size
+    :still_misses => 0
+  }
+
+  claim @heard_until >= old @heard_until
+  claim sent == 0 or @heard_until >= max(old @heard_until, now) + 1s * sent / 600
+  claim if result == :hears { @heard_until - now <= 53s }
+
+  // Chatter is only skipped once the ration has run well ahead, and each gap has one notice.
+  claim if size <= 1000 and old @heard_until - now <= 25s { result == :hears }
+  claim @is_missing == (result != :hears)
+  claim (result == :begins_to_miss) == (@is_missing and not old @is_missing)
+
   from = max(@heard_until, now)
   if from + time_to_hear(size) - now <= volume.max_backlog {
     @heard_until = from + time_to_hear(size)
