@@ -1,7 +1,10 @@
 # Notes
 
 ## Open questions
-None.
+- Does rule 8 cover a slow reader who also asks for a lot? The server can't see how far a client has
+  read, so it leaves 400 bytes a second for reports and replies. A player who reads 1 KB a second,
+  and keeps asking for more than that during a flood, falls behind and may be dropped. Leaving more
+  would mean skipping more talk for everyone.
 
 ## Rules that must always hold
 1. My fine is exactly the passenger minutes that the round took with my van, less those it takes

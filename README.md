@@ -156,6 +156,10 @@ printed in the reply or the report is only tested, as is which of my rows are ma
   away has no row in either.
 - While one player is done and another isn't, a countdown is running. Each tick takes a second off
   it, and nothing puts time back.
+- A countdown's deadline is set as it begins, and no command moves it. If the server looks at a
+  countdown at or after its deadline, it ends.
+- If a room's last player is dropped, a game is kept under their name. Whoever joins an empty room
+  gets its kept game just if it's theirs and at most ten minutes old, and otherwise a new one.
 
 **Secrecy** (src/game_secrecy.stet and src/lobby.stet)
 
@@ -174,8 +178,11 @@ printed in the reply or the report is only tested, as is which of my rows are ma
 - The server holds up to 64 KB of unsent messages for each player, in their outbox. Rivals' talk,
   promises, `done`, joining and leaving can only fill half of it. The rest is kept for replies,
   reports (even one that a rival sets off) and the countdown's last call.
+- A player's ration (src/airtime.stet) admits no talk or news that would leave a client that reads
+  600 bytes a second over 53 seconds behind with it. It calls for one notice for each gap.
 
-That a client that reads 1 KB a second keeps its seat, and has its reports in time, is only tested.
+That all of a rival's talk and news goes through the ration, that ordinary talk arrives, and that a
+client that reads 1 KB a second keeps its seat and has its reports in time, are only tested.
 
 The claims about rounds, promises, secrecy, floods and changes to a plan are about commands that
 don't panic. A panic would leave the game as it was.
@@ -194,12 +201,18 @@ don't panic. A panic would leave the game as it was.
   forecast when a rival is lying, the "Without" lines, `preview`, the marks, the text of the
   reminders and of the report's "Promises", and the width of all these. src/word_and_deed.tests
   compares them with a model.
-- That a room's game is kept just while it has a player, and that a name's case is ignored.
+- That the game kept for a dropped player is the one they left, that the last player's `quit` ends
+  it, that the latest 1,000 are kept, and that a name's case is ignored.
 - That writing the report, drawing the next day and planning Old Reg's round don't panic.
 - That everyone in a room gets each report, and the talk if they keep up, that an outbox reaches its
-  socket, that the countdown ticks once a second, and that hanging up counts as leaving.
-- The commands, the forecast for a van alone, `timetable`, the replay, players who act at once or
-  stop reading, and the pace of lines and joins.
+  socket, that the countdown follows the clock, and that hanging up or a dead link counts as leaving.
+- The commands, the forecast for a van alone, `timetable`, the replay and its queues, players who
+  act at once or stop reading, and the pace of lines and joins.
 
 test/run.stet plays whole games in 20 full rooms against the built server. In four of them, every
 driver makes the most promises that they can.
+
+The scripts in slow/ take up to eight minutes each, so the gate leaves them out. They try dead links,
+slow readers and a busy server over real sockets. After a change to how connections or time are
+handled, run `stet build` and then `slow/dead_links.py`, `slow/slow_readers.py` and
+`slow/busy_server.py`.
