@@ -115,6 +115,13 @@ fn Game.update_house_driver(edit self) {
   claim if have_own_names(before) and before.size <= max_drivers { are_well_seated(@drivers) }
   claim if not (old @plans).has(house.name) { has_house_driver_if_due(self) }
 
+  // He keeps his plan when he's sent home.
+  claim if have_own_names(before)
+      and before.size > 1
+      and (before.size > 2 or not is_seated(house.name, before)) {
+    identical(@plans, old @plans)
+  }
+
   // The players stay as they are.
   claim if have_own_names(before)
       and has_player(before)
