@@ -66,6 +66,30 @@ test "a player's mistakes don't end their game" with scenarios {
   })
 }
 
+test "a line may be in any case, and a place may be cut short but not misspelled" with scenarios {
+  with_server(() => {
+    join_all(["ann"])
+    _ = send("bob", "join bob DEPOT\n")
+    expect receive("ann") == "bob joins. Driving: ann, bob.\n"
+    expect send("ann", "RAILS Flo 3 AT 20\n").starts_with("  8:20-8:23  Florist  rails")
+    expect send("ann", "bay zoos 1\n") == "There's no such place on the map.\n"
+    expect send("ann", "bay z 31\n") == "A stop lasts from 1 to 30 minutes.\n"
+  })
+}
+
+test "a visitor is dropped for a line that's too long, or for five minutes' silence"
+    with scenarios {
+  with_server(() => {
+    for name in ["ann", "bob"] { expect send(name, "help\n") == help.greeting + help.commands }
+    reply = write_bytes("ann", "{"x".repeat(513)}\n", 1s)
+    expect reply.is_closed() and reply.bytes().is_empty()
+    wait(290s)
+    expect receive("bob") == ""
+    wait(10s)
+    expect receive("bob") == "You've been quiet for too long. Goodbye.\n"
+  })
+}
+
 test "hanging up frees the name, and doesn't stall the round" with scenarios {
   with_server(() => {
     opening = send("ann", "join ann\n")
@@ -266,6 +290,44 @@ test "a lone player who hangs up has their game back nine minutes later" with sc
   })
 }
 
+test "a kept round that began without Old Reg resumes without him" with scenarios {
+  with_server(() => {
+    join_all(["ann", "bob"])
+    report = play_round([("ann", "rails elm 30"), ("bob", "bay zoo 1")])
+    _ = send("bob", "quit\n")
+    close("ann")
+    expect not send("ann", "join ann\n").contains("Old Reg")
+    expect totals_after("Round 2 of 5\n", send("ann", "who\n"))
+      == Map.of_pairs([("ann", totals_after("Totals\n", report)["ann"])])
+
+    (alone, opening) = play_round([("ann", "bay zoo 1")]).cut_text("=== Round 3 of 5")
+    expect alone.contains("Stops\n  ann  8:05-8:06  Zoo") and not alone.contains("Old Reg")
+    expect opening?.contains("<Old Reg> I'll be on the rails") == true
+  })
+}
+
+test "a player who resumes a kept round sits before Old Reg, with her promises and her replay"
+    with scenarios {
+  with_server(() => {
+    join_all(["cy"])
+    _ = play_round([("cy", "rails vintner 30")])
+    picture = send("cy", "replay\n")
+    _ = send("cy", "promise deli 7\nrails deli 7\n")
+    close("cy")
+
+    told = send("cy", "join CY\n")
+    listing = told.cut_text("Promised on the rails\n").1?.lines() else panic("there's no list")
+    expect listing[0].words().list().join(" ") == "cy Deli 8:05-8:12 no stop yet"
+    expect listing[1].starts_with("  Old Reg  ")
+    expect told.ends_with("""
+      cy joins. Driving: cy, Old Reg.
+      cy's promise stands again: the rails at Deli, 8:05 to 8:12.
+
+      """)
+    expect send("cy", "replay\n") == picture
+  })
+}
+
 fn is_new_game_for(name: Str) -> Bool {
   told = send(name, "who\n")
   told.starts_with("Round 1") and totals_after(" of 5\n", told).values() == [0, 0]
@@ -391,6 +453,19 @@ test "a countdown goes on while the server is held up" with scenarios {
     expect receive("ann") == "Waiting for bob, for 20 s at most.\n"
     wait(2s)
     expect receive("ann").starts_with("Time's up.\n\n=== Report of round 1")
+  })
+}
+
+test "only a countdown of over 20 seconds has a last call" with scenarios {
+  (seconds, last_call) = each((20, ""), (21, "Waiting for bob, for 20 s at most.\n"))
+  scenarios.run(main, settings: ["--listen", "127.0.0.1:8090", "--countdown", "{seconds}"], () => {
+    join_all(["ann", "bob"])
+    _ = send("bob", "rails deli 7\n")
+    _ = send("ann", "bay zoo 1\n")
+    expect send("ann", "done\n") == "ann is done. Waiting for bob, for {seconds} s at most.\n"
+    wait(22s)
+    told = receive("ann")
+    expect told.starts_with("{last_call}Time's up.\n") and told.contains("bob  8:05-8:12  Deli")
   })
 }
 
@@ -790,6 +865,19 @@ test "a shutdown says goodbye, and doesn't wait for an idle player" with scenari
   })
 }
 
+test "a countdown that's out of range is refused" with scenarios {
+  scenarios.run(main, autostart: false, () => {
+    ran = scenarios.run_command("--listen 127.0.0.1:8090 --countdown {each(0, 1201)}")
+    expect ran.exit_code == 2 and ran.stderr.contains("1 to 1200")
+  })
+}
+
+test "a server whose port is in use exits with 1" with scenarios {
+  with_server(() => {
+    expect scenarios.run_command("--listen 127.0.0.1:8090").exit_code == 1
+  })
+}
+
 const no_promises = "Nobody has promised anything.\n"
 const no_deli = "No stop yet for your promise at Deli, 8:05 to 8:12.\n"
 
@@ -959,6 +1047,26 @@ test "a replay shows the trams that are waiting to enter town" with scenarios {
     expect queues("ann", "replay") == "Waiting to enter town: 6 Gold trams, since 8:06.\n"
     expect queues("ann", "replay 8:06") == "Waiting to enter town: 1 Gold tram, since 8:06.\n"
     expect queues("ann", "replay 8:05") == ""
+  })
+}
+
+test "a replay has a row for each line's queue, in the order of the lines" with scenarios {
+  with_server(() => {
+    join_all(["a", "b", "c", "d"])
+    _ = play_round([
+      ("a", "rails vintner 30"),
+      ("b", "rails bakery 30"),
+      ("c", "rails abbey 30"),
+      ("d", "rails cinema 30"),
+    ])
+
+    expect queues("a", "replay 8:35") == """
+      Waiting to enter town: 5 Red trams, since 8:11.
+      Waiting to enter town: 5 Blue trams, since 8:14.
+      Waiting to enter town: 5 Green trams, since 8:12.
+      Waiting to enter town: 5 Gold trams, since 8:11.
+
+      """
   })
 }
 
