@@ -1,5 +1,5 @@
 // One room's game: its drivers, their secret plans, and the round that they're in.
-part game_rules, game_secrecy
+part game_house_driver, game_rules, game_secrecy
 
 import random { Rng }
 import ./blame
@@ -38,7 +38,8 @@ pub type Game {
   drivers: List<Driver> = [],
   // For everyone who has driven in this game, even if they've left.
   totals: Map<Text, Int> = Map(),
-  plans: Map<Text, Plan> = Map(),  // These are secret. A driver who hasn't begun one has none here.
+  plans: Map<Text, Plan> = Map(),  // The players' secret plans, for those who have begun one.
+  house_plan: Plan?,               // It's no secret. It's none if this round began without him.
   book: Book = Book(),             // The players' promises, which are public.
   pub readonly seconds_left: Int? = none,
   last_plans: List<Plan>? = none,  // These are public, since their round has been run.
@@ -56,10 +57,13 @@ pub type Game {
   claim every pub method {
     if is_in_play(old self) { pays_only_drivers(old self, self) }
   }
-  // Until the round is run, only `act` changes the plan of a player who stays, or the house
-  // driver's.
+  // Until the round is run, only `act` changes the plan of a player who stays.
   claim every pub method except [act] {
     if is_in_play(old self) and @round == old @round { keeps_plans(old self, self) }
+  }
+  // Nothing in a round changes the house driver's plan, or whether the round began with him.
+  claim every pub method {
+    if is_in_play(old self) and @round == old @round { @house_plan == old @house_plan }
   }
   // Once the countdown is running, I can count on every promise of a player who stays.
   claim every pub method {
@@ -79,12 +83,16 @@ pub fn Game.new(seed: u64, countdown: Countdown) -> Game {
 
   var rng = random.new(seed)
   today = day.draw(edit rng)
-  Game { countdown, rng, today }
+
+  // The first round opens for whoever joins first.
+  Game { countdown, rng, today, house_plan: house_plan_for(today, 1) }
 }
 
 fn Game.names(self) -> List<Text> { @drivers.map(driver => driver.name) }
 
-fn Game.plan_of(self, name: Str) -> Plan { @plans.get(name) else Plan() }
+fn Game.plan_of(self, name: Str) -> Plan {
+  if name == house.name { @house_plan else Plan() } else { @plans.get(name) else Plan() }
+}
 
 // The house driver promises just what he plans.
 fn Game.promised_by(self, name: Str) -> Plan {
@@ -97,49 +105,6 @@ fn Game.total_of(self, name: Str) -> Int { @totals.get(name) else 0 }
 
 // The drivers who have a connection.
 pub fn Game.players(self) -> List<Text> { @names().filter(name => name != house.name) }
-
-// It has had players, and they have all left.
-fn Game.is_deserted(self) -> Bool {
-  @players().is_empty() and (not @drivers.is_empty() or @last_plans is not none)
-}
-
-// Seats the house driver and plans his round if there's a lone player, or else sends him home.
-// His plan stays behind, in case he's back before the round is run.
-fn Game.update_house_driver(edit self) {
-  spec before = old @drivers
-  claim identical(self, Game { ..old self, drivers: @drivers, plans: @plans })
-  claim every name: Text {
-    name == house.name or @plans.get(name) == (old @plans).get(name)
-  }
-
-  claim if have_own_names(before) and before.size <= max_drivers { are_well_seated(@drivers) }
-  claim if not (old @plans).has(house.name) { has_house_driver_if_due(self) }
-
-  // He keeps his plan when he's sent home.
-  claim if have_own_names(before)
-      and before.size > 1
-      and (before.size > 2 or not is_seated(house.name, before)) {
-    identical(@plans, old @plans)
-  }
-
-  // The players stay as they are.
-  claim if have_own_names(before)
-      and has_player(before)
-      and (before.size <= 2 or before.all(driver => driver.name != house.name)) {
-    @drivers.size >= before.size and every seat, driver in @drivers {
-      if seat < before.size { driver.name == before[seat].name } else { driver.name == house.name }
-    }
-  }
-
-  claim every driver in before { driver.name == house.name or @drivers.has(driver) }
-  claim every driver in @drivers { driver.name == house.name or before.has(driver) }
-
-  proof players_are_counted(@drivers)
-  if @players().size != 1 { return @drivers.retain(driver => driver.name != house.name) }
-  if not @names().has(house.name) { @drivers.push(Driver { name: house.name }) }
-  @drivers[@seat_of(house.name)].is_done = true
-  @plans[house.name] = house.plan_for(@today)
-}
 
 fn Game.seat_of(self, name: Str) -> Int {
   claim 0 <= result < @drivers.size and @drivers[result].name == name
@@ -161,14 +126,8 @@ pub fn Game.join(edit self, name: Str) -> Output {
   }
 
   if @drivers.size >= max_drivers { fail JoinRefusal.room_full }
-  if @is_deserted() {
-    // The round goes on as it was left, with the house driver or without him.
-    @drivers.insert(0, Driver { name })
-  } else {
-    @drivers.push(Driver { name })
-    @update_house_driver()
-  }
-
+  @drivers.push(Driver { name })
+  @update_house_driver()
   @book.restore(name)
   reminder = promises.reminder(name, @book.route_of(name))
   warning = if @is_counting_down() { @waiting_for() } else { "" }
@@ -184,7 +143,7 @@ pub fn Game.leave(edit self, name: Str) -> Output {
 
   // If all who stay are done, their round is settled. Otherwise no total moves.
   spec before = old self
-  spec others = with_house_driver_back(before, before.drivers.without(before.seat_of(name)))
+  spec others = left_driving(before, before.drivers.without(before.seat_of(name)))
   claim if is_in_play(before) {
     if are_ready(others) {
       report = report_for(before, others)
@@ -197,12 +156,12 @@ pub fn Game.leave(edit self, name: Str) -> Output {
   @drivers.remove(@seat_of(name))
   @plans.swap_remove(name)
   @book.set_aside(name)
+  @update_house_driver()
   var announcement = "{name} leaves.\n"
 
-  // The house driver only has a plan if this round began with him.
-  proof players_are_counted(@drivers)
-  if @players().size == 1 and @plans.get(house.name) is some(planned) {
-    @drivers.push(Driver { name: house.name, is_done: true })
+  // He only drives against one player, so if he's here after one has left, he has just come back.
+  if @has_house_driver() {
+    planned = @plan_of(house.name)
     announcement.add(house.boast(planned) + promises.reminder(house.name, planned))
   }
 
@@ -234,6 +193,7 @@ spec fn differs_only_in_promises_of(name: Str, before: Game, after: Game) -> Boo
 }
 
 pub fn Game.act(edit self, name: Str, action: Action) -> Output {
+  require name != house.name
   claim result.has_report == (@round != old @round)
 
   // Planning tells the room nothing, and changes nothing but the driver's own plan.
@@ -392,7 +352,7 @@ fn Game.reminders(self, name: Str) -> Text {
 
 // This is for the whole room, or else for a newcomer, who has no stops yet.
 fn Game.opening(self, newcomer: Str? = none) -> Text {
-  boast = if @names().has(house.name) { house.boast(@plan_of(house.name)) } else { "" }
+  boast = if @has_house_driver() { house.boast(@plan_of(house.name)) } else { "" }
   listing = promises.listing(@names(), @promised(), newcomer, Plan()) else ""
   "=== Round {@round} of {rounds_per_game} ===\n{briefing.orders(@today)}{boast}{listing}"
     + "Add stops, as in `rails {@today.orders[0].place} 7`, and then type `done`. Or try `help`.\n"
@@ -497,11 +457,13 @@ fn Game.run_round(edit self) -> Text {
   @seconds_left = none
   @book = Book()
   @today = day.draw(edit @rng)
+  proof players_are_counted(@drivers)
+  @house_plan = house_plan_for(@today, @players().size)
   @update_house_driver()
   "{text}\n{@opening()}"
 }
 
-// Pays and fines each driver, and clears their plans.
+// Pays and fines each driver, and clears the players' plans.
 fn Game.settle(edit self) -> Report {
   claim identical(self, Game { ..old self, drivers: @drivers, totals: @totals, plans: @plans })
   claim @plans.is_empty()

@@ -2,8 +2,8 @@ import ./helpers { bay, rails, red_day }
 import ./plan { Request }
 import ./town { Place }
 
-fn game_of(names: [Str]) -> Game {
-  var game = Game { ..Game(1, 60), today: red_day() }
+fn game_of(names: [Str], today: Day = red_day()) -> Game {
+  var game = Game { ..Game(1, 60), today, house_plan: house_plan_for(today, 1) }
   for name in names { _ = game.join(name) }
   game
 }
@@ -223,9 +223,10 @@ test "a room remembers the last eight drivers who left with promises" {
 }
 
 test "the house driver promises his stops on the rails, and no others" {
-  var game = game_of([])
+  var today = red_day()
   is_busy = each(true, false)
-  if not is_busy { game.today.riders[:red] = 5 }
+  if not is_busy { today.riders[:red] = 5 }
+  var game = game_of([], today)
   listing = "Promised on the rails\n  Old Reg  Joiner  8:05-8:12\n"
     + if is_busy { "" } else { "  Old Reg  Deli    8:15-8:22\n" }
   expect game.join("ann").reply.contains("Let 'em wait.\n{listing}Add stops")

@@ -7,10 +7,10 @@ spec fn have_own_names(drivers: [Driver]) -> Bool {
   }
 }
 
-// The house driver only plays against one player, and nobody ever waits for him.
+// The house driver only plays against one player, and sits after them. Nobody ever waits for him.
 spec fn are_well_seated(drivers: [Driver]) -> Bool {
-  drivers.size <= max_drivers and have_own_names(drivers) and every driver in drivers {
-    if driver.name == house.name { driver.is_done and drivers.size <= 2 }
+  drivers.size <= max_drivers and have_own_names(drivers) and every seat, driver in drivers {
+    if driver.name == house.name { driver.is_done and seat == 1 and drivers.size == 2 }
   }
 }
 
@@ -22,20 +22,20 @@ spec fn are_ready(drivers: [Driver]) -> Bool {
   is_a_player_done(drivers) and every driver in drivers { driver.is_done }
 }
 
-// He has a plan in a round that began with him. In such a round, no player is ever left without
-// him.
+// In a round that began with him, he drives just while there's one player. He's in no other round.
 spec fn has_house_driver_if_due(game: Game) -> Bool {
   if is_seated(house.name, game.drivers) {
-    game.plans.has(house.name)
+    game.house_plan is not none
   } else {
-    game.drivers.size > 1 or not game.plans.has(house.name)
+    game.house_plan is none or game.drivers.size != 1
   }
 }
 
-// Who is driving once a player has left these others. He rejoins a lone player if he went home in
-// this round.
-spec fn with_house_driver_back(game: Game, others: [Driver]) -> [Driver] {
-  is_back = others.size == 1 and has_player(others) and game.plans.has(house.name)
+// Who is driving once a player has left these others. The house driver goes with the last player,
+// and rejoins a lone one in a round that began with him.
+spec fn left_driving(game: Game, others: [Driver]) -> [Driver] {
+  if not has_player(others) { return [] }
+  is_back = others.size == 1 and game.house_plan is not none
   if is_back { others + [Driver { name: house.name, is_done: true }] } else { others }
 }
 
@@ -44,9 +44,7 @@ spec fn with_house_driver_back(game: Game, others: [Driver]) -> [Driver] {
 spec fn is_in_play(game: Game) -> Bool {
   are_well_seated(game.drivers)
     and has_house_driver_if_due(game)
-    and (every name, _ in game.plans {
-      name == house.name or game.drivers.any(driver => driver.name == name)
-    })
+    and (every name, _ in game.plans { name != house.name and is_seated(name, game.drivers) })
     and 1 <= game.round <= rounds_per_game
     and match game.seconds_left {
       some(seconds) => 1 <= seconds <= game.countdown
@@ -66,14 +64,10 @@ proof fn players_are_counted(drivers: [Driver]) {
   if drivers.size > 0 { players_are_counted(drivers[..drivers.size - 1]) }
 }
 
-// The house driver's plan is made when the first player joins, and is kept even if he goes home,
-// or every player does.
 spec fn keeps_plans(before: Game, after: Game) -> Bool {
-  has_begun = not before.drivers.is_empty() or before.last_plans is not none
-  (if has_begun { after.plans.get(house.name) == before.plans.get(house.name) })
-    and every driver in after.drivers {
-      driver.name == house.name or after.plans.get(driver.name) == before.plans.get(driver.name)
-    }
+  every driver in after.drivers {
+    after.plans.get(driver.name) == before.plans.get(driver.name)
+  }
 }
 
 // Each player who was here and still is has all the promises that they had, and perhaps more.
@@ -132,7 +126,7 @@ spec fn is_seated(name: Str, drivers: [Driver]) -> Bool {
 // A round has been run, and they were there for it. The house driver may have come back just then.
 spec fn has_driven(name: Str, before: Game, after: Game) -> Bool {
   was_in_round =
-    is_seated(name, before.drivers) or (name == house.name and before.plans.has(house.name))
+    is_seated(name, before.drivers) or (name == house.name and before.house_plan is not none)
   after.round != before.round and was_in_round and is_seated(name, after.drivers)
 }
 
@@ -150,7 +144,7 @@ spec fn is_last_to_finish(game: Game, name: Str) -> Bool {
 
 // The report that's due for these drivers' plans. Only claims call this.
 fn report_for(game: Game, drivers: [Driver]) -> Report {
-  plans = drivers.map(driver => game.plans.get(driver.name) else Plan())
+  plans = drivers.map(driver => game.plan_of(driver.name))
   names = drivers.map(driver => driver.name)
   promised = drivers.map(driver => game.promised_by(driver.name))
   Report { today: game.today, names, plans, promised, settlement: blame.settle(game.today, plans) }
@@ -160,7 +154,7 @@ proof fn report_goes_by_names(one: Game, ones: [Driver], other: Game, others: [D
   require identical(one.today, other.today) and ones.size == others.size and ones.size <= 1 << 48
   claim if every seat, driver in ones {
     driver.name == others[seat].name
-      and one.plans.get(driver.name) == other.plans.get(driver.name)
+      and one.plan_of(driver.name) == other.plan_of(driver.name)
       and one.book.route_of(driver.name) == other.book.route_of(driver.name)
   } {
     if report_for(one, ones) returns report { identical(report, report_for(other, others)) }
@@ -176,7 +170,7 @@ spec fn is_settled_once(drivers: [Driver], report: Report, before: Game, after: 
     and after.last_plans == report.plans
     and after.seconds_left is none
     and after.book.is_blank()
-    and (every name, _ in after.plans { name == house.name })
+    and after.plans.is_empty()
     and report.settlement.accounts.size == drivers.size
     and (if is_game_over {
       after.totals.is_empty()

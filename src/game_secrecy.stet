@@ -4,11 +4,10 @@
 // until the round is run. A new way to change a game needs a proof here too.
 part of game
 
-// The house driver's plan is no secret, as it follows from the day's orders.
+// Only the rivals' plans differ. The house driver's is no secret, as it follows from the orders.
 spec fn look_alike(viewer: Str, one: Game, other: Game) -> Bool {
   identical(other, Game { ..one, plans: other.plans })
     and other.plans.get(viewer) == one.plans.get(viewer)
-    and other.plans.get(house.name) == one.plans.get(house.name)
 }
 
 proof fn openings_look_alike(viewer: Str, newcomer: Str, one: Game, other: Game) {
@@ -44,6 +43,7 @@ pub fn leaving_keeps_secrets(
   edit other: Game,
 ) -> ProofOnly<Bool> fails nothing {
   proved require look_alike(viewer, one, other)
+  proved require are_well_seated(one.drivers)
   proved require every seat, driver in one.drivers {
     driver.name != name or not are_ready(one.drivers.without(seat))
   }
