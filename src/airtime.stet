@@ -22,7 +22,12 @@ pub table Volume | max_backlog: Duration {
 }
 
 // One player's use of their rations, each as the time up to which it's spent.
-pub type Meter { said_until: MonotonicTime, heard_until: MonotonicTime, is_missing: Bool = false }
+pub type Meter {
+  said_until: MonotonicTime,
+  heard_until: MonotonicTime,
+  // The ration refused the latest chatter, so this gap has had its notice.
+  is_in_gap: Bool = false,
+}
 
 pub fn Meter.new(now: MonotonicTime) -> Meter {
   Meter { said_until: now - first_savings, heard_until: now }
@@ -57,19 +62,19 @@ pub fn Meter.listen(edit self, size: Size, volume: Volume, now: MonotonicTime) -
 
   // Chatter is only skipped once the ration has run well ahead, and each gap has one notice.
   claim if size <= 1000 and old @heard_until - now <= 25s { result == :hears }
-  claim @is_missing == (result != :hears)
-  claim (result == :begins_to_miss) == (@is_missing and not old @is_missing)
+  claim @is_in_gap == (result != :hears)
+  claim (result == :begins_to_miss) == (@is_in_gap and not old @is_in_gap)
 
   from = max(@heard_until, now)
   if from + time_to_hear(size) - now <= volume.max_backlog {
     @heard_until = from + time_to_hear(size)
-    @is_missing = false
+    @is_in_gap = false
     return :hears
   }
 
-  if @is_missing { return :still_misses }
+  if @is_in_gap { return :still_misses }
   @heard_until = from + time_to_hear(notice.size)
-  @is_missing = true
+  @is_in_gap = true
   :begins_to_miss
 }
 

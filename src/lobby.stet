@@ -2,31 +2,15 @@
 // change runs on a draft, so if it fails or panics, the state stays as it was.
 import shared_state { KeyQueue, SharedState, Table, Tx, Visitor }
 import tasks
-import ./airtime { Meter }
 import ./command { Action }
 import ./game { Countdown, Game, Output }
-
-pub const max_outbox_size = 64 << 10  // A player who falls further behind is disconnected.
-
-// Chatter is any announcement that rivals can repeat at will: talk, promises, joining, leaving and
-// `done`. It's rationed, and may only fill this much of an outbox, so that they can't get a player
-// disconnected.
-const max_chatter_size = 32 << 10
-const output_added = tasks.Notify.new()
+import ./outboxes { Outbox, Outboxes, Player }
 
 const keeping_time = 10m
 const max_kept_games = 1000
 
 // How often the countdowns are looked at. One ends up to this much early, so as not to be late.
 const clock_interval = 500ms
-
-pub data Player { room: Text, name: Text }
-
-// This is woken when the player has something new to be sent.
-pub fn Player.notify(self) -> tasks.Notify { output_added.derive_from_text("{@room} {@name}") }
-
-// What a player has yet to be sent. If `is_last` is set, their connection ends after that.
-pub data Outbox { text: Text = "", has_missed_chatter: Bool = false, is_last: Bool = false }
 
 // A player is `dropped` if their connection ends in any way but by `quit`.
 pub type Parting = quit | dropped
@@ -40,8 +24,7 @@ pub type Lobby {
   countdown: Countdown,
   games: Table<Text, Game> = Table(),
   deadlines: Table<Text, MonotonicTime> = Table(),  // When each room's latest countdown is up.
-  outboxes: Table<Player, Outbox> = Table(),
-  meters: Table<Player, Meter> = Table(),
+  outboxes: Outboxes = Outboxes(),
   kept_games: Table<Text, KeptGame> = Table(),
   kept_rooms: KeyQueue<Text> = KeyQueue(),  // The keys of `kept_games`, oldest first.
 }
@@ -50,7 +33,6 @@ fn Lobby.visit_tables(edit self, edit visitor: Visitor) {
   @games.visit(edit visitor)
   @deadlines.visit(edit visitor)
   @outboxes.visit(edit visitor)
-  @meters.visit(edit visitor)
   @kept_games.visit(edit visitor)
   @kept_rooms.visit(edit visitor)
 }
@@ -64,19 +46,9 @@ spec fn is_meant_for(to: Player, text: Str, asker: Player, output: Output) -> Bo
   (to == asker and text == output.reply) or (to.room == asker.room and text == output.announcement)
 }
 
-spec fn keeps_other_outboxes(player: Player, before: Lobby, after: Lobby) -> Bool {
-  every other: Player {
-    other == player or after.outboxes.get(other) == before.outboxes.get(other)
-  }
-}
-
 spec fn keeps_other_rooms(room: Str, before: Lobby, after: Lobby) -> Bool {
-  keeps_games = every other: Text {
+  outboxes.keeps_other_rooms(room, before.outboxes, after.outboxes) and every other: Text {
     other == room or identical(after.games.get(other), before.games.get(other))
-  }
-
-  keeps_games and every other: Player {
-    other.room == room or after.outboxes.get(other) == before.outboxes.get(other)
   }
 }
 
@@ -86,21 +58,10 @@ spec fn has_run_round(room: Str, before: Lobby, after: Lobby) -> Bool {
     and now.round != was.round
 }
 
-// They're still connected, and have lost none of the space that's kept for replies and reports.
-spec fn is_no_more_crowded(player: Player, before: Lobby, after: Lobby) -> Bool {
-  was = before.outboxes.get(player) else return true
-  now = after.outboxes.get(player) else return false
-  now.is_last == was.is_last and now.text.size <= max(was.text.size, max_outbox_size / 2)
-}
-
-spec fn crowds_out_nobody(player: Player, before: Lobby, after: Lobby) -> Bool {
-  every other: Player { other == player or is_no_more_crowded(other, before, after) }
-}
-
 // Only a room that has players is in `games`, so there are never more of those than connections.
 pub fn Lobby.join(edit self, edit tx: Tx, player: Player, seed: u64, now: MonotonicTime) {
   claim keeps_other_rooms(player.room, old self, self)
-  claim crowds_out_nobody(player, old self, self)
+  claim outboxes.crowds_out_nobody(player, old @outboxes, @outboxes)
   claim before Game.join(game, name) {
     name == player.name and if (old @games).get(player.room) is some(was) { identical(game, was) }
   }
@@ -118,7 +79,7 @@ pub fn Lobby.join(edit self, edit tx: Tx, player: Player, seed: u64, now: Monoto
           }
   }
 
-  claim before Lobby.tell(_, _, to, text) {
+  claim before Outboxes.send_or_disconnect(_, _, to, text) {
     last Game.join returned output and is_meant_for(to, text, player, output)
   }
 
@@ -128,16 +89,17 @@ pub fn Lobby.join(edit self, edit tx: Tx, player: Player, seed: u64, now: Monoto
   }
 
   output = @games.at_to_edit(player.room).join(player.name)
-  @outboxes.put(player, Outbox {})
-  @meters.put(player, Meter(now))
-  @deliver(edit tx, player, output, now)
+  @outboxes.open(player, now)
+  @outboxes.send_or_disconnect(edit tx, player, output.reply)
+  @announce(edit tx, player, output, now)
 }
 
 pub fn Lobby.leave(edit self, edit tx: Tx, player: Player, parting: Parting, now: MonotonicTime) {
   claim keeps_other_rooms(player.room, old self, self)
-  claim has_run_round(player.room, old self, self) or crowds_out_nobody(player, old self, self)
+  claim has_run_round(player.room, old self, self)
+    or outboxes.crowds_out_nobody(player, old @outboxes, @outboxes)
   claim before Game.leave(_, name) { name == player.name }
-  claim before Lobby.tell(_, _, to, text) {
+  claim before Outboxes.send_or_disconnect(_, _, to, text) {
     last Game.leave returned output and to.room == player.room and text == output.announcement
   }
 
@@ -147,16 +109,15 @@ pub fn Lobby.leave(edit self, edit tx: Tx, player: Player, parting: Parting, now
   }
 
   output = @games.at_to_edit(player.room).leave(player.name)
-  @outboxes.remove(player)
   if @games.at(player.room).players().is_empty() {
     if parting == :dropped { @keep_game(player, now) }
     @games.remove(player.room)
     @deadlines.remove(player.room)
   } else {
-    @tell_room(edit tx, player, output, now)
+    @announce(edit tx, player, output, now)
   }
 
-  @meters.remove(player)
+  @outboxes.close(player)
 }
 
 fn Lobby.keep_game(edit self, player: Player, now: MonotonicTime) {
@@ -181,14 +142,18 @@ fn Lobby.forget_game(edit self, room: Str) {
 
 pub fn Lobby.act(edit self, edit tx: Tx, player: Player, action: Action, now: MonotonicTime) {
   // Nobody else is sent anything when a player plans.
-  claim if action is :park(_) | :undo | :show(_) { keeps_other_outboxes(player, old self, self) }
+  claim if action is :park(_) | :undo | :show(_) {
+    outboxes.keeps_others(player, old @outboxes, @outboxes)
+  }
+
   claim keeps_other_rooms(player.room, old self, self)
-  claim has_run_round(player.room, old self, self) or crowds_out_nobody(player, old self, self)
+  claim has_run_round(player.room, old self, self)
+    or outboxes.crowds_out_nobody(player, old @outboxes, @outboxes)
   claim before Game.act(game, name, asked) {
     name == player.name and asked == action and identical(game, (old @games).at(player.room))
   }
 
-  claim before Lobby.tell(_, _, to, text) {
+  claim before Outboxes.send_or_disconnect(_, _, to, text) {
     last Game.act returned output and is_meant_for(to, text, player, output)
   }
 
@@ -206,17 +171,18 @@ pub fn Lobby.act(edit self, edit tx: Tx, player: Player, action: Action, now: Mo
     @deadlines.put(player.room, now + 1s * @countdown)
   }
 
-  @deliver(edit tx, player, output, now)
+  @outboxes.send_or_disconnect(edit tx, player, output.reply)
+  @announce(edit tx, player, output, now)
 }
 
 fn Lobby.tick(edit self, edit tx: Tx, room: Str) {
   claim keeps_other_rooms(room, old self, self)
-  claim before Lobby.tell(_, _, to, text) {
-    last Game.tick returned announcement and to.room == room and text == announcement
+  claim before Outboxes.send_or_disconnect(_, _, to, text) {
+    last Game.tick returned told and to.room == room and text == told
   }
 
-  announcement = @games.at_to_edit(room).tick()
-  @announce(edit tx, room, announcement)
+  text = @games.at_to_edit(room).tick()
+  @outboxes.broadcast_or_disconnect(edit tx, room, @games.at(room).players(), text)
 }
 
 fn Lobby.is_tick_due(self, room: Str, now: MonotonicTime) -> Bool {
@@ -254,103 +220,26 @@ pub fn keep_time() {
   }
 }
 
-pub fn Lobby.has_output(self, player: Player) -> Bool { @outboxes.at(player) != Outbox {} }
+pub fn Lobby.has_output(self, player: Player) -> Bool { @outboxes.has_output(player) }
 
 pub fn Lobby.take_output(edit self, player: Player) -> Outbox {
-  claim result == (old @outboxes).at(player)
-  claim keeps_other_outboxes(player, old self, self) and identical(@games, old @games)
+  claim (old @outboxes).of(player) == result
+  claim outboxes.keeps_others(player, old @outboxes, @outboxes) and identical(@games, old @games)
 
-  replace(edit @outboxes.at_to_edit(player), Outbox {})
+  @outboxes.take_output(player)
 }
 
-fn Lobby.deliver(edit self, edit tx: Tx, player: Player, output: Output, now: MonotonicTime) {
-  @tell(edit tx, player, output.reply)
-  @tell_room(edit tx, player, output, now)
-}
+// Sends a player's room the announcement that they have caused. Unless it has a report, it's
+// chatter, which may be skipped.
+fn Lobby.announce(edit self, edit tx: Tx, speaker: Player, output: Output, now: MonotonicTime) {
+  claim if output.has_report { Outboxes.send_or_skip never called }
+  claim if output.announcement.is_empty() { identical(self, old self) }
 
-fn Lobby.tell_room(edit self, edit tx: Tx, speaker: Player, output: Output, now: MonotonicTime) {
-  claim if output.has_report { Lobby.offer never called }
-
+  if output.announcement.is_empty() { return }
+  names = @games.at(speaker.room).players()
   if output.has_report {
-    @announce(edit tx, speaker.room, output.announcement)
+    @outboxes.broadcast_or_disconnect(edit tx, speaker.room, names, output.announcement)
   } else {
-    @chatter(edit tx, speaker, output.announcement, now)
+    @outboxes.broadcast_or_skip(edit tx, speaker, names, output.announcement, now)
   }
-}
-
-fn Lobby.announce(edit self, edit tx: Tx, room: Str, text: Str) {
-  claim keeps_other_rooms(room, old self, self)
-  claim if text.is_empty() { identical(self, old self) }
-
-  for name in @games.at(room).players() { @tell(edit tx, Player { room, name }, text) }
-}
-
-fn Lobby.chatter(edit self, edit tx: Tx, speaker: Player, text: Str, now: MonotonicTime) {
-  claim keeps_other_rooms(speaker.room, old self, self) and identical(@games, old @games)
-  claim if text.is_empty() { identical(self, old self) }
-  claim every player: Player { is_no_more_crowded(player, old self, self) }
-
-  if text.is_empty() { return }
-  volume = @meters.at_to_edit(speaker).speak(text.size, now)
-  for name in @games.at(speaker.room).players() {
-    player = Player { room: speaker.room, name }
-    if player == speaker {
-      @offer(edit tx, player, text)  // It's all the answer that they get, so it isn't rationed.
-      continue
-    }
-
-    match @meters.at_to_edit(player).listen(text.size, volume, now) {
-      :hears => @offer(edit tx, player, text)
-      :begins_to_miss => @note_missed_chatter(edit tx, player)
-      :still_misses => {}
-    }
-  }
-}
-
-fn Lobby.offer(edit self, edit tx: Tx, player: Player, text: Str) {
-  claim keeps_other_outboxes(player, old self, self) and identical(@games, old @games)
-  claim is_no_more_crowded(player, old self, self)
-
-  // Only a player who is half an outbox behind misses it, and then that's noted.
-  claim if (old @outboxes).get(player) is some(was) and not was.is_last {
-    @outboxes.get(player) is some(now)
-      and if was.text.size + text.size <= max_outbox_size / 2 {
-        now.text == was.text + text
-      } else {
-        now.has_missed_chatter
-      }
-  }
-
-  if @outboxes.at(player).text.size + text.size <= max_chatter_size {
-    @tell(edit tx, player, text)
-  } else {
-    @note_missed_chatter(edit tx, player)
-  }
-}
-
-fn Lobby.note_missed_chatter(edit self, edit tx: Tx, player: Player) {
-  @outboxes.at_to_edit(player).has_missed_chatter = true
-  tx.wake_all(player.notify())
-}
-
-fn Lobby.tell(edit self, edit tx: Tx, player: Player, text: Str) {
-  claim if text.is_empty() { identical(self, old self) }
-  claim keeps_other_outboxes(player, old self, self) and identical(@games, old @games)
-
-  // The text goes whole on the end of their outbox, unless they're too far behind for it to fit.
-  claim if (old @outboxes).get(player) is some(was) {
-    @outboxes.get(player) is some(now)
-      and if was.is_last or was.text.size + text.size > max_outbox_size {
-        now.is_last or text.is_empty()
-      } else {
-        not now.is_last and now.text == was.text + text
-      }
-  }
-
-  if text.is_empty() { return }
-  edit outbox = @outboxes.at_to_edit(player)
-  if outbox.is_last { return }
-  outbox.is_last = outbox.text.size + text.size > max_outbox_size
-  outbox.text.add(if outbox.is_last { "You fell too far behind.\n" } else { text })
-  tx.wake_all(player.notify())
 }

@@ -10,7 +10,9 @@ test "nothing is kept of a room once its last player has quit" {
   lobby.leave(edit tx, ann, :quit, start)
   expect lobby.games.size() == 1
   lobby.leave(edit tx, bob, :quit, start)
-  expect lobby.games.is_empty() and lobby.outboxes.is_empty() and lobby.kept_games.is_empty()
+  expect lobby.games.is_empty()
+    and outboxes.are_all_closed(lobby.outboxes)
+    and lobby.kept_games.is_empty()
 }
 
 test "a room's totals last until its last player quits" {
@@ -44,14 +46,6 @@ test "a thousand games are kept, and the one that has waited longest is forgotte
   }
 }
 
-test "an outbox that nobody empties stops growing, and ends its connection" {
-  var lobby = Lobby { countdown: 60 }, tx = Tx.for_test()
-  lobby.join(edit tx, ann, 1, start)
-  for _ in 0..200 { lobby.announce(edit tx, "depot", "x".repeat(1000)) }
-  outbox = lobby.take_output(ann)
-  expect outbox.is_last and outbox.text.size < max_outbox_size + 100
-}
-
 test "a player who is swamped by chatter still gets the report, and hears again once caught up" {
   var lobby = Lobby { countdown: 60 }, tx = Tx.for_test()
   for player in [ann, bob] {
@@ -68,7 +62,7 @@ test "a player who is swamped by chatter still gets the report, and hears again 
   }
 
   swamped = lobby.take_output(ann)
-  expect swamped.has_missed_chatter and not swamped.is_last
+  expect swamped.is_notice_due and not swamped.is_last
   expect swamped.text.count("=== Report of round 1") == 1
 
   lobby.act(edit tx, ann, :say("Phew."), start)
@@ -84,5 +78,5 @@ test "a player who is far behind misses promises, and isn't dropped for them" {
   }
 
   swamped = lobby.take_output(ann)
-  expect swamped.has_missed_chatter and not swamped.is_last
+  expect swamped.is_notice_due and not swamped.is_last
 }

@@ -10,7 +10,8 @@ import server/rate
 import ./airtime
 import ./command { Action, Command, Mistake }
 import ./help
-import ./lobby { Parting, Player, Shared }
+import ./lobby { Parting, Shared }
+import ./outboxes { Player }
 
 const max_line_size = 512
 const player_idle_timeout = 30m
@@ -30,7 +31,7 @@ pub const options: listener.Options = listener.Options {
   idle_timeout: 5m,  // This is time enough to read the rules before joining.
   shutdown_timeout: 4s,
   files_per_connection: 0,
-  memory_per_connection: 3 * lobby.max_outbox_size,
+  memory_per_connection: 3 * outboxes.max_outbox_size,
   limits: tasks.Limits { cpu: :per_slice(10s), memory: 8 << 20 },
 }
 
@@ -137,7 +138,7 @@ fn play(edit connection: listener.Connection, edit allowance: Bucket, player: Pl
     outbox = shared_state.change(Shared, (state, _) => state.take_output(player))
     connection.send(outbox.text)
     if outbox.is_last { return :dropped }
-    if outbox.has_missed_chatter { connection.send(airtime.notice) }
+    if outbox.is_notice_due { connection.send(airtime.notice) }
 
     given = next_command(edit connection, edit allowance, player) else continue
     match given {
