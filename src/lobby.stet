@@ -1,22 +1,17 @@
 // The state that all connections share: a game for each room, and an outbox for each player. A
 // change runs on a draft, so if it fails or panics, the state stays as it was.
-import shared_state { KeyQueue, SharedState, Table, Tx, Visitor }
+import shared_state { SharedState, Table, Tx, Visitor }
 import tasks
 import ./command { Action }
 import ./game { Countdown, Game, Output }
+import ./kept_games { KeptGames }
 import ./outboxes { Outbox, Outboxes, Player }
-
-const keeping_time = 10m
-const max_kept_games = 1000
 
 // How often the countdowns are looked at. One ends up to this much early, so as not to be late.
 const clock_interval = 500ms
 
 // A player is `dropped` if their connection ends in any way but by `quit`.
 pub type Parting = quit | dropped
-
-// The game of an empty room, which waits for the player who was last in it.
-data KeptGame { game: Game, name: Text, since: MonotonicTime }
 
 pub shared port Shared = SharedState<Lobby>
 
@@ -25,8 +20,7 @@ pub type Lobby {
   games: Table<Text, Game> = Table(),
   deadlines: Table<Text, MonotonicTime> = Table(),  // When each room's latest countdown is up.
   outboxes: Outboxes = Outboxes(),
-  kept_games: Table<Text, KeptGame> = Table(),
-  kept_rooms: KeyQueue<Text> = KeyQueue(),  // The keys of `kept_games`, oldest first.
+  kept_games: KeptGames = KeptGames(),
 }
 
 fn Lobby.visit_tables(edit self, edit visitor: Visitor) {
@@ -34,7 +28,6 @@ fn Lobby.visit_tables(edit self, edit visitor: Visitor) {
   @deadlines.visit(edit visitor)
   @outboxes.visit(edit visitor)
   @kept_games.visit(edit visitor)
-  @kept_rooms.visit(edit visitor)
 }
 
 pub fn new(countdown: Countdown) -> SharedState<Lobby> {
@@ -70,7 +63,7 @@ pub fn Lobby.join(edit self, edit tx: Tx, player: Player, seed: u64, now: Monoto
   // been kept. Otherwise I join a new one, so I never get a game that was kept for another name.
   claim before Game.join(game, _) {
     (old @games).has(player.room)
-      or if (old @kept_games).get(player.room) is some(kept)
+      or if (old @kept_games).by_room.get(player.room) is some(kept)
           and kept.name == player.name
           and now - kept.since <= 10m {
             identical(game, kept.game)
@@ -84,8 +77,8 @@ pub fn Lobby.join(edit self, edit tx: Tx, player: Player, seed: u64, now: Monoto
   }
 
   if not @games.has(player.room) {
-    @games.put(player.room, @game_kept_for(player, now) else Game(seed, @countdown))
-    @forget_game(player.room)
+    @games.put(player.room, @kept_games.waiting_for(player, now) else Game(seed, @countdown))
+    @kept_games.forget(player.room)
   }
 
   output = @games.at_to_edit(player.room).join(player.name)
@@ -105,12 +98,14 @@ pub fn Lobby.leave(edit self, edit tx: Tx, player: Player, parting: Parting, now
 
   // A dropped line never ends a game.
   claim if parting == :dropped and not @games.has(player.room) {
-    @kept_games.get(player.room) is some(kept) and kept.name == player.name and kept.since == now
+    @kept_games.by_room.get(player.room) is some(kept)
+      and kept.name == player.name
+      and kept.since == now
   }
 
   output = @games.at_to_edit(player.room).leave(player.name)
   if @games.at(player.room).players().is_empty() {
-    if parting == :dropped { @keep_game(player, now) }
+    if parting == :dropped { @kept_games.keep(player, @games.at(player.room), now) }
     @games.remove(player.room)
     @deadlines.remove(player.room)
   } else {
@@ -118,26 +113,6 @@ pub fn Lobby.leave(edit self, edit tx: Tx, player: Player, parting: Parting, now
   }
 
   @outboxes.close(player)
-}
-
-fn Lobby.keep_game(edit self, player: Player, now: MonotonicTime) {
-  if @kept_rooms.size() == max_kept_games and @kept_rooms.first() is some(oldest) {
-    @forget_game(oldest)
-  }
-
-  kept = KeptGame { game: @games.at(player.room), name: player.name, since: now }
-  @kept_games.put(player.room, kept)
-  @kept_rooms.push_back(player.room)
-}
-
-fn Lobby.game_kept_for(self, player: Player, now: MonotonicTime) -> Game? {
-  kept = try @kept_games.get(player.room)
-  if kept.name == player.name and now - kept.since <= keeping_time { kept.game } else { none }
-}
-
-fn Lobby.forget_game(edit self, room: Str) {
-  @kept_games.remove(room)
-  @kept_rooms.remove(room)
 }
 
 pub fn Lobby.act(edit self, edit tx: Tx, player: Player, action: Action, now: MonotonicTime) {

@@ -12,7 +12,7 @@ test "nothing is kept of a room once its last player has quit" {
   lobby.leave(edit tx, bob, :quit, start)
   expect lobby.games.is_empty()
     and outboxes.are_all_closed(lobby.outboxes)
-    and lobby.kept_games.is_empty()
+    and lobby.kept_games.by_room.is_empty()
 }
 
 test "a room's totals last until its last player quits" {
@@ -39,9 +39,9 @@ test "a thousand games are kept, and the one that has waited longest is forgotte
     lobby.leave(edit tx, player, :dropped, start)
   }
 
-  expect lobby.kept_games.size() == 1000 and lobby.games.is_empty()
+  expect lobby.kept_games.by_room.size() == 1000 and lobby.games.is_empty()
   for number in 0..=1001 {
-    kept = lobby.game_kept_for(Player { room: "{number}", name: "ann" }, start + 10m)
+    kept = lobby.kept_games.waiting_for(Player { room: "{number}", name: "ann" }, start + 10m)
     expect (kept is none) == (number is 1 | 2)
   }
 }
