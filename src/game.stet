@@ -31,7 +31,7 @@ pub type JoinRefusal = name_taken | room_full
 pub type Countdown = Int where 1 <= it <= 1200
 
 pub type Game {
-  countdown: Countdown,
+  pub readonly countdown: Countdown,
   rng: Rng,
   today: Day,
   pub readonly round: Int = 1,
@@ -41,7 +41,7 @@ pub type Game {
   plans: Map<Text, Plan> = Map(),  // The players' secret plans, for those who have begun one.
   house_plan: Plan?,               // It's no secret. It's none if this round began without him.
   book: Book = Book(),             // The players' promises, which are public.
-  pub readonly seconds_left: Int? = none,
+  pub readonly seconds_left: Countdown? = none,
   last_plans: List<Plan>? = none,  // These are public, since their round has been run.
 }
   // No call leaves a driver who is done waiting without a countdown, or a lone player without the
@@ -168,11 +168,27 @@ pub fn Game.leave(edit self, name: Str) -> Output {
   // These keep the proof quick.
   prove if is_in_play(before) { identical(@drivers[..], others) }
   prove if is_in_play(before) { are_well_seated(@drivers) and keeps_plans(before, self) }
-  proof report_goes_by_names(self, @drivers, before, @drivers)
+  prove if is_in_play(before) {
+    every driver in @drivers {
+      @plan_of(driver.name) == before.plan_of(driver.name)
+        and @book.route_of(driver.name) == before.book.route_of(driver.name)
+    }
+  }
+
+  prove if is_in_play(before) and report_for(self, @drivers) returns report {
+    identical(report, report_for(before, others))
+  } by {
+    report_goes_by_names(self, @drivers, before, others)
+  }
+
+  spec left = self
 
   has_report = @is_everyone_done()
   if has_report {
     announcement.add(@run_round())
+    prove if is_in_play(before) and report_for(left, left.drivers) returns report {
+      is_settled_once(others, report, before, self)
+    }
   } else if @is_counting_down() and not @has_waiting_player() {
     @seconds_left = none
     announcement.add("The countdown is off.\n")

@@ -1,14 +1,12 @@
-// The state that all connections share: a game for each room, and an outbox for each player. A
-// change runs on a draft, so if it fails or panics, the state stays as it was.
+// The state that all connections share. It takes each event to its room, and what comes of it to
+// the players' outboxes. A change runs on a draft, so if it fails or panics, the state stays as it
+// was.
 import shared_state { SharedState, Table, Tx, Visitor }
-import tasks
 import ./command { Action }
 import ./game { Countdown, Game, Output }
 import ./kept_games { KeptGames }
 import ./outboxes { Outbox, Outboxes, Player }
-
-// How often the countdowns are looked at. One ends up to this much early, so as not to be late.
-const clock_interval = 500ms
+import ./room { Room }
 
 // A player is `dropped` if their connection ends in any way but by `quit`.
 pub type Parting = quit | dropped
@@ -17,15 +15,13 @@ pub shared port Shared = SharedState<Lobby>
 
 pub type Lobby {
   countdown: Countdown,
-  games: Table<Text, Game> = Table(),
-  deadlines: Table<Text, MonotonicTime> = Table(),  // When each room's latest countdown is up.
+  rooms: Table<Text, Room> = Table(),
   outboxes: Outboxes = Outboxes(),
   kept_games: KeptGames = KeptGames(),
 }
 
 fn Lobby.visit_tables(edit self, edit visitor: Visitor) {
-  @games.visit(edit visitor)
-  @deadlines.visit(edit visitor)
+  @rooms.visit(edit visitor)
   @outboxes.visit(edit visitor)
   @kept_games.visit(edit visitor)
 }
@@ -41,28 +37,29 @@ spec fn is_meant_for(to: Player, text: Str, asker: Player, output: Output) -> Bo
 
 spec fn keeps_other_rooms(room: Str, before: Lobby, after: Lobby) -> Bool {
   outboxes.keeps_other_rooms(room, before.outboxes, after.outboxes) and every other: Text {
-    other == room or identical(after.games.get(other), before.games.get(other))
+    other == room or identical(after.rooms.get(other), before.rooms.get(other))
   }
 }
 
 spec fn has_run_round(room: Str, before: Lobby, after: Lobby) -> Bool {
-  before.games.get(room) is some(was)
-    and after.games.get(room) is some(now)
-    and now.round != was.round
+  before.rooms.get(room) is some(was)
+    and after.rooms.get(room) is some(now)
+    and now.game.round != was.game.round
 }
 
-// Only a room that has players is in `games`, so there are never more of those than connections.
+// Only a room that has players is in `rooms`, so there are never more of those than connections.
 pub fn Lobby.join(edit self, edit tx: Tx, player: Player, seed: u64, now: MonotonicTime) {
   claim keeps_other_rooms(player.room, old self, self)
   claim outboxes.crowds_out_nobody(player, old @outboxes, @outboxes)
   claim before Game.join(game, name) {
-    name == player.name and if (old @games).get(player.room) is some(was) { identical(game, was) }
+    name == player.name
+      and if (old @rooms).get(player.room) is some(was) { identical(game, was.game) }
   }
 
   // In an empty room, I join the game that I was dropped from in the last ten minutes, if it has
   // been kept. Otherwise I join a new one, so I never get a game that was kept for another name.
   claim before Game.join(game, _) {
-    (old @games).has(player.room)
+    (old @rooms).has(player.room)
       or if (old @kept_games).by_room.get(player.room) is some(kept)
           and kept.name == player.name
           and now - kept.since <= 10m {
@@ -76,12 +73,12 @@ pub fn Lobby.join(edit self, edit tx: Tx, player: Player, seed: u64, now: Monoto
     last Game.join returned output and is_meant_for(to, text, player, output)
   }
 
-  if not @games.has(player.room) {
-    @games.put(player.room, @kept_games.waiting_for(player, now) else Game(seed, @countdown))
+  if not @rooms.has(player.room) {
+    @rooms.put(player.room, Room(@kept_games.waiting_for(player, now) else Game(seed, @countdown)))
     @kept_games.forget(player.room)
   }
 
-  output = @games.at_to_edit(player.room).join(player.name)
+  output = @rooms.at_to_edit(player.room).join(player.name)
   @outboxes.open(player, now)
   @outboxes.send_or_disconnect(edit tx, player, output.reply)
   @announce(edit tx, player, output, now)
@@ -97,17 +94,16 @@ pub fn Lobby.leave(edit self, edit tx: Tx, player: Player, parting: Parting, now
   }
 
   // A dropped line never ends a game.
-  claim if parting == :dropped and not @games.has(player.room) {
+  claim if parting == :dropped and not @rooms.has(player.room) {
     @kept_games.by_room.get(player.room) is some(kept)
       and kept.name == player.name
       and kept.since == now
   }
 
-  output = @games.at_to_edit(player.room).leave(player.name)
-  if @games.at(player.room).players().is_empty() {
-    if parting == :dropped { @kept_games.keep(player, @games.at(player.room), now) }
-    @games.remove(player.room)
-    @deadlines.remove(player.room)
+  output = @rooms.at_to_edit(player.room).leave(player.name, now)
+  if @rooms.at(player.room).game.players().is_empty() {
+    if parting == :dropped { @kept_games.keep(player, @rooms.at(player.room).game, now) }
+    @rooms.remove(player.room)
   } else {
     @announce(edit tx, player, output, now)
   }
@@ -125,7 +121,7 @@ pub fn Lobby.act(edit self, edit tx: Tx, player: Player, action: Action, now: Mo
   claim has_run_round(player.room, old self, self)
     or outboxes.crowds_out_nobody(player, old @outboxes, @outboxes)
   claim before Game.act(game, name, asked) {
-    name == player.name and asked == action and identical(game, (old @games).at(player.room))
+    name == player.name and asked == action and identical(game, (old @rooms).at(player.room).game)
   }
 
   claim before Outboxes.send_or_disconnect(_, _, to, text) {
@@ -133,65 +129,45 @@ pub fn Lobby.act(edit self, edit tx: Tx, player: Player, action: Action, now: Mo
   }
 
   // A countdown's deadline is set as it begins, and no command moves it.
-  claim if (old @games).at(player.room).is_counting_down() {
-    identical(@deadlines, old @deadlines)
-  } else if @games.at(player.room).is_counting_down() {
-    @deadlines.get(player.room) == now + 1s * @countdown
+  claim if @rooms.at(player.room).deadline is some(deadline) {
+    was = (old @rooms).at(player.room)
+    deadline == (was.deadline else (now + 1s * was.game.countdown))
   }
 
-  edit running = @games.at_to_edit(player.room)
-  was_counting_down = running.is_counting_down()
-  output = running.act(player.name, action)
-  if running.is_counting_down() and not was_counting_down {
-    @deadlines.put(player.room, now + 1s * @countdown)
-  }
-
+  output = @rooms.at_to_edit(player.room).act(player.name, action, now)
   @outboxes.send_or_disconnect(edit tx, player, output.reply)
   @announce(edit tx, player, output, now)
 }
 
-fn Lobby.tick(edit self, edit tx: Tx, room: Str) {
+fn Lobby.tick(edit self, edit tx: Tx, room: Str, now: MonotonicTime) {
   claim keeps_other_rooms(room, old self, self)
   claim before Outboxes.send_or_disconnect(_, _, to, text) {
     last Game.tick returned told and to.room == room and text == told
   }
 
-  text = @games.at_to_edit(room).tick()
-  @outboxes.broadcast_or_disconnect(edit tx, room, @games.at(room).players(), text)
+  text = @rooms.at_to_edit(room).tick(now)
+  @outboxes.broadcast_or_disconnect(edit tx, room, @rooms.at(room).game.players(), text)
 }
 
-fn Lobby.is_tick_due(self, room: Str, now: MonotonicTime) -> Bool {
-  seconds = @games.get(room)?.seconds_left else return false
-  @deadlines.at(room) - now < 1s * (seconds - 1) + clock_interval
+pub fn Lobby.rooms_owed_a_tick(self, now: MonotonicTime) -> List<Text> {
+  @rooms.keys_where((_, room) => room.is_tick_due(now))
 }
 
 // Gives a room's countdown all the ticks that it's owed, however long the server has been busy.
-fn Lobby.catch_up(edit self, edit tx: Tx, room: Str, now: MonotonicTime) {
+pub fn Lobby.catch_up(edit self, edit tx: Tx, room: Str, now: MonotonicTime) {
   // A countdown whose deadline has come is over.
-  claim if (old @deadlines).get(room) is some(deadline) and deadline <= now {
-    @games.get(room)?.seconds_left is not some(1..=1200)
+  claim if (old @rooms).get(room)?.deadline is some(deadline) and deadline <= now {
+    not @rooms.at(room).game.is_counting_down()
   }
 
-  while @is_tick_due(room, now) { @tick(edit tx, room) }
-}
+  if not @rooms.has(room) { return }  // Its last player has left since it was looked at.
+  while @rooms.at(room).is_tick_due(now) {
+    invariant @rooms.has(room)
+    invariant if @rooms.at(room).deadline is some(deadline) {
+      (old @rooms).at(room).deadline == deadline
+    }
 
-// Runs every room's countdown until the server stops.
-pub fn keep_time() {
-  while tasks.sleep(clock_interval) is :woke {
-    now = Clock.monotonic()
-    rooms = shared_state.read(
-      Shared,
-      state => state.deadlines.keys_where((room, _) => state.is_tick_due(room, now)),
-    )
-
-    // Each of these waits behind other work, so they all wait at once.
-    tasks.each_index(rooms.size, index => {
-      tasks.isolated(
-        () => shared_state.change(Shared, (state, tx) => state.catch_up(edit tx, rooms[index], now))
-      ) catch why {
-        Log.line("a room's countdown failed: {why}")
-      }
-    })
+    @tick(edit tx, room, now)
   }
 }
 
@@ -199,7 +175,7 @@ pub fn Lobby.has_output(self, player: Player) -> Bool { @outboxes.has_output(pla
 
 pub fn Lobby.take_output(edit self, player: Player) -> Outbox {
   claim (old @outboxes).of(player) == result
-  claim outboxes.keeps_others(player, old @outboxes, @outboxes) and identical(@games, old @games)
+  claim outboxes.keeps_others(player, old @outboxes, @outboxes) and identical(@rooms, old @rooms)
 
   @outboxes.take_output(player)
 }
@@ -211,7 +187,7 @@ fn Lobby.announce(edit self, edit tx: Tx, speaker: Player, output: Output, now: 
   claim if output.announcement.is_empty() { identical(self, old self) }
 
   if output.announcement.is_empty() { return }
-  names = @games.at(speaker.room).players()
+  names = @rooms.at(speaker.room).game.players()
   if output.has_report {
     @outboxes.broadcast_or_disconnect(edit tx, speaker.room, names, output.announcement)
   } else {

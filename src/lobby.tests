@@ -8,9 +8,9 @@ test "nothing is kept of a room once its last player has quit" {
   var lobby = Lobby { countdown: 60 }, tx = Tx.for_test()
   for player in [ann, bob] { lobby.join(edit tx, player, 1, start) }
   lobby.leave(edit tx, ann, :quit, start)
-  expect lobby.games.size() == 1
+  expect lobby.rooms.size() == 1
   lobby.leave(edit tx, bob, :quit, start)
-  expect lobby.games.is_empty()
+  expect lobby.rooms.is_empty()
     and outboxes.are_all_closed(lobby.outboxes)
     and lobby.kept_games.by_room.is_empty()
 }
@@ -39,7 +39,7 @@ test "a thousand games are kept, and the one that has waited longest is forgotte
     lobby.leave(edit tx, player, :dropped, start)
   }
 
-  expect lobby.kept_games.by_room.size() == 1000 and lobby.games.is_empty()
+  expect lobby.kept_games.by_room.size() == 1000 and lobby.rooms.is_empty()
   for number in 0..=1001 {
     kept = lobby.kept_games.waiting_for(Player { room: "{number}", name: "ann" }, start + 10m)
     expect (kept is none) == (number is 1 | 2)

@@ -10,6 +10,7 @@ import server/listener
 import ./game
 import ./lobby { Shared }
 import ./talk { ActionQueue }
+import ./timekeeper
 
 data Options is cli.Cli {
   listen: net.Address,              // where players connect
@@ -27,7 +28,7 @@ fn main() {
       port => Console.line("listening on {address.line_with_port(port)}"),
       connection => talk.handle_connection(edit connection),
       talk.send_goodbye,
-      background: lobby.keep_time,
+      background: timekeeper.keep_time,
     )
     if not has_listened { tasks.quit(1) }
   }
