@@ -46,37 +46,67 @@ test "a thousand games are kept, and the one that has waited longest is forgotte
   }
 }
 
-test "a player who is swamped by chatter still gets the report, and hears again once caught up" {
-  var lobby = Lobby { countdown: 60 }, tx = Tx.for_test()
+// Ann and Bob each add a stop. Then she reads nothing, while he takes these turns with a pause
+// after each. Returns the time when he has finished.
+fn swamp_ann(edit lobby: Lobby, edit tx: Tx, turns: [Action], pause: Duration) -> MonotonicTime {
   for player in [ann, bob] {
     lobby.join(edit tx, player, 1, start)
     lobby.act(edit tx, player, :park(bay(:zoo, 1)), start)
   }
 
-  lobby.act(edit tx, ann, :done, start)
-  for _ in 0..10_000 { lobby.act(edit tx, bob, :say("beep"), start) }
+  var now = start
+  for action in turns {
+    lobby.act(edit tx, bob, action, now)
+    _ = lobby.take_output(bob)
+    now += pause
+  }
+
+  now
+}
+
+// With no pause, Ann runs out of ration. With one, her ration lasts, and she runs out of space.
+const pauses: List<Duration> = [0s, 2s]
+
+test "a player who is swamped by chatter still gets the report, and hears again once caught up" {
+  var lobby = Lobby { countdown: 60 }, tx = Tx.for_test()
+  now = swamp_ann(edit lobby, edit tx, List.filled(10_000, Action.say("beep")), each(pauses))
+  lobby.act(edit tx, ann, :done, now)
   if each(true, false) {
-    lobby.act(edit tx, bob, :done, start)
+    lobby.act(edit tx, bob, :done, now)
   } else {
-    lobby.leave(edit tx, bob, :quit, start)
+    lobby.leave(edit tx, bob, :quit, now)
+    lobby.join(edit tx, bob, 1, now)
   }
 
   swamped = lobby.take_output(ann)
   expect swamped.is_notice_due and not swamped.is_last
   expect swamped.text.count("=== Report of round 1") == 1
 
-  lobby.act(edit tx, ann, :say("Phew."), start)
+  lobby.act(edit tx, ann, :say("Phew."), now)
   expect lobby.take_output(ann) == Outbox { text: "<ann> Phew.\n" }
+  lobby.act(edit tx, bob, :say("Sorry."), now + 30s)
+  expect lobby.take_output(ann) == Outbox { text: "<bob> Sorry.\n" }
+}
+
+fn promises_and_retractions() -> List<Action> {
+  List.filled_by(2000, turn => if turn % 2 == 0 {
+    Action.promise(rails(:deli, 7))
+  } else {
+    :retract
+  })
 }
 
 test "a player who is far behind misses promises, and isn't dropped for them" {
   var lobby = Lobby { countdown: 60 }, tx = Tx.for_test()
-  for player in [ann, bob] { lobby.join(edit tx, player, 1, start) }
-  for _ in 0..1000 {
-    lobby.act(edit tx, bob, :promise(rails(:deli, 7)), start)
-    lobby.act(edit tx, bob, :retract, start)
-  }
-
+  _ = swamp_ann(edit lobby, edit tx, promises_and_retractions(), 2s)
   swamped = lobby.take_output(ann)
   expect swamped.is_notice_due and not swamped.is_last
+  expect (32 << 10) - 50 < swamped.text.size <= 32 << 10
+}
+
+test "a flood of promises uses up a player's ration long before her outbox is half full" {
+  var lobby = Lobby { countdown: 60 }, tx = Tx.for_test()
+  _ = swamp_ann(edit lobby, edit tx, promises_and_retractions(), 0s)
+  swamped = lobby.take_output(ann)
+  expect swamped.is_notice_due and not swamped.is_last and swamped.text.size < 20 << 10
 }

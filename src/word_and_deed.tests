@@ -117,11 +117,11 @@ fn Model.expect_report(self, told: Str) {
 fn Model.come_or_go(edit self, edit room: Game, edit twin: Game, name: Str) {
   seat = @vans.find_where(van => van.name == name)
   if seat is some(at) and @vans[at].is_here {
-    // The last player stays, since the lobby would drop the game.
-    if @vans.count(van => van.is_here) == 1 { return }
     _ = (room.leave(name), twin.leave(name))
     @vans[at].is_here = false
-    return
+
+    // The last player comes straight back, since the game is kept for nobody else.
+    if @vans.any(van => van.is_here) { return }
   }
 
   word = if seat is some(at) { @vans.remove(at).word } else { Plan() }
