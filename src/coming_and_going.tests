@@ -2,7 +2,8 @@
 // is driving, and on what total. Each round's nets are read from its report.
 import random
 import ./game { Game }
-import ./helpers { bay, dollars_at_end, rails, totals_after }
+import ./helpers { bay, rails }
+import ./reading { accounts_in, boasts_in, totals_after }
 
 type Name = ann | bob | cy
 type Step = come_or_go(Name) | finish(Name) | time_passes
@@ -20,10 +21,6 @@ data Model {
   round: Int = 1,
 }
 
-fn boasts_in(told: Str) -> List<Text> {
-  told.lines().filter(line => line.starts_with("<{reg}>")).map(line => "{line}")
-}
-
 fn Model.expect_table(self, table: Map<Text, Int>) {
   drivers: List<Text> = if @reg == :driving { @players + [reg] } else { @players }
   expect table == Map.of(drivers, name => (name, @totals.get(name) else 0))
@@ -31,10 +28,9 @@ fn Model.expect_table(self, table: Map<Text, Int>) {
 
 fn Model.run_round(edit self, told: Str) {
   report = told.cut_text("=== Report of round {@round} ").1 else panic("the round didn't run")
-  for row in report.lines().filter(line => line.count("$") == 3) {
-    name = row.cut('$').0.trim()
-    expect @players.has(name) or (name == reg and @reg == :driving)
-    @totals.get_or_insert(name, 0) += dollars_at_end(row)
+  for row in accounts_in(report) {
+    expect @players.has(row.name) or (row.name == reg and @reg == :driving)
+    @totals.get_or_insert(row.name, 0) += row.net
   }
 
   expect report.contains("  {reg}  8:05-") == (@reg == :driving)

@@ -1,4 +1,4 @@
-// Short ways to write plans and days in tests, and to read totals back.
+// Short ways to write plans and days in tests.
 import ./day { Day, Order }
 import ./plan { Plan, Request, ShiftMinute, Stay }
 import ./town { Line, Place }
@@ -31,19 +31,4 @@ pub fn red_day() -> Day {
     riders: Map.of_pairs([(Line.red, u8(10))]),
     changers: Map(),
   }
-}
-
-pub fn dollars_at_end(row: Str) -> Int {
-  row.words().last()?.replace("$", "").to_int() else panic("{row} doesn't end with an amount")
-}
-
-// Reads the table of names and totals that follows a heading.
-pub fn totals_after(heading: Str, told: Str) -> Map<Text, Int> {
-  var totals = Map<Text, Int>()
-  for line in (told.cut_text(heading).1 else panic("{heading} is missing")).lines() {
-    row = line.strip_prefix("  ") else break
-    totals[row.cut_last(' ').0.trim()] = dollars_at_end(row)
-  }
-
-  totals
 }

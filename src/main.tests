@@ -6,11 +6,16 @@ import sockets { SocketOption, Sockets }
 import tasks
 import server/scenarios { checkpoint, close, send_sigterm, wait, write_bytes }
 import ./help
-import ./helpers { dollars_at_end, totals_after }
+import ./reading {
+  account_of, boasts_in, promises_in, promises_section, section, spaced, totals_after,
+}
 import ./town { Place }
 
-fn with_server(scenario: fn()) {
-  scenarios.run(main, settings: ["--listen", "127.0.0.1:8090"], scenario)
+// With no countdown given, the server has its default.
+fn with_server(countdown: Int? = none, scenario: fn()) {
+  var settings: List<Text> = ["--listen", "127.0.0.1:8090"]
+  if countdown is some(seconds) { settings += ["--countdown", "{seconds}"] }
+  scenarios.run(main, settings: settings.map(word => word[..]), scenario)
 }
 
 // Sends text on the named connection, which stays open, and returns what arrives within a second.
@@ -188,24 +193,6 @@ test "Old Reg comes back to his total when a later round opens with one player" 
   })
 }
 
-fn boast_in(told: Str) -> Text {
-  told.lines().first_where(line => line.starts_with("<Old Reg>")) else panic("he didn't boast")
-}
-
-// The name, place, start and end of each promise in the last listing.
-fn promises_in(told: Str) -> List<[Text; 4]> {
-  var found = List<[Text; 4]>()
-  listing = told.split_text("Promised on the rails\n").last() else panic("there's always a part")
-  for line in listing.lines() {
-    row = line.strip_prefix("  ") else break
-    [.., place, times] = row.words().list() else panic("{row} isn't a promise")
-    (start, end) = times.cut('-')
-    found.push([row.cut_text("  ").0, place, start, end else panic("{row} has no end")])
-  }
-
-  found
-}
-
 // What's said when Old Reg comes back to a round that opened like this.
 fn comeback(opening: Str) -> Text {
   reminders = promises_in(opening).map(
@@ -217,7 +204,7 @@ fn comeback(opening: Str) -> Text {
     ]) => "{name}'s promise stands again: the rails at {place}, {start} to {end}.\n"
   )
   expect not reminders.is_empty()
-  "{boast_in(opening)}\n{reminders.join("")}"
+  "{boasts_in(opening)[0]}\n{reminders.join("")}"
 }
 
 // His boast ends like "at Deli, 8:05 to 8:12. Let 'em wait.", and a report has "8:05-8:12  Deli".
@@ -237,7 +224,7 @@ test "Old Reg is back when a visitor leaves, and the visitor's countdown is off"
 
     wait(5m)
     expect receive("cy") == ""
-    expect has_boasted_stop(play_round([("cy", "bay zoo 1")]), boast_in(first))
+    expect has_boasted_stop(play_round([("cy", "bay zoo 1")]), boasts_in(first)[0])
   })
 }
 
@@ -249,13 +236,10 @@ test "a visitor's leaving runs the round with Old Reg, for a player who is done"
     _ = send("di", "quit\n")
     told = receive("cy")
     expect told.starts_with("di leaves.\n{comeback(first)}\n=== Report of round 2")
-    expect has_boasted_stop(told, boast_in(first))
+    expect has_boasted_stop(told, boasts_in(first)[0])
 
-    account =
-      told.lines().last_where(line => line.starts_with("  Old Reg ") and line.count("$") == 3)
-    net = dollars_at_end(account else panic("he has no account"))
     expect totals_after("Totals\n", told)["Old Reg"]
-      == totals_after("Totals\n", first)["Old Reg"] + net
+      == totals_after("Totals\n", first)["Old Reg"] + account_of("Old Reg", told).net
   })
 }
 
@@ -272,7 +256,7 @@ test "a visitor's hang-up and a lone player's `done` together run one round, wit
     }))
 
     told = replies[0] + receive("cy")
-    expect told.count("=== Report") == 1 and has_boasted_stop(told, boast_in(first))
+    expect told.count("=== Report") == 1 and has_boasted_stop(told, boasts_in(first)[0])
   })
 }
 
@@ -284,9 +268,9 @@ test "a lone player who hangs up has their game back nine minutes later" with sc
     close("cy")
     wait(9m)
     opening = send("cy", "join cy\n")
-    expect opening.contains("Round 2 of 5") and boast_in(opening) == boast_in(first)
+    expect opening.contains("Round 2 of 5") and boasts_in(opening)[0] == boasts_in(first)[0]
     expect send("cy", "orders\npromises\nwho\nplan\n") == "{seen}You have no stops yet.\n"
-    expect has_boasted_stop(play_round([("cy", "bay zoo 1")]), boast_in(first))
+    expect has_boasted_stop(play_round([("cy", "bay zoo 1")]), boasts_in(first)[0])
   })
 }
 
@@ -316,9 +300,9 @@ test "a player who resumes a kept round sits before Old Reg, with her promises a
     close("cy")
 
     told = send("cy", "join CY\n")
-    listing = told.cut_text("Promised on the rails\n").1?.lines() else panic("there's no list")
-    expect listing[0].words().list().join(" ") == "cy Deli 8:05-8:12 no stop yet"
-    expect listing[1].starts_with("  Old Reg  ")
+    listing = spaced(section(told, "Promised on the rails\n", "Add stops"))
+    expect listing[0] == "cy Deli 8:05-8:12 no stop yet"
+    expect listing[1].starts_with("Old Reg ")
     expect told.ends_with("""
       cy joins. Driving: cy, Old Reg.
       cy's promise stands again: the rails at Deli, 8:05 to 8:12.
@@ -458,7 +442,7 @@ test "a countdown goes on while the server is held up" with scenarios {
 
 test "only a countdown of over 20 seconds has a last call" with scenarios {
   (seconds, last_call) = each((20, ""), (21, "Waiting for bob, for 20 s at most.\n"))
-  scenarios.run(main, settings: ["--listen", "127.0.0.1:8090", "--countdown", "{seconds}"], () => {
+  with_server(countdown: seconds, () => {
     join_all(["ann", "bob"])
     _ = send("bob", "rails deli 7\n")
     _ = send("ann", "bay zoo 1\n")
@@ -606,7 +590,7 @@ test "players who plan at once each hear only of their own stop" with scenarios 
 }
 
 test "a last `done`, a hang-up and the end of the countdown together run one round" with scenarios {
-  scenarios.run(main, settings: ["--listen", "127.0.0.1:8090", "--countdown", "3"], () => {
+  with_server(countdown: 3, () => {
     join_all(["ann", "bob", "cat"])
     _ = send("bob", "bay inn 5\n")
     _ = send("ann", "bay deli 5\ndone\n")
@@ -667,7 +651,7 @@ test "rivals who all talk at once can't throw out a player who is being slowed" 
 }
 
 test "a stranger's talk can't cost a player on a slow link their seat or a report" with scenarios {
-  scenarios.run(main, settings: ["--listen", "127.0.0.1:8090", "--countdown", "20"], () => {
+  with_server(countdown: 20, () => {
     join_all(["ann", "bob"])
     _ = send("ann", "bay deli 5\ndone\n")
     for _ in 0..15 {
@@ -749,7 +733,7 @@ type Letters = Int where 1 <= it <= 508
 type Noise = talk(Letters) | longest_talk | promises | coming_and_going
 
 test "the same holds whatever noise each rival makes" (noises: [Noise; 7]) with scenarios {
-  scenarios.run(main, settings: ["--listen", "127.0.0.1:8090", "--countdown", "60"], () => {
+  with_server(countdown: 60, () => {
     var room = FullRoom(), count = 0
     room.ann.add("done\n")
     while not room.has_read_report() {
@@ -824,7 +808,7 @@ test "a countdown follows the clock, whenever it begins and however the server i
   held_for: Tenths,
   follows_another: Bool,
 ) with scenarios {
-  scenarios.run(main, settings: ["--listen", "127.0.0.1:8090", "--countdown", "30"], () => {
+  with_server(countdown: 30, () => {
     join_all(["bob", "cy"])
     ann = connect_as("ann")
     if follows_another { _ = send("cy", "bay zoo 1\ndone\nquit\n") }
@@ -1083,17 +1067,6 @@ test "a preview shows the queues behind my stops and my rivals' promises" with s
   })
 }
 
-// The lines of a report from its promises up to its totals.
-fn promises_section(report: Str) -> Text {
-  rest = report.cut_text("\nPromises\n").1 else panic("the report has no promises")
-  rest.cut_text("Totals\n").0
-}
-
-fn fine_in(report: Str, name: Str) -> Int {
-  row = report.lines().first_where(line => line.starts_with("  {name} ") and line.count("$") == 3)
-  dollars_at_end((row else panic("{name} has no account")).cut_last(' ').0)
-}
-
 test "the report shows broken promises, and what my fine would have been on them" with scenarios {
   with_server(() => {
     told = count_on_two_rivals()
@@ -1104,7 +1077,7 @@ test "the report shows broken promises, and what my fine would have been on them
 
     for name in ["ann", "cy"] { _ = send(name, "done\n") }
     report = send("bob", "done\n")
-    expect ["ann", "bob", "cy"].map(name => fine_in(report, name)) == [0, 2 * unit, 0]
+    expect ["ann", "bob", "cy"].map(name => account_of(name, report).fine) == [0, 2 * unit, 0]
     expect promises_section(report) == """
         ann  Opera  8:13-8:15  broken
         cy   Opera  8:13-8:14  broken
@@ -1122,7 +1095,7 @@ test "a promise is kept by a longer stop, which is fined as ever" with scenarios
     _ = send("ann", "promise opera 1 at 8:14\n")
     report = play_round([("ann", "rails opera 3 at 8:13"), ("bob", "bay zoo 1")])
     expect promises_section(report) == "  ann  Opera  8:14-8:15  kept\n"
-    expect fine_in(report, "ann") == 3 * unit
+    expect account_of("ann", report).fine == 3 * unit
   })
 }
 
@@ -1131,7 +1104,7 @@ test "a lone player can count on Old Reg's promises" with scenarios {
     opening = send("cy", "join cy\n")
     promised = promises_in(opening)
     [_, place, start, end] = promised[0]
-    expect boast_in(opening).contains("at {place}, {start} to {end}.") and start == "8:05"
+    expect boasts_in(opening)[0].contains("at {place}, {start} to {end}.") and start == "8:05"
     minutes = (end.trim_prefix("8:").to_int() else panic("{end} isn't a time")) - 5
     expect forecasts("cy", "rails {place} {minutes}").ends_with(on_promises(0))
 
@@ -1141,8 +1114,8 @@ test "a lone player can count on Old Reg's promises" with scenarios {
     expect promises_in(send("cy", "promises\n")) == promised
 
     report = send("cy", "done\n")
-    expect fine_in(report, "cy") == 0 and report.count("  rails  ") == 1 + promised.size
-    expect promises_section(report).lines().map(line => line.words().list().join(" "))
+    expect account_of("cy", report).fine == 0 and report.count("  rails  ") == 1 + promised.size
+    expect spaced(promises_section(report))
       == promised.map(([name, shop, from, to]) => "{name} {shop} {from}-{to} kept")
   })
 }
@@ -1272,7 +1245,7 @@ test "a lone player's promise is marked, and Old Reg's aren't, until the round r
   with_server(() => {
     expect not send("cy", "join cy\npromise opera 1 at 8:14\n").contains("no stop yet")
     listing = send("cy", "promises\n")
-    expect listing.lines()[1].words().list().join(" ") == "cy Opera 8:14-8:15 no stop yet"
+    expect spaced(listing)[1] == "cy Opera 8:14-8:15 no stop yet"
     expect listing.contains("Old Reg") and listing.count("no stop yet") == 1
     expect send("cy", "bay zoo 1\n")
       .ends_with("No stop yet for your promise at Opera, 8:14 to 8:15.\n")

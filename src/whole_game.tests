@@ -5,6 +5,7 @@ import ./game { Game }
 import ./helpers { bay, plan_of, rails }
 import ./model { modeled_blocking, modeled_delays, modeled_misses, modeled_minutes, modeled_pay }
 import ./plan { Request, Stay, Stop }
+import ./reading { section, spaced }
 import ./town { Line, Place }
 
 type Ending = last_done | time_up | rival_leaves
@@ -18,16 +19,10 @@ const countdown = 30
 
 fn dollars(amount: Int) -> Text { "${amount}".replace("$-", "-$") }
 
-// The lines between two headings, with single spaces between their words.
-fn section(told: Str, heading: Str, next: Str) -> List<Text> {
-  rest = told.cut_text(heading).1 else panic("{heading} is missing")
-  rest.cut_text(next).0.lines().map(line => line.words().list().join(" "))
-}
-
 fn stops_of(vans: [Van]) -> List<Stop> { vans.flat_map(van => van.stops) }
 
 fn expect_stops(told: Str, today: Day, vans: [Van]) {
-  var rows = section(told, "Stops\n", "Delays\n")
+  var rows = spaced(section(told, "Stops\n", "Delays\n"))
   for van in vans {
     if van.stops.is_empty() { expect rows.remove(0) == "{van.name} none" }
     for index, stop in van.stops {
@@ -71,7 +66,7 @@ fn expect_knock_on_effects(told: Str, today: Day, stops: [Stop]) {
 
 // Also adds each van's net to its total.
 fn expect_accounts(told: Str, today: Day, edit vans: List<Van>) {
-  rows = section(told, " Net\n", "Totals\n")
+  rows = spaced(section(told, " Net\n", "Totals\n"))
   minutes = modeled_minutes(today, stops_of(vans))
   on_time = modeled_minutes(today, [])
   for seat in 0..vans.size {
@@ -93,12 +88,12 @@ fn expect_accounts(told: Str, today: Day, edit vans: List<Van>) {
 
 fn expect_totals(told: Str, vans: [Van], is_game_over: Bool) {
   ranked = vans.sorted_by(van => -van.total)
-  expect section(told, "Totals\n", "Type `replay`")
+  expect spaced(section(told, "Totals\n", "Type `replay`"))
     == ranked.map(van => "{van.name} {dollars(van.total)}")
   expect told.contains("***") == is_game_over
   if not is_game_over { return }
 
-  verdict = section(told, "*** ", " ***")[0]
+  verdict = section(told, "*** ", " ***")
   expect verdict.contains(" with {dollars(ranked[0].total)}!")
   for van in vans {
     expect verdict.contains(van.name) == (van.total == ranked[0].total)

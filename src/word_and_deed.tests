@@ -4,11 +4,12 @@
 import random
 import ./day { Day }
 import ./game { Game }
-import ./helpers { bay, plan_of, rails, totals_after }
+import ./helpers { bay, plan_of, rails }
 import ./house
 import ./model { modeled_minutes }
 import ./plan { Plan, Request, ShiftMinute, Stay, Stop }
 import ./promises { Pledge }
+import ./reading { account_of, promises_section, spaced, totals_after }
 import ./replay
 import ./town { Place }
 
@@ -23,9 +24,10 @@ const places: List<Place> = [:deli, :elm, :florist, :kiosk, :printer]
 
 fn on_rails(route: Plan) -> List<Stop> { route.stops.filter(stop => stop.parking == :rails) }
 
-fn spaced(text: Str) -> List<Text> {
+// The lines of a text that has to fit 80 columns.
+fn narrow_lines(text: Str) -> List<Text> {
   expect text.lines().all(line => line.size <= 80)
-  text.lines().map(line => line.words().list().join(" "))
+  spaced(text)
 }
 
 fn row(van: Van, stop: Stop) -> Text {
@@ -73,7 +75,7 @@ fn Model.expect_views(self, edit room: Game, me: Van) {
     row(van, stop) + if van.name == me.name and not me.keeps(stop) { " no stop yet" } else { "" }
   }))
 
-  listing = spaced(room.act(me.name, :show(:promises)).reply)
+  listing = narrow_lines(room.act(me.name, :show(:promises)).reply)
   expect listing[1..] == rows and (listing[0] == "Nobody has promised anything.") == rows.is_empty()
 
   rivals = @rivals(me)
@@ -85,7 +87,7 @@ fn Model.expect_views(self, edit room: Game, me: Van) {
     }
   }
 
-  shown = spaced(room.act(me.name, :show(:plan)).reply)
+  shown = narrow_lines(room.act(me.name, :show(:plan)).reply)
   expect shown[me.deed.stops.size + 1..] == lines + me.reminders()
 
   preview = room.act(me.name, :show(:preview(none))).reply
@@ -110,8 +112,8 @@ fn Model.expect_report(self, told: Str) {
     }
   }
 
-  section = told.cut_text("\nPromises\n").1.map(rest => spaced(rest.cut_text("Totals\n").0))
-  expect section == if lines.is_empty() { none } else { lines }
+  expect told.contains("\nPromises\n") == not lines.is_empty()
+  expect lines.is_empty() or narrow_lines(promises_section(told)) == lines
 }
 
 fn Model.come_or_go(edit self, edit room: Game, edit twin: Game, name: Str) {
@@ -128,7 +130,7 @@ fn Model.come_or_go(edit self, edit room: Game, edit twin: Game, name: Str) {
   @vans.push(Van { name, word })
   _ = twin.join(name)
   reminders = room.join(name).announcement.cut('\n').1 else panic("nobody was told")
-  expect spaced(reminders).size == word.stops.size
+  expect narrow_lines(reminders).size == word.stops.size
 }
 
 fn Van.take_turn(edit self, edit room: Game, edit twin: Game, edit rng: random.Rng) {
@@ -139,10 +141,11 @@ fn Van.take_turn(edit self, edit room: Game, edit twin: Game, edit rng: random.R
   if choice < 4 {
     var is_made = true
     @word.add(request) catch _ { is_made = false }
-    expect spaced(room.act(@name, :promise(request)).announcement).size
+    expect narrow_lines(room.act(@name, :promise(request)).announcement).size
       == if is_made { 1 } else { 0 }
   } else if choice == 4 {
-    expect spaced(room.act(@name, :retract).announcement).size == if @word.undo() { 1 } else { 0 }
+    expect narrow_lines(room.act(@name, :retract).announcement).size
+      == if @word.undo() { 1 } else { 0 }
   }
 
   // Half of the promises come with the stop itself.
@@ -203,8 +206,7 @@ test "if my rivals keep their word, my fine is my forecast" (
   told = finish(edit room, "van0")
   expect told.contains("Report") and not told.contains("broken") and not told.contains("On the")
   if shown.cut_text("as they promise, it would be ").1 is some(rest) {
-    account = told.cut_text(" Net\n").1?.lines().first() else panic("there are no accounts")
-    expect account.words().get(4) == rest.cut('.').0
+    expect rest.cut('.').0 == "${account_of("van0", told).fine}"
   }
 }
 
@@ -223,7 +225,7 @@ test "the report calls broken just the promises that I was reminded of, and show
     _ = room.act(me, :park(rails(promise.place, minutes, start)))
   }
 
-  shown = spaced(room.act(me, :show(:plan)).reply)
+  shown = narrow_lines(room.act(me, :show(:plan)).reply)
   reminded = shown
     .filter_map(line => line.strip_prefix("No stop yet for your promise at ")?.strip_suffix("."))
     .map(promise => "{me} {promise.replace(",", "").replace(" to ", "-")}")
@@ -232,5 +234,5 @@ test "the report calls broken just the promises that I was reminded of, and show
 }
 
 fn rows_marked(mark: Str, told: Str) -> List<Text> {
-  told.lines().filter_map(line => line.strip_suffix(mark)).flat_map(line => spaced(line))
+  told.lines().filter_map(line => line.strip_suffix(mark)).flat_map(line => narrow_lines(line))
 }
