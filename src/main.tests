@@ -1,98 +1,24 @@
-// These tests run the real main on a simulated network and clock, so a wait takes no time and a
-// race can be repeated.
+// A scene runs the real main on a simulated network and clock, so a wait takes no time and a race
+// can be repeated. These start and stop the server, and scenes/ has a file for each other subject.
 import fake_net
 import net
-import sockets { SocketOption, Sockets }
 import tasks
 import server/scenarios { checkpoint, close, send_sigterm, wait, write_bytes }
-import ./help
 import ./reading {
-  account_of, boasts_in, promises_in, promises_section, section, spaced, totals_after,
+  account_of, boasts_in, has_boasted_stop, promises_in, promises_section, section, spaced,
+  totals_after,
 }
 import ./town { Place }
+import ./scenes/clients {
+  alone, connect_as, forecasts, join_all, news_of, no_deli, no_promises, play_alone, play_round,
+  read_from, receive, send, who,
+}
 
 // With no countdown given, the server has its default.
-fn with_server(countdown: Int? = none, scenario: fn()) {
+pub fn with_server(countdown: Int? = none, scenario: fn()) {
   var settings: List<Text> = ["--listen", "127.0.0.1:8090"]
   if countdown is some(seconds) { settings += ["--countdown", "{seconds}"] }
   scenarios.run(main, settings: settings.map(word => word[..]), scenario)
-}
-
-// Sends text on the named connection, which stays open, and returns what arrives within a second.
-fn send(connection: Str, text: Str) -> Text {
-  write_bytes(connection, text, 1s).bytes().utf8_lossy()
-}
-
-fn receive(connection: Str) -> Text { send(connection, "") }
-
-// Each player's connection has their name, and is left with nothing to read.
-fn join_all(names: [Str]) {
-  for name in names { _ = send(name, "join {name}\n") }
-  for name in names { _ = receive(name) }
-}
-
-test "two players plan in secret, and get the same report" with scenarios {
-  with_server(() => {
-    join_all(["ann", "bob"])
-    _ = send("cat", "join ann attic\n")
-    expect send("ann", "rails florist 9\r\n").starts_with("  8:05-8:14  Florist  rails")
-    expect receive("bob") == ""
-    expect send("ann", "done\n") == "ann is done. Waiting for bob, for 120 s at most.\n"
-    expect not send("bob", "plan\nwho\n").contains("Florist")
-
-    _ = send("bob", "rails f 9\n")
-    report = send("bob", "done\n")
-    expect report.contains("ann hid behind") and report.contains("bob hid behind")
-    expect receive("ann") == report
-    expect receive("cat") == ""
-  })
-}
-
-test "a visitor may read the rules, and is dropped for a line that isn't a command" with scenarios {
-  with_server(() => {
-    expect send("ann", "rules\n") == help.greeting + help.rules
-    expect send("ann", "\ndone\n") == "Type `join NAME` first.\n"
-    expect send("ann", "join\n") == "Type join NAME, or join NAME ROOM.\n"
-    reply = write_bytes("ann", "EHLO there\njoin ann\n", 1s)
-    expect reply.is_closed() and not reply.bytes().contains("Round")
-  })
-}
-
-test "a player's mistakes don't end their game" with scenarios {
-  with_server(() => {
-    join_all(["ann"])
-    expect send("ann", "honk\n") == "That isn't a command. Try `help`.\n"
-    expect send("ann", "{"x".repeat(5000)}\n") == "That line is too long.\n"
-    expect send("ann", "join bob\n") == "You've already joined.\n"
-    expect send("ann", "bay z 9 at 8:30\n")
-      == "That would take until 8:39, and the shift ends at 8:35.\n"
-    expect send("ann", "help\n") == help.commands
-    expect send("ann", "quit\n") == "Goodbye.\n"
-  })
-}
-
-test "a line may be in any case, and a place may be cut short but not misspelled" with scenarios {
-  with_server(() => {
-    join_all(["ann"])
-    _ = send("bob", "join bob DEPOT\n")
-    expect receive("ann") == "bob joins. Driving: ann, bob.\n"
-    expect send("ann", "RAILS Flo 3 AT 20\n").starts_with("  8:20-8:23  Florist  rails")
-    expect send("ann", "bay zoos 1\n") == "There's no such place on the map.\n"
-    expect send("ann", "bay z 31\n") == "A stop lasts from 1 to 30 minutes.\n"
-  })
-}
-
-test "a visitor is dropped for a line that's too long, or for five minutes' silence"
-    with scenarios {
-  with_server(() => {
-    for name in ["ann", "bob"] { expect send(name, "help\n") == help.greeting + help.commands }
-    reply = write_bytes("ann", "{"x".repeat(513)}\n", 1s)
-    expect reply.is_closed() and reply.bytes().is_empty()
-    wait(290s)
-    expect receive("bob") == ""
-    wait(10s)
-    expect receive("bob") == "You've been quiet for too long. Goodbye.\n"
-  })
 }
 
 test "hanging up frees the name, and doesn't stall the round" with scenarios {
@@ -105,16 +31,6 @@ test "hanging up frees the name, and doesn't stall the round" with scenarios {
     expect told.starts_with("bob leaves.\n{comeback(opening)}\n=== Report of round 1")
     expect send("bob", "join bob\n").contains("Round 2 of 5")
   })
-}
-
-fn who(connection: Str) -> Map<Text, Int> { totals_after(" of 5\n", send(connection, "who\n")) }
-
-// Each player makes their one stop and is done. Returns what the last of them is told.
-fn play_round(moves: [(Str, Str)]) -> Text {
-  var told = ""
-  for (name, stop) in moves { told = send(name, "{stop}\ndone\n") }
-  for (name, _) in moves { _ = receive(name) }
-  told
 }
 
 test "a player who quits comes back to their loss, with no stops" with scenarios {
@@ -171,14 +87,6 @@ test "a leader who is away can't win, and starts the next game on $0" with scena
   })
 }
 
-// Cy plays round 1 alone. Returns its report, with the opening of round 2.
-fn play_alone() -> Text {
-  join_all(["cy"])
-  report = play_round([("cy", "bay zoo 1")])
-  expect totals_after("Totals\n", report)["Old Reg"] != 0
-  report
-}
-
 test "Old Reg comes back to his total when a later round opens with one player" with scenarios {
   with_server(() => {
     total = totals_after("Totals\n", play_alone())["Old Reg"]
@@ -205,12 +113,6 @@ fn comeback(opening: Str) -> Text {
   )
   expect not reminders.is_empty()
   "{boasts_in(opening)[0]}\n{reminders.join("")}"
-}
-
-// His boast ends like "at Deli, 8:05 to 8:12. Let 'em wait.", and a report has "8:05-8:12  Deli".
-fn has_boasted_stop(report: Str, boast: Str) -> Bool {
-  [.., place, start, "to", end, "Let", "'em", "wait."] = boast.words().list() else return false
-  report.contains("Old Reg  {start}-{end.trim_suffix(".")}  {place.trim_suffix(",")} ")
 }
 
 test "Old Reg is back when a visitor leaves, and the visitor's countdown is off" with scenarios {
@@ -453,142 +355,6 @@ test "only a countdown of over 20 seconds has a last call" with scenarios {
   })
 }
 
-test "a quiet player keeps her name and her stops" with scenarios {
-  with_server(() => {
-    join_all(["ann", "bob"])
-    planned = send("ann", "rails deli 7\n")
-    wait(each(5m, 29m))
-    expect send("thief", "join ann\n").ends_with("That name is taken in this room.\n")
-    expect send("ann", "plan\n") == planned
-  })
-}
-
-fn time_set_for(option: SocketOption) -> Duration {
-  call = Sockets.set_option.calls.last_where(call => call.args.what == option)
-  if call?.args.value is some(:time(time)) { time } else { forever }
-}
-
-// The simulated network ignores these options. slow/dead_links.py tries what they do.
-test "the system is asked to outlast an outage, and to break a dead link in time" with scenarios {
-  with_server(() => join_all(["ann"]))
-  between_probes = max(time_set_for(:keepalive_idle), time_set_for(:keepalive_interval))
-  expect 10s + between_probes * 2 < time_set_for(:user_timeout) < 1m
-}
-
-test "the room hears what's said, and a flood is slowed" with scenarios {
-  with_server(() => {
-    join_all(["ann", "bob"])
-    expect send("ann", "say Deli at 8:05?\n") == "<ann> Deli at 8:05?\n"
-    expect receive("bob") == "<ann> Deli at 8:05?\n"
-
-    _ = send("ann", "say beep\n".repeat(100))
-    at_first = receive("bob").count("beep")
-    expect 30 <= at_first < 35
-    wait(15s)
-    expect receive("bob").count("beep") == 100 - at_first
-  })
-}
-
-test "a visitor who asks for the rules over and over is slowed" with scenarios {
-  with_server(() => {
-    expect 30 <= send("pest", "rules\n".repeat(60)).count("HINT") < 35
-  })
-}
-
-test "a flood of mistakes is slowed" with scenarios {
-  with_server(() => {
-    join_all(["pest"])
-    expect 30 <= send("pest", "honk\n".repeat(100)).count("That isn't a command") < 35
-  })
-}
-
-// After the burst, the other 71 lines take 14 seconds.
-fn expect_paced(connection: Str, line: Str) {
-  start = checkpoint().at
-  var told = send(connection, "{"{line}\n".repeat(100)}quit\n")
-  while not told.ends_with("Goodbye.\n") and checkpoint().at - start < 20_000 {
-    told = receive(connection)
-  }
-
-  expect 14_000 <= checkpoint().at - start < 15_000
-}
-
-// Every command, used and misused.
-const lines: List<Text> = [
-  "", "help", "rules", "join", "join ann", "map", "orders", "timetable", "timetable red", "plan",
-  "who", "replay", "rails", "rails deli 7", "bay zoo 1", "undo", "done", "say", "say hi",
-  "promise", "promise deli 7", "retract", "promises", "preview", "preview 8:99",
-]
-
-test "every line that a visitor may send is paced" with scenarios {
-  with_server(() => {
-    join_all(["ann"])
-    expect_paced("pest", each(lines))
-  })
-}
-
-test "every line that a player may send is paced" with scenarios {
-  with_server(() => {
-    join_all(["ann"])
-    expect_paced("ann", each(lines + ["honk", "x".repeat(513)]))
-  })
-}
-
-test "coming and going can't flood a room" with scenarios {
-  with_server(() => {
-    join_all(["ann"])
-    for _ in 0..40 {
-      _ = send("pest", "join pest\n")
-      close("pest")
-    }
-
-    expect receive("ann").count("pest joins") == 29  // Ann joined from the same address.
-    wait(61s)
-    expect send("pest", "join pest\n").contains("pest joins")
-  })
-}
-
-test "of players who ask for one name at once, just one gets it" with scenarios {
-  with_server(() => {
-    replies = simulate(only: [], () => tasks.map_index(3, i => send("client-{i}", "join ann\n")))
-    expect replies.count(reply => reply.contains("ann joins")) == 1
-    expect replies.count(reply => reply.contains("That name is taken")) == 2
-  })
-}
-
-test "players who are done at once get one report, with all of their stops" with scenarios {
-  with_server(() => {
-    names = ["ann", "bob", "cat"]
-    join_all(names)
-    replies = simulate(only: [], () => tasks.map(names, name => send(name, "rails zoo 6\ndone\n")))
-    for index, name in names {
-      told = replies[index] + receive(name)
-      expect told.count("=== Report") == 1
-      expect names.all(driver => told.contains("{driver}  8:05-8:11  Zoo"))
-    }
-  })
-}
-
-test "players who plan at once each hear only of their own stop" with scenarios {
-  with_server(() => {
-    names = ["ann", "bob", "cat"]
-    join_all(names)
-    _ = send("cat", "bay zoo 5\ndone\n")
-    _ = send("twin", "join ann attic\n")
-    for name in names { _ = receive(name) }
-
-    moves = [("ann", "Deli"), ("bob", "Inn"), ("twin", "Opera")]
-    replies =
-      simulate(only: [], () => tasks.map(moves, ((name, place)) => send(name, "rails {place} 6\n")))
-    for index, (name, own) in moves {
-      told = replies[index] + receive(name)
-      expect moves.all(((_, place)) => told.count(place) == if place == own { 1 } else { 0 })
-    }
-
-    expect receive("cat") == ""
-  })
-}
-
 test "a last `done`, a hang-up and the end of the countdown together run one round" with scenarios {
   with_server(countdown: 3, () => {
     join_all(["ann", "bob", "cat"])
@@ -666,22 +432,6 @@ test "a stranger's talk can't cost a player on a slow link their seat or a repor
     expect told.cut_text("Time's up.").0.ends_with("{too_noisy}pest leaves.\n")
     expect send("ann", "who\n").ends_with("Waiting for ann, bob.\n")
   })
-}
-
-// These clients use their sockets directly, so that a test can choose how much they read.
-fn connect_as(name: Str) -> net.Conn {
-  link = net.connect("127.0.0.1", 8090)
-  link.add("join {name}\n")
-  link
-}
-
-fn read_from(link: net.Conn, max_bytes: Int = 64 << 10) -> Text {
-  var arrived = List<u8>()
-  loop {
-    :ok(count) =
-      Net.read_some(link, edit arrived, max_bytes - arrived.size) else panic("the server hung up")
-    if count == 0 { return arrived.utf8_lossy() }
-  }
 }
 
 const beat = 200ms
@@ -829,15 +579,6 @@ test "a countdown follows the clock, whenever it begins and however the server i
   })
 }
 
-test "a ninth player is turned away, and can join another room" with scenarios {
-  with_server(() => {
-    join_all(["a", "b", "c", "d", "e", "f", "g", "h"])
-    expect send("ivy", "join ivy\n").ends_with("That room is full. Name another: join NAME ROOM.\n")
-    expect send("ivy", "join ivy attic\n").contains("ivy joins")
-    expect receive("a") == ""
-  })
-}
-
 test "a shutdown says goodbye, and doesn't wait for an idle player" with scenarios {
   with_server(() => {
     expect send("ann", "join ann\n").contains("Cinema====Deli")
@@ -860,16 +601,6 @@ test "a server whose port is in use exits with 1" with scenarios {
   with_server(() => {
     expect scenarios.run_command("--listen 127.0.0.1:8090").exit_code == 1
   })
-}
-
-const no_promises = "Nobody has promised anything.\n"
-const no_deli = "No stop yet for your promise at Deli, 8:05 to 8:12.\n"
-
-// The first of these players types a line, and they all hear the same news.
-fn news_of(line: Str, names: [Str]) -> Text {
-  news = send(names[0], "{line}\n")
-  for name in names[1..] { expect receive(name) == news }
-  news
 }
 
 test "promises make a public route of their own, which a newcomer is shown" with scenarios {
@@ -934,13 +665,6 @@ fn gold_minute(connection: Str) -> Int {
   blue = rows.first_where(row => row[0] == "Blue") else panic("Blue is missing")
   [gold[1], blue[7]].sum(word => word.to_int() else panic("{word} isn't a number"))
 }
-
-// What follows "With no other van about" in the reply to a line.
-fn forecasts(connection: Str, line: Str) -> Text {
-  send(connection, "{line}\n").cut_text("With no other van about, ").1 else panic("no forecast")
-}
-
-fn alone(fine: Int) -> Text { "your fine would be ${fine}.\n" }
 
 fn on_promises(fine: Int) -> Text { "If your rivals do as they promise, it would be ${fine}.\n" }
 

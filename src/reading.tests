@@ -46,6 +46,12 @@ pub fn boasts_in(told: Str) -> List<Text> {
   told.lines().filter(line => line.starts_with("<Old Reg>")).map(line => "{line}")
 }
 
+// His boast ends like "at Deli, 8:05 to 8:12. Let 'em wait.", and a report has "8:05-8:12  Deli".
+pub fn has_boasted_stop(report: Str, boast: Str) -> Bool {
+  [.., place, start, "to", end, "Let", "'em", "wait."] = boast.words().list() else return false
+  report.contains("Old Reg  {start}-{end.trim_suffix(".")}  {place.trim_suffix(",")} ")
+}
+
 // The name, place, start and end of each promise in the last listing.
 pub fn promises_in(told: Str) -> List<[Text; 4]> {
   var found = List<[Text; 4]>()
