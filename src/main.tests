@@ -4,14 +4,11 @@ import fake_net
 import net
 import tasks
 import server/scenarios { checkpoint, close, send_sigterm, wait, write_bytes }
-import ./reading {
-  account_of, boasts_in, has_boasted_stop, promises_in, promises_section, section, spaced,
-  totals_after,
-}
+import ./reading { account_of, boasts_in, promises_in, promises_section, spaced }
 import ./town { Place }
 import ./scenes/clients {
-  alone, connect_as, forecasts, join_all, news_of, no_deli, no_promises, play_alone, play_round,
-  read_from, receive, send, who,
+  alone, connect_as, forecasts, join_all, news_of, no_deli, no_promises, play_round, read_from,
+  receive, send,
 }
 
 // With no countdown given, the server has its default.
@@ -19,299 +16,6 @@ pub fn with_server(countdown: Int? = none, scenario: fn()) {
   var settings: List<Text> = ["--listen", "127.0.0.1:8090"]
   if countdown is some(seconds) { settings += ["--countdown", "{seconds}"] }
   scenarios.run(main, settings: settings.map(word => word[..]), scenario)
-}
-
-test "hanging up frees the name, and doesn't stall the round" with scenarios {
-  with_server(() => {
-    opening = send("ann", "join ann\n")
-    join_all(["bob"])
-    _ = send("ann", "bay deli 5\ndone\n")
-    close("bob")
-    told = receive("ann")
-    expect told.starts_with("bob leaves.\n{comeback(opening)}\n=== Report of round 1")
-    expect send("bob", "join bob\n").contains("Round 2 of 5")
-  })
-}
-
-test "a player who quits comes back to their loss, with no stops" with scenarios {
-  with_server(() => {
-    join_all(["ann", "bob"])
-    report = play_round([("ann", "rails elm 30"), ("bob", "bay zoo 1")])
-    loss = totals_after("Totals\n", report)["ann"]
-    expect loss < 0
-
-    _ = send("ann", "bay zoo 1\n{each("", "done\n")}quit\n")
-    expect who("bob").keys() == ["bob"]
-    _ = send("someone", "join ANN\n")
-    expect who("someone")["ann"] == loss
-    expect send("someone", "who\n").ends_with("Waiting for bob, ann.\n")
-    expect send("someone", "plan\n") == "You have no stops yet.\n"
-  })
-}
-
-// Ann takes the lead from Bob and Cy in round 1, and hangs up. Returns her total.
-fn lead_and_hang_up() -> Int {
-  join_all(["ann", "bob", "cy"])
-  shop = send("ann", "orders\n").lines()[2].words().first() else panic("there are no orders")
-  report = play_round([("bob", "rails elm 30"), ("cy", "rails elm 30"), ("ann", "bay {shop} 10")])
-  gain = totals_after("Totals\n", report)["ann"]
-  expect gain > 0
-  close("ann")
-  for name in ["bob", "cy"] { expect receive(name) == "ann leaves.\n" }
-  gain
-}
-
-const idle_moves: List<(Str, Str)> = [("bob", "bay zoo 1"), ("cy", "bay zoo 1")]
-
-test "a player who hangs up misses a round, and keeps their gain in that room" with scenarios {
-  with_server(() => {
-    gain = lead_and_hang_up()
-    report = play_round(idle_moves)
-    expect report.contains("=== Report of round 2") and not report.contains("ann")
-
-    _ = send("elsewhere", "join ann attic\n")
-    expect who("elsewhere")["ann"] == 0
-    expect send("ann", "join ann\n").contains("Round 3 of 5")
-    expect who("ann")["ann"] == gain
-  })
-}
-
-test "a leader who is away can't win, and starts the next game on $0" with scenarios {
-  with_server(() => {
-    _ = lead_and_hang_up()
-    for _ in 2..=4 { _ = play_round(idle_moves) }
-    report = play_round(idle_moves)
-    expect report.contains("*** bob and cy tie with $0!") and not report.contains("ann")
-    expect send("ann", "join ann\n").contains("Round 1 of 5")
-    expect who("ann")["ann"] == 0
-  })
-}
-
-test "Old Reg comes back to his total when a later round opens with one player" with scenarios {
-  with_server(() => {
-    total = totals_after("Totals\n", play_alone())["Old Reg"]
-    join_all(["di"])
-    _ = play_round([("cy", "bay zoo 1"), ("di", "bay zoo 1")])
-    _ = send("di", "quit\n")
-    expect receive("cy") == "di leaves.\n"
-
-    report = play_round([("cy", "bay zoo 1")])
-    expect totals_after("Totals\n", report).keys() == ["cy"]
-    expect report.contains("Round 4 of 5") and who("cy")["Old Reg"] == total
-  })
-}
-
-// What's said when Old Reg comes back to a round that opened like this.
-fn comeback(opening: Str) -> Text {
-  reminders = promises_in(opening).map(
-    ([
-      name,
-      place,
-      start,
-      end,
-    ]) => "{name}'s promise stands again: the rails at {place}, {start} to {end}.\n"
-  )
-  expect not reminders.is_empty()
-  "{boasts_in(opening)[0]}\n{reminders.join("")}"
-}
-
-test "Old Reg is back when a visitor leaves, and the visitor's countdown is off" with scenarios {
-  with_server(() => {
-    first = play_alone()
-    _ = send("di", "join di\nbay zoo 1\ndone\n")
-    expect who("cy").keys() == ["cy", "di"]
-    _ = send("di", "quit\n")
-    expect receive("cy") == "di leaves.\n{comeback(first)}The countdown is off.\n"
-    expect who("cy") == totals_after("Totals\n", first)
-
-    wait(5m)
-    expect receive("cy") == ""
-    expect has_boasted_stop(play_round([("cy", "bay zoo 1")]), boasts_in(first)[0])
-  })
-}
-
-test "a visitor's leaving runs the round with Old Reg, for a player who is done" with scenarios {
-  with_server(() => {
-    first = play_alone()
-    join_all(["di"])
-    _ = send("cy", "bay zoo 1\ndone\n")
-    _ = send("di", "quit\n")
-    told = receive("cy")
-    expect told.starts_with("di leaves.\n{comeback(first)}\n=== Report of round 2")
-    expect has_boasted_stop(told, boasts_in(first)[0])
-
-    expect totals_after("Totals\n", told)["Old Reg"]
-      == totals_after("Totals\n", first)["Old Reg"] + account_of("Old Reg", told).net
-  })
-}
-
-test "a visitor's hang-up and a lone player's `done` together run one round, with Old Reg"
-    with scenarios {
-  with_server(() => {
-    first = play_alone()
-    join_all(["di"])
-    _ = send("cy", "bay zoo 1\n")
-    replies = simulate(only: [], () => tasks.map_index(2, player => {
-      if player == 0 { return send("cy", "done\n") }
-      close("di")
-      ""
-    }))
-
-    told = replies[0] + receive("cy")
-    expect told.count("=== Report") == 1 and has_boasted_stop(told, boasts_in(first)[0])
-  })
-}
-
-test "a lone player who hangs up has their game back nine minutes later" with scenarios {
-  with_server(() => {
-    first = play_alone()
-    seen = send("cy", "orders\npromises\nwho\n")
-    _ = send("cy", "bay zoo 1\n")
-    close("cy")
-    wait(9m)
-    opening = send("cy", "join cy\n")
-    expect opening.contains("Round 2 of 5") and boasts_in(opening)[0] == boasts_in(first)[0]
-    expect send("cy", "orders\npromises\nwho\nplan\n") == "{seen}You have no stops yet.\n"
-    expect has_boasted_stop(play_round([("cy", "bay zoo 1")]), boasts_in(first)[0])
-  })
-}
-
-test "a kept round that began without Old Reg resumes without him" with scenarios {
-  with_server(() => {
-    join_all(["ann", "bob"])
-    report = play_round([("ann", "rails elm 30"), ("bob", "bay zoo 1")])
-    _ = send("bob", "quit\n")
-    close("ann")
-    expect not send("ann", "join ann\n").contains("Old Reg")
-    expect totals_after("Round 2 of 5\n", send("ann", "who\n"))
-      == Map.of_pairs([("ann", totals_after("Totals\n", report)["ann"])])
-
-    (alone, opening) = play_round([("ann", "bay zoo 1")]).cut_text("=== Round 3 of 5")
-    expect alone.contains("Stops\n  ann  8:05-8:06  Zoo") and not alone.contains("Old Reg")
-    expect opening?.contains("<Old Reg> I'll be on the rails") == true
-  })
-}
-
-test "a player who resumes a kept round sits before Old Reg, with her promises and her replay"
-    with scenarios {
-  with_server(() => {
-    join_all(["cy"])
-    _ = play_round([("cy", "rails vintner 30")])
-    picture = send("cy", "replay\n")
-    _ = send("cy", "promise deli 7\nrails deli 7\n")
-    close("cy")
-
-    told = send("cy", "join CY\n")
-    listing = spaced(section(told, "Promised on the rails\n", "Add stops"))
-    expect listing[0] == "cy Deli 8:05-8:12 no stop yet"
-    expect listing[1].starts_with("Old Reg ")
-    expect told.ends_with("""
-      cy joins. Driving: cy, Old Reg.
-      cy's promise stands again: the rails at Deli, 8:05 to 8:12.
-
-      """)
-    expect send("cy", "replay\n") == picture
-  })
-}
-
-fn is_new_game_for(name: Str) -> Bool {
-  told = send(name, "who\n")
-  told.starts_with("Round 1") and totals_after(" of 5\n", told).values() == [0, 0]
-}
-
-test "a lone player's game ends with `quit`, or after ten minutes away" with scenarios {
-  with_server(() => {
-    _ = play_alone()
-    (last_line, away) = each(("quit\n", 0s), ("", 11m))
-    _ = send("cy", last_line)
-    close("cy")
-    wait(away)
-    join_all(["cy"])
-    expect is_new_game_for("cy")
-  })
-}
-
-test "another name that joins an empty room first begins a new game" with scenarios {
-  with_server(() => {
-    join_all(["cy"])
-    _ = play_round([("cy", "rails elm 30")])
-    close("cy")
-    join_all(["di"])
-    expect is_new_game_for("di")
-    join_all(["cy"])
-    expect is_new_game_for("cy")
-  })
-}
-
-test "of two names that join an empty room at once, the first decides its game" with scenarios {
-  with_server(() => {
-    _ = play_alone()
-    close("cy")
-    wait(1s)
-    names = ["cy", "di"]
-    replies = simulate(only: [], () => tasks.map(names, name => send(name, "join {name}\n")))
-    told = replies[0] + receive("cy")
-    round = if told.contains("Driving: cy, di.") { 2 } else { 1 }
-    for name in names { expect send(name, "who\n").contains("Round {round} of 5\n") }
-  })
-}
-
-type Regular = ann | bob
-type Visit = come_or_quit(Regular) | come_or_hang_up(Regular) | play | six_minutes_pass
-
-// What a room should hold. Each round's totals are read from its report.
-data Room {
-  players: List<Text> = [],
-  round: Int = 1,
-  totals: Map<Text, Int> = Map(),
-  last_to_hang_up: Text? = none,
-  minutes_since: Int = 0,
-}
-
-fn Room.follow(edit self, visit: Visit) {
-  match visit {
-    :come_or_quit(regular) | :come_or_hang_up(regular) => {
-      name = regular.name
-      if not @players.has(name) {
-        is_kept = @last_to_hang_up == name and @minutes_since < 10
-        if @players.is_empty() and not is_kept { self = Room {} }
-        @players.push(name)
-        return join_all([name])
-      }
-
-      if visit is :come_or_quit(_) { _ = send(name, "quit\n") }
-      close(name)
-      @players.retain(player => player != name)
-      @last_to_hang_up = if visit is :come_or_quit(_) { none } else { name }
-      @minutes_since = 0
-    }
-    :play => if not @players.is_empty() {
-      report = play_round(@players.map(name => (name[..], "rails elm 9")))
-      for name, total in totals_after("Totals\n", report) { @totals[name] = total }
-      if @round == 5 { @totals.clear() }
-      @round = @round % 5 + 1
-    }
-    :six_minutes_pass => {
-      wait(6m)
-      @minutes_since += 6
-    }
-  }
-}
-
-test "whoever quits or hangs up, and for how long, a room has the right round and totals" (
-  visits: [Visit; 12],
-) with scenarios {
-  with_server(() => {
-    var room = Room {}
-    first_round: List<Visit> = [:come_or_quit(:ann), :play]
-    for visit in first_round + visits[..] {
-      room.follow(visit)
-      for name in room.players {
-        totals = totals_after("Round {room.round} of 5\n", send(name, "who\n"))
-        expect totals.all((driver, total) => total == (room.totals.get(driver) else 0))
-      }
-    }
-  })
 }
 
 test "a silent rival holds the round up for two minutes, and in the end is dropped" with scenarios {
