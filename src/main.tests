@@ -1,14 +1,10 @@
 // A scene runs the real main on a simulated network and clock, so a wait takes no time and a race
 // can be repeated. These start and stop the server, and scenes/ has a file for each other subject.
-import fake_net
-import net
 import tasks
-import server/scenarios { checkpoint, close, send_sigterm, wait, write_bytes }
+import server/scenarios { checkpoint, send_sigterm }
 import ./reading { account_of, boasts_in, promises_in, promises_section, spaced }
-import ./town { Place }
 import ./scenes/clients {
-  alone, connect_as, forecasts, join_all, news_of, no_deli, no_promises, play_round, read_from,
-  receive, send,
+  alone, forecasts, join_all, news_of, no_deli, no_promises, play_round, receive, send,
 }
 
 // With no countdown given, the server has its default.
@@ -16,271 +12,6 @@ pub fn with_server(countdown: Int? = none, scenario: fn()) {
   var settings: List<Text> = ["--listen", "127.0.0.1:8090"]
   if countdown is some(seconds) { settings += ["--countdown", "{seconds}"] }
   scenarios.run(main, settings: settings.map(word => word[..]), scenario)
-}
-
-test "a silent rival holds the round up for two minutes, and in the end is dropped" with scenarios {
-  with_server(() => {
-    join_all(["ann", "bob"])
-    _ = send("ann", "bay deli 5\ndone\n")
-    wait(118s)
-    expect receive("ann") == "Waiting for bob, for 20 s at most.\n"
-    wait(3s)
-    expect receive("ann").starts_with("Time's up.\n\n=== Report of round 1")
-
-    _ = send("ann", "who\n")
-    wait(29m)
-    expect receive("ann") == "bob leaves.\n"
-    expect receive("bob").ends_with("You've been quiet for too long. Goodbye.\n")
-  })
-}
-
-test "a countdown goes on while the server is held up" with scenarios {
-  with_server(() => {
-    join_all(["ann", "bob"])
-    _ = send("ann", "bay zoo 1\ndone\n")
-    scenarios.main_host().pause(80s)
-    wait(118s)
-    expect receive("ann") == "Waiting for bob, for 20 s at most.\n"
-    wait(2s)
-    expect receive("ann").starts_with("Time's up.\n\n=== Report of round 1")
-  })
-}
-
-test "only a countdown of over 20 seconds has a last call" with scenarios {
-  (seconds, last_call) = each((20, ""), (21, "Waiting for bob, for 20 s at most.\n"))
-  with_server(countdown: seconds, () => {
-    join_all(["ann", "bob"])
-    _ = send("bob", "rails deli 7\n")
-    _ = send("ann", "bay zoo 1\n")
-    expect send("ann", "done\n") == "ann is done. Waiting for bob, for {seconds} s at most.\n"
-    wait(22s)
-    told = receive("ann")
-    expect told.starts_with("{last_call}Time's up.\n") and told.contains("bob  8:05-8:12  Deli")
-  })
-}
-
-test "a last `done`, a hang-up and the end of the countdown together run one round" with scenarios {
-  with_server(countdown: 3, () => {
-    join_all(["ann", "bob", "cat"])
-    _ = send("bob", "bay inn 5\n")
-    _ = send("ann", "bay deli 5\ndone\n")
-    pause = Duration.from_ms(100 * each(18..30))
-    _ = simulate(only: [], () => tasks.map_index(2, rival => {
-      wait(pause)
-      if rival == 0 { _ = send("bob", "done\n") } else { close("cat") }
-    }))
-
-    wait(10s)
-    told = send("ann", "who\n")
-    expect told.count("=== Report") == 1 and told.contains("bob  8:05-8:10  Inn")
-    expect told.ends_with("Waiting for ann, bob.\n") and told.contains("Round 2 of 5\n")
-  })
-}
-
-test "a rival who stops reading doesn't hold up the round, and is dropped" with scenarios {
-  with_server(() => {
-    join_all(["ann", "bob"])
-    speech = "say {"x".repeat(500)}\n"
-    for _ in 0..400 {
-      _ = send("ann", speech)
-      wait(200ms)
-    }
-
-    var told = send("ann", "bay deli 5\ndone\n")
-    wait(121s)
-    told.add(receive("ann"))
-    expect told.count("=== Report") == 1
-    expect send("ann", "who\n").ends_with("Waiting for ann.\n")
-  })
-}
-
-// Reads until there's nothing more, or the server hangs up.
-fn catch_up(connection: Str) -> Text {
-  var told = ""
-  loop {
-    reply = write_bytes(connection, "", 1s)
-    told.add(reply.bytes().utf8_lossy())
-    if reply.bytes().is_empty() or reply.is_closed() { return told }
-  }
-}
-
-// The longest line that a player may send.
-const long_speech = "say {"x".repeat(508)}\n"
-const too_noisy = "The room was too noisy, and you missed some of it. Try `who`.\n"
-
-test "rivals who all talk at once can't throw out a player who is being slowed" with scenarios {
-  with_server(() => {
-    rivals = ["b", "c", "d", "e", "f", "g", "h"]
-    join_all(["ann"])
-    join_all(rivals)
-    _ = send("ann", "rails deli 7\nundo\n".repeat(25))
-    _ = tasks.map(rivals, name => send(name, long_speech.repeat(25)))
-    expect catch_up("ann").count("You fell too far behind") == 0
-    expect send("ann", "who\n").ends_with("Waiting for ann, b, c, d, e, f, g, h.\n")
-  })
-}
-
-test "a stranger's talk can't cost a player on a slow link their seat or a report" with scenarios {
-  with_server(countdown: 20, () => {
-    join_all(["ann", "bob"])
-    _ = send("ann", "bay deli 5\ndone\n")
-    for _ in 0..15 {
-      _ = send("pest", "join pest\n{long_speech.repeat(25)}")
-      close("pest")
-      _ = receive("bob")
-    }
-
-    wait(20s)
-    told = catch_up("ann")
-    expect told.count("You fell too far behind") == 0 and told.count("=== Report of round 1") == 1
-    expect told.cut_text("Time's up.").0.ends_with("{too_noisy}pest leaves.\n")
-    expect send("ann", "who\n").ends_with("Waiting for ann, bob.\n")
-  })
-}
-
-const beat = 200ms
-
-// Ann reads 200 bytes at each beat, and her seven rivals read all that they're sent.
-unique type FullRoom {
-  ann: net.Conn,
-  rivals: List<net.Conn>,
-  ann_read: Text = "",
-  round_ran_at: MonotonicTime? = none,
-}
-
-fn FullRoom.new() -> FullRoom {
-  ann = connect_as("ann")
-  ann.add("rails deli 7\n")
-  rivals = List.filled_by(7, rival => connect_as("rivaldriver{rival}"))
-  wait(1s)
-  FullRoom { ann, rivals }
-}
-
-fn FullRoom.has_read_report(self) -> Bool { @ann_read.contains("=== Round 2 of 5") }
-
-fn FullRoom.pass_beat(edit self) {
-  _ = tasks.sleep(beat)
-  @ann_read.add(read_from(@ann, 200))
-  for rival in @rivals {
-    if read_from(rival).contains("=== Report of round 1") { @round_ran_at = Clock.monotonic() }
-  }
-
-  if @round_ran_at is some(ran) { expect Clock.monotonic() - ran < 1m or @has_read_report() }
-}
-
-test "a slow reader has the report within a minute, and keeps her seat, in a flood of talk"
-    with scenarios {
-  with_server(() => {
-    var room = FullRoom()
-    for count in 0..7 * 60 * 5 {
-      for rival in room.rivals { rival.add("say {"x".repeat(500)}\n") }
-      if beat * count == 20s { room.ann.add("done\n") }
-      room.pass_beat()
-    }
-
-    expect room.has_read_report() and room.ann_read.contains(too_noisy)
-    expect send("thief", "join ann\n").ends_with("That name is taken in this room.\n")
-  })
-}
-
-type Letters = Int where 1 <= it <= 508
-type Noise = talk(Letters) | longest_talk | promises | coming_and_going
-
-test "the same holds whatever noise each rival makes" (noises: [Noise; 7]) with scenarios {
-  with_server(countdown: 60, () => {
-    var room = FullRoom(), count = 0
-    room.ann.add("done\n")
-    while not room.has_read_report() {
-      count += 1
-      for rival, noise in noises {
-        edit link = room.rivals[rival]
-        match noise {
-          :talk(letters) => link.add("say {"x".repeat(letters)}\n")
-          :longest_talk => link.add(long_speech)
-          :promises => link.add(if count % 2 == 0 { "retract\n" } else { "promise deli 7\n" })
-          :coming_and_going => {
-            link.add("quit\n")
-            while link.next() is not none {}
-            fake_net.at(fake_net.nth_address(count))
-            link = connect_as("rivaldriver{rival}")
-            link.add("promise {Place.all[count % 24]} 1\nsay {"x".repeat(80)}\n")
-          }
-        }
-      }
-
-      room.pass_beat()
-      expect beat * count < 2m
-    }
-
-    expect send("thief", "join ann\n").ends_with("That name is taken in this room.\n")
-  })
-}
-
-test "a slow reader misses none of a full room's ordinary talk" with scenarios {
-  with_server(() => {
-    var room = FullRoom()
-    speech = "x".repeat(80)
-    for _ in 0..210 {
-      room.ann.add("say {speech}\n")
-      for rival in room.rivals { rival.add("say {speech}\n") }
-      for _ in 0..10 { room.pass_beat() }
-    }
-
-    expect room.ann_read.count(speech) == 8 * 210 and not room.ann_read.contains(too_noisy)
-  })
-}
-
-test "ordinary talk, and what I say myself, arrive even while rivals flood the room"
-    with scenarios {
-  with_server(() => {
-    FullRoom { ann, rivals, .. } = FullRoom()
-    flooders = each(1, 6)
-    flood = "say {"x".repeat(each(1, 80, 508))}\n"
-    speech = "y".repeat(80)
-    var told = ""
-    for count in 0..1000 {
-      for rival in rivals[..flooders] { rival.add(flood) }
-      if count % 10 == 0 {
-        for rival in rivals[flooders..] { rival.add("say {speech}\n") }
-      }
-
-      ann.add("say Quiet!\n")
-      _ = tasks.sleep(beat)
-      told.add(read_from(ann))
-      for rival in rivals { _ = read_from(rival) }
-    }
-
-    expect told.count(speech) == (7 - flooders) * 100 and told.count("<ann> Quiet!") == 1000
-  })
-}
-
-type Tenths = Int where 0 <= it <= 400
-
-test "a countdown follows the clock, whenever it begins and however the server is held up" (
-  held_before: Tenths,
-  held_from: Tenths,
-  held_for: Tenths,
-  follows_another: Bool,
-) with scenarios {
-  with_server(countdown: 30, () => {
-    join_all(["bob", "cy"])
-    ann = connect_as("ann")
-    if follows_another { _ = send("cy", "bay zoo 1\ndone\nquit\n") }
-    scenarios.main_host().pause(100ms * held_before)
-    ann.add("bay zoo 1\ndone\n")
-    while not read_from(ann).contains("ann is done.") { wait(100ms) }
-
-    var told = "", tenths = 0
-    while not told.contains("=== Report of round 1") {
-      if tenths == held_from { scenarios.main_host().pause(100ms * held_for) }
-      _ = tasks.sleep(100ms)
-      tenths += 1
-      told.add(read_from(ann))
-      expect tenths <= 302 or held_from < tenths <= held_from + held_for + 6
-    }
-
-    expect tenths >= 290 and told.count("Waiting for") == 1
-  })
 }
 
 test "a shutdown says goodbye, and doesn't wait for an idle player" with scenarios {
@@ -440,58 +171,6 @@ test "a preview has my stops and my rivals' promises, and is the replay if they'
     _ = send("bob", "done\n")
     _ = play_round([("ann", "rails elm 10"), ("cy", "rails deli 3 at 8:10")])
     expect send("ann", "replay 8:11\n").lines().map(line => "{line}")[1..] == bobs[1..]
-  })
-}
-
-// What a replay or a preview has under its map.
-fn queues(connection: Str, line: Str) -> Text {
-  picture = send(connection, "{line}\n")
-  map = picture.cut_text("Waiting").0
-  expect map.contains("Zoo\n") and map.ends_with("\n")
-  picture[map.size..]
-}
-
-test "a replay shows the trams that are waiting to enter town" with scenarios {
-  with_server(() => {
-    join_all(["ann", "bob"])
-    _ = play_round([("ann", "rails vintner 30"), ("bob", "bay zoo 1")])
-    expect send("ann", "replay\n").starts_with("The last round at 8:34")
-    expect queues("ann", "replay") == "Waiting to enter town: 6 Gold trams, since 8:06.\n"
-    expect queues("ann", "replay 8:06") == "Waiting to enter town: 1 Gold tram, since 8:06.\n"
-    expect queues("ann", "replay 8:05") == ""
-  })
-}
-
-test "a replay has a row for each line's queue, in the order of the lines" with scenarios {
-  with_server(() => {
-    join_all(["a", "b", "c", "d"])
-    _ = play_round([
-      ("a", "rails vintner 30"),
-      ("b", "rails bakery 30"),
-      ("c", "rails abbey 30"),
-      ("d", "rails cinema 30"),
-    ])
-
-    expect queues("a", "replay 8:35") == """
-      Waiting to enter town: 5 Red trams, since 8:11.
-      Waiting to enter town: 5 Blue trams, since 8:14.
-      Waiting to enter town: 5 Green trams, since 8:12.
-      Waiting to enter town: 5 Gold trams, since 8:11.
-
-      """
-  })
-}
-
-test "a preview shows the queues behind my stops and my rivals' promises" with scenarios {
-  with_server(() => {
-    join_all(["ann", "bob"])
-    _ = send("ann", "rails deli 30\n")
-    _ = send("bob", "rails vintner 30\n")
-    red = "Waiting to enter town: 2 Red trams, since 8:11.\n"
-    expect queues("ann", "preview 8:20") == red
-    _ = news_of("promise vintner 30", ["bob", "ann"])
-    expect queues("ann", "preview 8:20")
-      == "{red}Waiting to enter town: 3 Gold trams, since 8:06.\n"
   })
 }
 
