@@ -7,7 +7,7 @@ import ./street_map
 import ./timetable { Tram }
 import ./town { Line, Place }
 import ./traffic { Obstruction }
-import ./wording { clock, columns, money }
+import ./wording { clock, columns, money, times_in_cell, times_in_words }
 
 pub fn map(today: Day) -> Text {
   street_map.draw(
@@ -81,7 +81,7 @@ fn passengers(today: Day) -> Text {
 pub fn stop_cells(today: Day, stop: Stop) -> List<Text> {
   delivery = today.delivery(stop)
   [
-    "{clock(stop.start)}-{clock(stop.end)}",
+    times_in_cell(stop.start, stop.end),
     stop.place.title,
     stop.parking.name,
     delivery.parcels.with_noun("parcel", "parcels"),
@@ -132,7 +132,7 @@ pub fn forecast_on_promises(
 pub fn no_stop_yet(unbacked: [Obstruction]) -> Text {
   var text = ""
   for promise in unbacked {
-    times = "{clock(promise.start)} to {clock(promise.end)}"
+    times = times_in_words(promise.start, promise.end)
     text.add("No stop yet for your promise at {promise.place.title}, {times}.\n")
   }
 

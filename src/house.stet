@@ -1,7 +1,7 @@
 // The house driver, who gives a lone player someone to beat, and someone to hide behind.
 import ./day { Day, Order }
 import ./plan { Parking, Plan, Request, Stay }
-import ./wording { clock }
+import ./wording { times_in_words }
 
 // No player can take this name, since it has a space.
 pub const name = "Old Reg"
@@ -38,5 +38,6 @@ pub fn plan_for(today: Day) -> Plan {
 // Unlike a player, he always tells the truth about his first stop.
 pub fn boast(planned: Plan) -> Text {
   stop = planned.stops.first() else return ""
-  "<{name}> I'll be on the rails at {stop.place.title}, {clock(stop.start)} to {clock(stop.end)}. Let 'em wait.\n"
+  times = times_in_words(stop.start, stop.end)
+  "<{name}> I'll be on the rails at {stop.place.title}, {times}. Let 'em wait.\n"
 }

@@ -7,7 +7,7 @@ import ./day { Day }
 import ./plan { Plan, Request }
 import ./town { Place }
 import ./traffic { Obstruction }
-import ./wording { clock, columns }
+import ./wording { columns, times_in_cell, times_in_words }
 
 // A driver can only promise to be on the rails.
 pub type Pledge = Request where it.parking == :rails
@@ -142,7 +142,7 @@ pub fn unbacked(route: Plan, planned: Plan) -> List<Obstruction> {
 }
 
 pub fn describe(promise: Obstruction) -> Text {
-  "the rails at {promise.place.title}, {clock(promise.start)} to {clock(promise.end)}"
+  "the rails at {promise.place.title}, {times_in_words(promise.start, promise.end)}"
 }
 
 // What the room is told when a driver comes back.
@@ -154,7 +154,7 @@ pub fn reminder(name: Str, route: Plan) -> Text {
 
 // A promise, as a row of a table.
 pub fn cells(name: Str, promise: Obstruction) -> List<Text> {
-  [name, promise.place.title, "{clock(promise.start)}-{clock(promise.end)}"]
+  [name, promise.place.title, times_in_cell(promise.start, promise.end)]
 }
 
 // The names and the routes are in the same order. Returns none if nobody has promised anything.
