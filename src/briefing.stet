@@ -1,13 +1,11 @@
-// What a driver is shown while planning.
+// What a driver is shown while planning. src/promise_wording.stet has what's said of promises.
 import ./blame
 import ./day { Day }
 import ./plan { Plan, Refusal, Stop }
-import ./promises
 import ./street_map
 import ./timetable { Tram }
 import ./town { Line, Place }
-import ./traffic { Obstruction }
-import ./wording { clock, columns, money, times_in_cell, times_in_words }
+import ./wording { clock, columns, money, times_in_cell }
 
 pub fn map(today: Day) -> Text {
   street_map.draw(
@@ -97,48 +95,6 @@ pub fn forecast(today: Day, planned: Plan) -> Text {
     + "That earns {money(alone.earned)}. With no other van about, your fine would be {money(alone.fine)}.\n"
 }
 
-pub fn if_promises_are_kept(fine: Int) -> Text {
-  "If your rivals do as they promise, it would be {money(fine)}.\n"
-}
-
-// The lines that follow a forecast. `routes` has what the drivers promised, and not their plans.
-pub fn forecast_on_promises(
-  today: Day,
-  names: [Text],
-  routes: [Plan],
-  seat: Int,
-  planned: Plan,
-) -> Text {
-  claim if not planned.stops.is_empty() and promises.has_rival_promised(routes, seat) {
-    promises.forecast(today, routes, seat, planned) returns _
-      and result.starts_with(if_promises_are_kept(promises.forecast(today, routes, seat, planned)))
-  }
-
-  rivals = promises.rivals_who_promised(routes, seat)
-  if planned.stops.is_empty() or rivals.is_empty() { return "" }
-  var text = if_promises_are_kept(promises.forecast(today, routes, seat, planned))
-  if rivals.size == 1 { return text }
-
-  for rival in rivals {
-    var others = copy routes
-    others[rival] = Plan()
-    without = promises.forecast(today, others, seat, planned)
-    text.add("Without {names[rival]}'s van, it would be {money(without)}.\n")
-  }
-
-  text
-}
-
-pub fn no_stop_yet(unbacked: [Obstruction]) -> Text {
-  var text = ""
-  for promise in unbacked {
-    times = times_in_words(promise.start, promise.end)
-    text.add("No stop yet for your promise at {promise.place.title}, {times}.\n")
-  }
-
-  text
-}
-
 pub fn refusal(reason: Refusal) -> Text {
   match reason {
     :already_stopped_there => "You already stop there, and may only call once.\n"
@@ -146,9 +102,4 @@ pub fn refusal(reason: Refusal) -> Text {
     :would_end_at(minute) =>
       "That would take until {clock(minute)}, and the shift ends at {clock(plan.shift_end)}.\n"
   }
-}
-
-pub fn refusal_of_promise(reason: Refusal) -> Text {
-  if reason is :already_stopped_there { return "You've already promised to be there.\n" }
-  refusal(reason)
 }

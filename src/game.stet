@@ -8,6 +8,7 @@ import ./command { Action, View }
 import ./day { Day }
 import ./house
 import ./plan { Plan, Request }
+import ./promise_wording
 import ./promises { Book, Pledge }
 import ./replay
 import ./report { Report }
@@ -129,7 +130,7 @@ pub fn Game.join(edit self, name: Str) -> Output {
   @drivers.push(Driver { name })
   @update_house_driver()
   @book.restore(name)
-  reminder = promises.reminder(name, @book.route_of(name))
+  reminder = promise_wording.reminder(name, @book.route_of(name))
   warning = if @is_counting_down() { @waiting_for() } else { "" }
   Output {
     reply: "\n{briefing.map(@today)}\n{@opening(newcomer: name)}{warning}",
@@ -162,7 +163,7 @@ pub fn Game.leave(edit self, name: Str) -> Output {
   // He only drives against one player, so if he's here after one has left, he has just come back.
   if @has_house_driver() {
     planned = @plan_of(house.name)
-    announcement.add(house.boast(planned) + promises.reminder(house.name, planned))
+    announcement.add(house.boast(planned) + promise_wording.reminder(house.name, planned))
   }
 
   // These keep the proof quick.
@@ -278,21 +279,16 @@ pub fn Game.act(edit self, name: Str, action: Action) -> Output {
 
 fn Game.promise(edit self, name: Str, pledge: Pledge) -> Output {
   made = @book.add(name, pledge) catch reason {
-    return Output { reply: briefing.refusal_of_promise(reason) }
+    return Output { reply: promise_wording.refusal(reason) }
   }
 
-  Output { announcement: "{name} promises {promises.describe(made)}.\n" }
+  Output { announcement: promise_wording.made(name, made) }
 }
 
 fn Game.retract(edit self, name: Str) -> Output {
-  if @is_counting_down() {
-    return Output {
-      reply: "You can't retract during the countdown. Someone may be counting on you.\n",
-    }
-  }
-
-  place = @book.retract(name) else return Output { reply: "You have no promise to retract.\n" }
-  Output { announcement: "{name} retracts the promise at {place.title}.\n" }
+  if @is_counting_down() { return Output { reply: promise_wording.too_late_to_retract } }
+  place = @book.retract(name) else return Output { reply: promise_wording.none_to_retract }
+  Output { announcement: promise_wording.retracted(name, place) }
 }
 
 pub fn Game.is_counting_down(self) -> Bool { @seconds_left is not none }
@@ -325,8 +321,8 @@ fn Game.view(self, name: Str, view: View) -> Text {
     :plan => @forecast(name) + @reminders(name)
     :replay(minute) => replay.draw(@last_plans else return "No round has been run yet.\n", minute)
     :who => "Round {@round} of {rounds_per_game}\n{@standings()}{@waiting_for()}"
-    :promises => promises.listing(@names(), @promised(), name, @plan_of(name))
-      else "Nobody has promised anything.\n"
+    :promises => promise_wording.listing(@names(), @promised(), name, @plan_of(name))
+      else promise_wording.none_made
     :preview(minute) => {
       expected = promises.expected_plans(@promised(), @seat_of(name), @plan_of(name))
       replay.draw(expected, minute, :preview)
@@ -339,14 +335,14 @@ fn Game.forecast(self, name: Str) -> Text {
   claim if have_own_names(@drivers) and can_count_on_rivals(self, name) {
     if report_for(self, @drivers) returns report {
       result.contains(
-        briefing.if_promises_are_kept(report.settlement.accounts[@seat_of(name)].fine)
+        promise_wording.if_promises_are_kept(report.settlement.accounts[@seat_of(name)].fine)
       )
     }
   }
 
   (seat, planned, routes) = (@seat_of(name), @plan_of(name), @promised())
   alone = briefing.forecast(@today, planned)
-  on_promises = briefing.forecast_on_promises(@today, @names(), routes, seat, planned)
+  on_promises = promise_wording.forecast_on_promises(@today, @names(), routes, seat, planned)
   proof forecast_is_the_fine(self, seat, routes)
   alone + on_promises
 }
@@ -354,7 +350,7 @@ fn Game.forecast(self, name: Str) -> Text {
 // These give a driver's plan away, so they only ever go in a reply.
 fn Game.reminders(self, name: Str) -> Text {
   // They're for just the promises that the report would call broken.
-  claim any briefing.no_stop_yet(reminded) returned text {
+  claim any promise_wording.no_stop_yet(reminded) returned text {
     text == result
       and if is_seated(name, @drivers) and report_for(self, @drivers) returns report {
         every promise: Obstruction {
@@ -363,13 +359,13 @@ fn Game.reminders(self, name: Str) -> Text {
       }
   }
 
-  briefing.no_stop_yet(promises.unbacked(@promised_by(name), @plan_of(name)))
+  promise_wording.no_stop_yet(promises.unbacked(@promised_by(name), @plan_of(name)))
 }
 
 // This is for the whole room, or else for a newcomer, who has no stops yet.
 fn Game.opening(self, newcomer: Str? = none) -> Text {
   boast = if @has_house_driver() { house.boast(@plan_of(house.name)) } else { "" }
-  listing = promises.listing(@names(), @promised(), newcomer, Plan()) else ""
+  listing = promise_wording.listing(@names(), @promised(), newcomer, Plan()) else ""
   "=== Round {@round} of {rounds_per_game} ===\n{briefing.orders(@today)}{boast}{listing}"
     + "Add stops, as in `rails {@today.orders[0].place} 7`, and then type `done`. Or try `help`.\n"
 }

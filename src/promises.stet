@@ -7,7 +7,6 @@ import ./day { Day }
 import ./plan { Plan, Request }
 import ./town { Place }
 import ./traffic { Obstruction }
-import ./wording { columns, times_in_cell, times_in_words }
 
 // A driver can only promise to be on the rails.
 pub type Pledge = Request where it.parking == :rails
@@ -139,35 +138,4 @@ pub fn unbacked(route: Plan, planned: Plan) -> List<Obstruction> {
   }
 
   route.obstructions().filter(promise => not is_kept(promise, planned))
-}
-
-pub fn describe(promise: Obstruction) -> Text {
-  "the rails at {promise.place.title}, {times_in_words(promise.start, promise.end)}"
-}
-
-// What the room is told when a driver comes back.
-pub fn reminder(name: Str, route: Plan) -> Text {
-  route.obstructions()
-    .map(promise => "{name}'s promise stands again: {describe(promise)}.\n")
-    .join("")
-}
-
-// A promise, as a row of a table.
-pub fn cells(name: Str, promise: Obstruction) -> List<Text> {
-  [name, promise.place.title, times_in_cell(promise.start, promise.end)]
-}
-
-// The names and the routes are in the same order. Returns none if nobody has promised anything.
-// `planned` is the reader's plan. Only their rows are marked, or the list would expose every bluff.
-pub fn listing(names: [Text], routes: [Plan], reader: Str?, planned: Plan) -> Text? {
-  var rows = List<List<Text>>()
-  for seat, route in routes {
-    for promise in route.obstructions() {
-      var row = cells(names[seat], promise)
-      if reader == names[seat] and not is_kept(promise, planned) { row.push("no stop yet") }
-      rows.push(row)
-    }
-  }
-
-  if rows.is_empty() { none } else { "Promised on the rails\n{columns(rows)}" }
 }

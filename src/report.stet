@@ -4,6 +4,7 @@ import ./briefing
 import ./day { Day }
 import ./passengers
 import ./plan { Plan }
+import ./promise_wording
 import ./promises
 import ./town { Line, Place }
 import ./traffic { Obstruction, Run }
@@ -166,7 +167,7 @@ fn Report.promises(self) -> Text {
       invariant every earlier in route.obstructions()[..at] { @has_verdict(van, earlier, rows) }
 
       outcome = if promises.is_kept(promise, @plans[van]) { "kept" } else { "broken" }
-      rows.push(promises.cells(@names[van], promise) + [outcome])
+      rows.push(promise_wording.cells(@names[van], promise) + [outcome])
     }
   }
 
