@@ -88,7 +88,7 @@ pub fn stop_cells(today: Day, stop: Stop) -> List<Text> {
 }
 
 // This is given no other van's plan, so the forecast can't give one away.
-pub fn forecast(today: Day, planned: Plan) -> Text {
+pub fn forecast_alone(today: Day, planned: Plan) -> Text {
   if planned.stops.is_empty() { return "You have no stops yet.\n" }
   alone = blame.account_if_alone(today, planned)
   columns(planned.stops.map(stop => stop_cells(today, stop)))

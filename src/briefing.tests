@@ -18,7 +18,7 @@ test "the orders say when trams are due, and who is on them" {
 }
 
 test "a forecast lists the stops, and the fine of a van alone" {
-  expect forecast(red_day(), plan_of([rails(:joiner, 6), bay(:deli, 4)])) == """
+  expect forecast_alone(red_day(), plan_of([rails(:joiner, 6), bay(:deli, 4)])) == """
       8:05-8:11  Joiner  rails  4 parcels  $80
       8:14-8:18  Deli    bay    1 parcel   $10
     That earns $90. With no other van about, your fine would be $30.

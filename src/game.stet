@@ -97,10 +97,10 @@ fn Game.plan_of(self, name: Str) -> Plan {
 
 // The house driver promises just what he plans.
 fn Game.promised_by(self, name: Str) -> Plan {
-  if name == house.name { @plan_of(name) } else { @book.route_of(name) }
+  if name == house.name { @plan_of(name) } else { @book.promised_by(name) }
 }
 
-fn Game.promised(self) -> List<Plan> { @drivers.map(driver => @promised_by(driver.name)) }
+fn Game.all_promised(self) -> List<Plan> { @drivers.map(driver => @promised_by(driver.name)) }
 
 fn Game.total_of(self, name: Str) -> Int { @totals.get(name) else 0 }
 
@@ -130,11 +130,11 @@ pub fn Game.join(edit self, name: Str) -> Output {
   @drivers.push(Driver { name })
   @update_house_driver()
   @book.restore(name)
-  reminder = promise_wording.reminder(name, @book.route_of(name))
+  restored = promise_wording.standing_again(name, @book.promised_by(name))
   warning = if @is_counting_down() { @waiting_for() } else { "" }
   Output {
     reply: "\n{briefing.map(@today)}\n{@opening(newcomer: name)}{warning}",
-    announcement: "{name} joins. Driving: {@names().join(", ")}.\n{reminder}",
+    announcement: "{name} joins. Driving: {@names().join(", ")}.\n{restored}",
   }
 }
 
@@ -163,7 +163,7 @@ pub fn Game.leave(edit self, name: Str) -> Output {
   // He only drives against one player, so if he's here after one has left, he has just come back.
   if @has_house_driver() {
     planned = @plan_of(house.name)
-    announcement.add(house.boast(planned) + promise_wording.reminder(house.name, planned))
+    announcement.add(house.boast(planned) + promise_wording.standing_again(house.name, planned))
   }
 
   // These keep the proof quick.
@@ -172,7 +172,7 @@ pub fn Game.leave(edit self, name: Str) -> Output {
   prove if is_in_play(before) {
     every driver in @drivers {
       @plan_of(driver.name) == before.plan_of(driver.name)
-        and @book.route_of(driver.name) == before.book.route_of(driver.name)
+        and @book.promised_by(driver.name) == before.book.promised_by(driver.name)
     }
   }
 
@@ -206,7 +206,7 @@ spec fn differs_only_in_plan_of(name: Str, before: Game, after: Game) -> Bool {
 
 spec fn differs_only_in_promises_of(name: Str, before: Game, after: Game) -> Bool {
   identical(after, Game { ..before, book: after.book })
-    and promises.keeps_other_routes(name, before.book, after.book)
+    and promises.keeps_others_promises(name, before.book, after.book)
 }
 
 pub fn Game.act(edit self, name: Str, action: Action) -> Output {
@@ -228,13 +228,14 @@ pub fn Game.act(edit self, name: Str, action: Action) -> Output {
   }
 
   // A promise is judged against the driver's own promises, and changes nothing but those.
-  spec route = (old @book).route_of(name)
+  spec promised = (old @book).promised_by(name)
   claim if action is :promise(_) | :retract { differs_only_in_promises_of(name, old self, self) }
   claim match action {
-    :promise(pledge) if route.can_make(pledge) => plan.is_added(pledge, route, @book.route_of(name))
+    :promise(pledge) if promised.can_make(pledge) =>
+      plan.is_added(pledge, promised, @book.promised_by(name))
     :retract if old @seconds_left is none =>
-      @book.route_of(name).stops == route.stops[..max(route.stops.size - 1, 0)]
-    :promise(_) | :retract => @book.route_of(name) == route
+      @book.promised_by(name).stops == promised.stops[..max(promised.stops.size - 1, 0)]
+    :promise(_) | :retract => @book.promised_by(name) == promised
     :park(_) | :undo | :show(_) | :say(_) | :done =>
       result.has_report or identical(@book, old @book)
   }
@@ -321,10 +322,10 @@ fn Game.view(self, name: Str, view: View) -> Text {
     :plan => @forecast(name) + @reminders(name)
     :replay(minute) => replay.draw(@last_plans else return "No round has been run yet.\n", minute)
     :who => "Round {@round} of {rounds_per_game}\n{@standings()}{@waiting_for()}"
-    :promises => promise_wording.listing(@names(), @promised(), name, @plan_of(name))
+    :promises => promise_wording.listing(@names(), @all_promised(), name, @plan_of(name))
       else promise_wording.none_made
     :preview(minute) => {
-      expected = promises.expected_plans(@promised(), @seat_of(name), @plan_of(name))
+      expected = promises.expected_plans(@all_promised(), @seat_of(name), @plan_of(name))
       replay.draw(expected, minute, :preview)
     }
   }
@@ -340,10 +341,10 @@ fn Game.forecast(self, name: Str) -> Text {
     }
   }
 
-  (seat, planned, routes) = (@seat_of(name), @plan_of(name), @promised())
-  alone = briefing.forecast(@today, planned)
-  on_promises = promise_wording.forecast_on_promises(@today, @names(), routes, seat, planned)
-  proof forecast_is_the_fine(self, seat, routes)
+  (seat, planned, all_promised) = (@seat_of(name), @plan_of(name), @all_promised())
+  alone = briefing.forecast_alone(@today, planned)
+  on_promises = promise_wording.forecast_on_promises(@today, @names(), all_promised, seat, planned)
+  proof forecast_is_the_fine(self, seat, all_promised)
   alone + on_promises
 }
 
@@ -365,7 +366,7 @@ fn Game.reminders(self, name: Str) -> Text {
 // This is for the whole room, or else for a newcomer, who has no stops yet.
 fn Game.opening(self, newcomer: Str? = none) -> Text {
   boast = if @has_house_driver() { house.boast(@plan_of(house.name)) } else { "" }
-  listing = promise_wording.listing(@names(), @promised(), newcomer, Plan()) else ""
+  listing = promise_wording.listing(@names(), @all_promised(), newcomer, Plan()) else ""
   "=== Round {@round} of {rounds_per_game} ===\n{briefing.orders(@today)}{boast}{listing}"
     + "Add stops, as in `rails {@today.orders[0].place} 7`, and then type `done`. Or try `help`.\n"
 }
@@ -493,7 +494,7 @@ fn Game.settle(edit self) -> Report {
   claim if have_own_names(old @drivers) { are_paid(old @drivers, result, old self, self) }
 
   plans = @drivers.map(driver => @plan_of(driver.name))
-  promised = @promised()
+  all_promised = @all_promised()
   @plans.clear()
   settlement = blame.settle(@today, plans)
   for edit driver in @drivers { driver.is_done = false }
@@ -514,7 +515,7 @@ fn Game.settle(edit self) -> Report {
     @totals.get_or_insert(name, 0) += settlement.accounts[seat].net()
   }
 
-  Report { today: @today, names, plans, promised, settlement }
+  Report { today: @today, names, plans, all_promised, settlement }
 }
 
 fn Game.verdict(self) -> Text {

@@ -79,8 +79,8 @@ test "the countdown stops if all who were done have left" {
   var game = game_of(["ann", "bob"])
   _ = game.submit("ann", bay(:deli, 4))
   boast = house.boast(house.plan_for(red_day()))
-  reminder = "Old Reg's promise stands again: the rails at Joiner, 8:05 to 8:12.\n"
-  expect game.leave("ann").announcement == "ann leaves.\n{boast}{reminder}The countdown is off.\n"
+  restored = "Old Reg's promise stands again: the rails at Joiner, 8:05 to 8:12.\n"
+  expect game.leave("ann").announcement == "ann leaves.\n{boast}{restored}The countdown is off.\n"
   expect not game.is_counting_down()
 }
 
@@ -133,7 +133,7 @@ test "nothing that a rival is told depends on my plan" (steps: List<(Request?, A
   expect busy.leave("ann") == idle.leave("ann")
 }
 
-// A route is full after ten promises.
+// A driver can make ten promises at most.
 type Probes = List<(Pledge, Action)> where it.size <= 16
 
 test "nothing that I'm told shows whether a rival's promise is true" (steps: Probes) {

@@ -73,8 +73,8 @@ spec fn keeps_plans(before: Game, after: Game) -> Bool {
 // Each player who was here and still is has all the promises that they had, and perhaps more.
 spec fn loses_no_promise(before: Game, after: Game) -> Bool {
   every driver in before.drivers {
-    was = before.book.route_of(driver.name).stops
-    now = after.book.route_of(driver.name).stops
+    was = before.book.promised_by(driver.name).stops
+    now = after.book.promised_by(driver.name).stops
     if is_seated(driver.name, after.drivers) { was.size <= now.size and now[..was.size] == was }
   }
 }
@@ -91,21 +91,21 @@ spec fn can_count_on_rivals(game: Game, name: Str) -> Bool {
     }
 }
 
-proof fn forecast_is_the_fine(game: Game, seat: Int, routes: [Plan]) {
-  require 0 <= seat < game.drivers.size and routes.size == game.drivers.size
-  require every at, driver in game.drivers { routes[at] == game.promised_by(driver.name) }
+proof fn forecast_is_the_fine(game: Game, seat: Int, all_promised: [Plan]) {
+  require 0 <= seat < game.drivers.size and all_promised.size == game.drivers.size
+  require every at, driver in game.drivers { all_promised[at] == game.promised_by(driver.name) }
 
   spec name = game.drivers[seat].name
   spec is_due = have_own_names(game.drivers) and can_count_on_rivals(game, name)
-  claim if is_due { promises.has_rival_promised(routes, seat) }
+  claim if is_due { promises.has_rival_promised(all_promised, seat) }
   claim if is_due
       and report_for(game, game.drivers) returns report
-      and promises.forecast(game.today, routes, seat, game.plan_of(name)) returns fine {
+      and promises.expected_fine(game.today, all_promised, seat, game.plan_of(name)) returns fine {
     report.settlement.accounts[seat].fine == fine
   }
 
   if is_due and report_for(game, game.drivers) returns report {
-    promises.kept_promises_give_the_forecast(game.today, report.plans, routes, seat)
+    promises.kept_promises_give_the_forecast(game.today, report.plans, all_promised, seat)
   }
 }
 
@@ -146,8 +146,14 @@ spec fn is_last_to_finish(game: Game, name: Str) -> Bool {
 fn report_for(game: Game, drivers: [Driver]) -> Report {
   plans = drivers.map(driver => game.plan_of(driver.name))
   names = drivers.map(driver => driver.name)
-  promised = drivers.map(driver => game.promised_by(driver.name))
-  Report { today: game.today, names, plans, promised, settlement: blame.settle(game.today, plans) }
+  all_promised = drivers.map(driver => game.promised_by(driver.name))
+  Report {
+    today: game.today,
+    names,
+    plans,
+    all_promised,
+    settlement: blame.settle(game.today, plans),
+  }
 }
 
 proof fn report_goes_by_names(one: Game, ones: [Driver], other: Game, others: [Driver]) {
@@ -155,7 +161,7 @@ proof fn report_goes_by_names(one: Game, ones: [Driver], other: Game, others: [D
   claim if every seat, driver in ones {
     driver.name == others[seat].name
       and one.plan_of(driver.name) == other.plan_of(driver.name)
-      and one.book.route_of(driver.name) == other.book.route_of(driver.name)
+      and one.book.promised_by(driver.name) == other.book.promised_by(driver.name)
   } {
     if report_for(one, ones) returns report { identical(report, report_for(other, others)) }
   }

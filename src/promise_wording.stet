@@ -29,8 +29,8 @@ pub fn retracted(name: Str, place: Place) -> Text {
 }
 
 // What the room is told when a driver comes back.
-pub fn reminder(name: Str, route: Plan) -> Text {
-  route.obstructions()
+pub fn standing_again(name: Str, promised: Plan) -> Text {
+  promised.obstructions()
     .map(promise => "{name}'s promise stands again: {describe(promise)}.\n")
     .join("")
 }
@@ -40,12 +40,12 @@ pub fn cells(name: Str, promise: Obstruction) -> List<Text> {
   [name, promise.place.title, times_in_cell(promise.start, promise.end)]
 }
 
-// The names and the routes are in the same order. Returns none if nobody has promised anything.
+// The names and the promises are both by seat. Returns none if nobody has promised anything.
 // `planned` is the reader's plan. Only their rows are marked, or the list would expose every bluff.
-pub fn listing(names: [Text], routes: [Plan], reader: Str?, planned: Plan) -> Text? {
+pub fn listing(names: [Text], all_promised: [Plan], reader: Str?, planned: Plan) -> Text? {
   var rows = List<List<Text>>()
-  for seat, route in routes {
-    for promise in route.obstructions() {
+  for seat, promised in all_promised {
+    for promise in promised.obstructions() {
       var row = cells(names[seat], promise)
       if reader == names[seat] and not promises.is_kept(promise, planned) {
         row.push("no stop yet")
@@ -62,28 +62,30 @@ pub fn if_promises_are_kept(fine: Int) -> Text {
   "If your rivals do as they promise, it would be {money(fine)}.\n"
 }
 
-// The lines that follow a forecast. `routes` has what the drivers promised, and not their plans.
+// The lines that follow the forecast for a van alone. This is given no rival's real plan either.
 pub fn forecast_on_promises(
   today: Day,
   names: [Text],
-  routes: [Plan],
+  all_promised: [Plan],
   seat: Int,
   planned: Plan,
 ) -> Text {
-  claim if not planned.stops.is_empty() and promises.has_rival_promised(routes, seat) {
-    promises.forecast(today, routes, seat, planned) returns _
-      and result.starts_with(if_promises_are_kept(promises.forecast(today, routes, seat, planned)))
+  claim if not planned.stops.is_empty() and promises.has_rival_promised(all_promised, seat) {
+    promises.expected_fine(today, all_promised, seat, planned) returns _
+      and result.starts_with(
+        if_promises_are_kept(promises.expected_fine(today, all_promised, seat, planned))
+      )
   }
 
-  rivals = promises.rivals_who_promised(routes, seat)
+  rivals = promises.rivals_who_promised(all_promised, seat)
   if planned.stops.is_empty() or rivals.is_empty() { return "" }
-  var text = if_promises_are_kept(promises.forecast(today, routes, seat, planned))
+  var text = if_promises_are_kept(promises.expected_fine(today, all_promised, seat, planned))
   if rivals.size == 1 { return text }
 
   for rival in rivals {
-    var others = copy routes
+    var others = copy all_promised
     others[rival] = Plan()
-    without = promises.forecast(today, others, seat, planned)
+    without = promises.expected_fine(today, others, seat, planned)
     text.add("Without {names[rival]}'s van, it would be {money(without)}.\n")
   }
 

@@ -10,12 +10,12 @@ import ./town { Line, Place }
 import ./traffic { Obstruction, Run }
 import ./wording { columns, indented, is_money, money }
 
-// The names, the plans, the promised routes and the settlement's accounts are in the same order.
+// The names, the plans, the promises and the settlement's accounts are in the same order.
 pub data Report {
   today: Day,
   names: List<Text>,
   plans: List<Plan>,
-  promised: List<Plan>,
+  all_promised: List<Plan>,
   settlement: Settlement,
 }
 
@@ -129,9 +129,9 @@ fn Report.remarks(self) -> Text {
 }
 
 pub spec fn Report.calls_broken(self, van: Int, promise: Obstruction) -> Bool {
-  route = @promised.get(van) else return false
+  promised = @all_promised.get(van) else return false
   planned = @plans.get(van) else return false
-  route.obstructions().has(promise) and not promises.is_kept(promise, planned)
+  promised.obstructions().has(promise) and not promises.is_kept(promise, planned)
 }
 
 spec fn Report.has_verdict(self, van: Int, promise: Obstruction, rows: [List<Text>]) -> Bool {
@@ -146,9 +146,9 @@ spec fn Report.has_verdict(self, van: Int, promise: Obstruction, rows: [List<Tex
 
 // Each promise of the first drivers has a row with its verdict.
 spec fn Report.has_verdicts(self, vans: Int, rows: [List<Text>]) -> Bool {
-  every van, route in @promised {
+  every van, promised in @all_promised {
     if van < vans {
-      every promise in route.obstructions() { @has_verdict(van, promise, rows) }
+      every promise in promised.obstructions() { @has_verdict(van, promise, rows) }
     }
   }
 }
@@ -156,15 +156,15 @@ spec fn Report.has_verdicts(self, vans: Int, rows: [List<Text>]) -> Bool {
 fn Report.promises(self) -> Text {
   // Each promise has a row with its verdict, and there's no other row.
   claim before columns(rows, _) {
-    rows.size == @promised.sum(route => route.obstructions().size)
-      and @has_verdicts(@promised.size, rows)
+    rows.size == @all_promised.sum(promised => promised.obstructions().size)
+      and @has_verdicts(@all_promised.size, rows)
   }
 
   var rows = List<List<Text>>()
-  for van, route in @promised {
-    for at, promise in route.obstructions() {
+  for van, promised in @all_promised {
+    for at, promise in promised.obstructions() {
       invariant @has_verdicts(van, rows)
-      invariant every earlier in route.obstructions()[..at] { @has_verdict(van, earlier, rows) }
+      invariant every earlier in promised.obstructions()[..at] { @has_verdict(van, earlier, rows) }
 
       outcome = if promises.is_kept(promise, @plans[van]) { "kept" } else { "broken" }
       rows.push(promise_wording.cells(@names[van], promise) + [outcome])
@@ -177,8 +177,8 @@ fn Report.promises(self) -> Text {
 fn Report.missed_forecasts(self) -> Text {
   var lines = List<Text>()
   for van, name in @names {
-    if promises.rivals_who_promised(@promised, van).is_empty() { continue }
-    forecast = promises.forecast(@today, @promised, van, @plans[van])
+    if promises.rivals_who_promised(@all_promised, van).is_empty() { continue }
+    forecast = promises.expected_fine(@today, @all_promised, van, @plans[van])
     if forecast == @settlement.accounts[van].fine { continue }
     lines.push("On the promises, {name}'s fine would have been {money(forecast)}.")
   }

@@ -3,12 +3,12 @@ import ./plan { Request }
 
 fn report_of(today: Day, ann: [Request], bob: [Request], ann_promised: [Request] = []) -> Text {
   plans: List<Plan> = [plan_of(ann), plan_of(bob)]
-  promised: List<Plan> = [plan_of(ann_promised), Plan()]
+  all_promised: List<Plan> = [plan_of(ann_promised), Plan()]
   Report {
     today,
     names: ["ann", "bob"],
     plans,
-    promised,
+    all_promised,
     settlement: blame.settle(today, plans),
   }.text()
 }

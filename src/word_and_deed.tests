@@ -22,7 +22,7 @@ data Model { today: Day, vans: List<Van> = [] }
 const names: List<Text> = ["annabellinda", "bartholomews", "christabelle", "dionysiadora"]
 const places: List<Place> = [:deli, :elm, :florist, :kiosk, :printer]
 
-fn on_rails(route: Plan) -> List<Stop> { route.stops.filter(stop => stop.parking == :rails) }
+fn on_rails(planned: Plan) -> List<Stop> { planned.stops.filter(stop => stop.parking == :rails) }
 
 // The lines of a text that has to fit 80 columns.
 fn narrow_lines(text: Str) -> List<Text> {
@@ -129,8 +129,8 @@ fn Model.come_or_go(edit self, edit room: Game, edit twin: Game, name: Str) {
   word = if seat is some(at) { @vans.remove(at).word } else { Plan() }
   @vans.push(Van { name, word })
   _ = twin.join(name)
-  reminders = room.join(name).announcement.cut('\n').1 else panic("nobody was told")
-  expect narrow_lines(reminders).size == word.stops.size
+  restored = room.join(name).announcement.cut('\n').1 else panic("nobody was told")
+  expect narrow_lines(restored).size == word.stops.size
 }
 
 fn Van.take_turn(edit self, edit room: Game, edit twin: Game, edit rng: random.Rng) {

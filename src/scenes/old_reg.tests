@@ -7,16 +7,13 @@ import ./clients { join_all, play_alone, play_round, receive, send, who }
 
 // What's said when Old Reg comes back to a round that opened like this.
 fn comeback(opening: Str) -> Text {
-  reminders = promises_in(opening).map(
-    ([
-      name,
-      place,
-      start,
-      end,
-    ]) => "{name}'s promise stands again: the rails at {place}, {start} to {end}.\n"
-  )
-  expect not reminders.is_empty()
-  "{boasts_in(opening)[0]}\n{reminders.join("")}"
+  var told = "{boasts_in(opening)[0]}\n"
+  for [name, place, start, end] in promises_in(opening) {
+    told.add("{name}'s promise stands again: the rails at {place}, {start} to {end}.\n")
+  }
+
+  expect told.contains("stands again")
+  told
 }
 
 test "hanging up frees the name, and doesn't stall the round" with scenarios {

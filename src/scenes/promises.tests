@@ -4,7 +4,7 @@ import server/scenarios
 import /src/main { with_server }
 import ./clients { join_all, news_of, no_deli, no_promises, receive, send }
 
-test "promises make a public route of their own, which a newcomer is shown" with scenarios {
+test "promises make a public plan of their own, which a newcomer is shown" with scenarios {
   with_server(() => {
     join_all(["ann", "bob"])
     expect send("bob", "promises\n") == no_promises
