@@ -9,7 +9,7 @@ import tasks
 import server/listener
 import ./game
 import ./lobby { Shared }
-import ./talk { ActionQueue }
+import ./session { ActionQueue }
 import ./timekeeper
 
 data Options is cli.Cli {
@@ -24,10 +24,10 @@ fn main() {
     has_listened = listener.serve(
       address.host,
       address.port,
-      talk.options,
+      session.options,
       port => Console.line("listening on {address.line_with_port(port)}"),
-      connection => talk.handle_connection(edit connection),
-      talk.send_goodbye,
+      connection => session.handle_connection(edit connection),
+      session.send_goodbye,
       background: timekeeper.keep_time,
     )
     if not has_listened { tasks.quit(1) }
