@@ -42,8 +42,8 @@ pub shared port ActionQueue = Semaphore
 // room.
 unique type Membership { player: Player } cleanup leave(player, :dropped)
 
-fn Membership.end(take self, parting: Parting) {
-  leave(@player, parting)
+fn Membership.quit(take self) {
+  leave(@player, :quit)
   @cancel_cleanup()
 }
 
@@ -61,19 +61,9 @@ fn join(player: Player) -> Membership {
 }
 
 pub fn handle_connection(edit connection: listener.Connection) {
-  // It plays as the player whom it has just added to the lobby.
-  claim before play(_, _, player) {
-    last lobby.Lobby.join(_, _, joined, _, _) returned _ and joined == player
-  }
-
   watch_link(connection.socket)
   connection.send(help.greeting)
-  var allowance = Bucket.full(line_pace, Clock.monotonic())
-  if admit(edit connection, edit allowance) is some(membership) {
-    parting = play(edit connection, edit allowance, membership.player)
-    membership.end(parting)
-  }
-
+  answer_lines(edit connection)
   connection.send("Goodbye.\n")
 }
 
@@ -85,71 +75,107 @@ fn watch_link(socket: net.Conn) {
   _ = Sockets.set_option(socket, :user_timeout, :time(link_timeout))
 }
 
-// Talks to a visitor until they join. Returns none if the connection should end instead.
-fn admit(edit connection: listener.Connection, edit allowance: Bucket) -> Membership? {
-  loop {
-    connection.mark_idle()  // A shutdown doesn't wait for a connection that is between requests.
-    line = connection.read_line(max_line_size)
-    wait_for_turn(edit connection, edit allowance)
-    given = command.parse(line) catch mistake {
-      if mistake is :misused(advice) {
-        connection.send("{advice}\n")
-        continue
-      }
+// Returns when the client quits, or has to go. They're a visitor until they have a membership, and
+// then a player.
+fn answer_lines(edit connection: listener.Connection) {
+  // A connection acts as the player whom it joined as, and is sent nobody else's outbox.
+  claim before lobby.Lobby.act(_, _, actor, _, _) {
+    last lobby.Lobby.join(_, _, joined, _, _) returned _ and joined == actor
+  }
 
-      // The client may be speaking some other protocol.
-      connection.send("That isn't a command. Connect again, and type `join NAME`.\n")
-      return none
+  claim before lobby.Lobby.take_output(_, owner) {
+    last lobby.Lobby.join(_, _, joined, _, _) returned _ and joined == owner
+  }
+
+  var allowance = Bucket.full(line_pace, Clock.monotonic())
+  var membership: Membership? = none
+  loop {
+    if membership is some(member) and send_outbox(edit connection, member.player) is :fell_behind {
+      return
     }
 
-    match given {
-      :join(name, room) => {
-        if not rate.spend(join_pace, "{connection.source()} {room}", 1) {
-          connection.send("You've tried that room too often. Wait a minute.\n")
-          continue
-        }
-
-        return join(Player { room, name }) catch refusal {
-          connection.send(match refusal {
-            :name_taken => "That name is taken in this room.\n"
-            :room_full => "That room is full. Name another: join NAME ROOM.\n"
-          })
-
-          continue
-        }
+    input = read_input(edit connection, membership) else continue
+    wait_for_turn(edit connection, edit allowance)
+    match input {
+      // A visitor and a player get the same answer to these.
+      :command(:blank) => {}
+      :command(:help) => connection.send(help.commands)
+      :command(:rules) => connection.send(help.rules)
+      :mistake(:misused(advice)) => connection.send("{advice}\n")
+      :command(:quit) => {
+        if take membership is some(member) { member.quit() }
+        return
       }
-      :play(_) => connection.send("Type `join NAME` first.\n")
-      :help => connection.send(help.commands)
-      :rules => connection.send(help.rules)
-      :quit => return none
-      :blank => {}
+
+      // These are for a player,
+      :command(:play(action)) if membership is some(member) => act(member.player, action)
+      :command(:join(_, _)) if membership is not none => connection.send("You've already joined.\n")
+      :mistake(:not_a_command) if membership is not none =>
+        connection.send("That isn't a command. Try `help`.\n")
+      :too_long => connection.send("That line is too long.\n")
+
+      // and these for a visitor, who may be speaking some other protocol.
+      :command(:play(_)) => connection.send("Type `join NAME` first.\n")
+      :command(:join(name, room)) => membership = admit(edit connection, Player { room, name })
+      :mistake(:not_a_command) =>
+        return connection.send("That isn't a command. Connect again, and type `join NAME`.\n")
     }
   }
 }
 
-// Returns when the player quits, or falls too far behind.
-fn play(edit connection: listener.Connection, edit allowance: Bucket, player: Player) -> Parting {
-  // A connection acts as its own player, and is sent nobody else's outbox.
-  claim before lobby.Lobby.act(_, _, actor, _, _) { actor == player }
-  claim before lobby.Lobby.take_output(_, owner) { owner == player }
+type Input = command(Command) | mistake(Mistake) | too_long
 
-  connection.idle_timeout = player_idle_timeout
-  loop {
-    outbox = shared_state.change(Shared, (state, _) => state.take_output(player))
-    connection.send(outbox.text)
-    if outbox.is_last { return :dropped }
-    if outbox.is_notice_due { connection.send(airtime.notice) }
+// Waits for a line. For a player, it returns none if there's something to send first. For a
+// visitor, a line that's too long ends the connection.
+fn read_input(edit connection: listener.Connection, membership: Membership?) -> Input? {
+  connection.mark_idle()  // A shutdown doesn't wait for a connection that is between requests.
+  line = match membership {
+    none => connection.read_line(max_line_size)
+    some(member) => {
+      arrived = connection.read_line_or(
+        max_line_size,
+        member.player.notify(),
+        () => shared_state.read(Shared, state => state.has_output(member.player)),
+      ) catch :too_long {
+        connection.skip_line()
+        return :too_long
+      }
 
-    given = next_command(edit connection, edit allowance, player) else continue
-    match given {
-      :join(_, _) => connection.send("You've already joined.\n")
-      :play(action) => act(player, action)
-      :help => connection.send(help.commands)
-      :rules => connection.send(help.rules)
-      :quit => return :quit
-      :blank => {}
+      try arrived
     }
   }
+
+  :command(command.parse(line) catch mistake { return :mistake(mistake) })
+}
+
+// Makes a visitor a player, or else tells them why not.
+fn admit(edit connection: listener.Connection, player: Player) -> Membership? {
+  if not rate.spend(join_pace, "{connection.source()} {player.room}", 1) {
+    connection.send("You've tried that room too often. Wait a minute.\n")
+    return none
+  }
+
+  membership = join(player) catch refusal {
+    connection.send(match refusal {
+      :name_taken => "That name is taken in this room.\n"
+      :room_full => "That room is full. Name another: join NAME ROOM.\n"
+    })
+
+    return none
+  }
+
+  connection.idle_timeout = player_idle_timeout
+  membership
+}
+
+type Delivery = kept_up | fell_behind
+
+fn send_outbox(edit connection: listener.Connection, player: Player) -> Delivery {
+  outbox = shared_state.change(Shared, (state, _) => state.take_output(player))
+  connection.send(outbox.text)
+  if outbox.is_last { return :fell_behind }
+  if outbox.is_notice_due { connection.send(airtime.notice) }
+  :kept_up
 }
 
 // A forecast takes milliseconds, and hundreds may be asked for at once. Letting other tasks run
@@ -173,36 +199,6 @@ fn wait_for_turn(edit connection: listener.Connection, edit allowance: Bucket) {
     // Otherwise a backlog of lines that need no reply would hide a dead link.
     if Net.peek(connection.socket) is :broken { fail listener.EndReason.aborted }
     if tasks.sleep(pause) is not :woke { fail listener.EndReason.draining }
-  }
-}
-
-// Returns none if there's news to send first, or if the line was a mistake, which it answers.
-fn next_command(
-  edit connection: listener.Connection,
-  edit allowance: Bucket,
-  player: Player,
-) -> Command? {
-  connection.mark_idle()
-  arrived = connection.read_line_or(
-    max_line_size,
-    player.notify(),
-    () => shared_state.read(Shared, state => state.has_output(player)),
-  ) catch :too_long {
-    connection.skip_line()
-    wait_for_turn(edit connection, edit allowance)
-    connection.send("That line is too long.\n")
-    return none
-  }
-
-  line = try arrived
-  wait_for_turn(edit connection, edit allowance)
-  command.parse(line) catch mistake {
-    connection.send(match mistake {
-      :not_a_command => "That isn't a command. Try `help`.\n"
-      :misused(advice) => "{advice}\n"
-    })
-
-    return none
   }
 }
 
