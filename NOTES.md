@@ -48,8 +48,8 @@ Trams and passengers
   `-` for a time outside the shift.
 - Where vans share a place with a held tram, `replay` shows how many and how late, as in `VAN, +4`,
   `2 VANS+4` or `2VANS+14`. The map stays within 80 columns, and no note runs into another.
-- The rows of trams that are waiting to enter town go Red, Blue, Green, then Gold. Each counts those
-  that were due by that minute, and its time is when the first was due.
+- In `replay` and `preview`, the rows of trams that are waiting to enter town go Red, Blue, Green,
+  then Gold. Each counts those that were due by that minute, and its time is when the first was due.
 
 Promises
 - A promise is judged against its driver's earlier promises alone, and may be made after `done`. It
@@ -74,7 +74,7 @@ Games
 - A room has up to eight drivers. Anyone who names it may join, at any time, and there's no lock,
   kick or mute. Names are up to 12 letters and digits, and their case is ignored.
 - A driver who is away has no van and no seat, is in no table, is never waited for, and can't win.
-  They come back with no stops, and aren't done.
+  They come back to their total, loss or gain, with no stops and not done. A new name starts on $0.
 - Nothing runs in a kept game. Its round resumes with the same orders and totals, and with Old Reg
   and his plan just if it began with him. Another name that joins first begins a new game, even one
   that had a total in the kept one.
@@ -102,7 +102,7 @@ Connections
   most, after a burst of 32 KB.
 - A player's chatter is ordinary up to 85 bytes a second, with each line counted as 62 bytes longer.
   They can save up 24 seconds of that, and join with five. The rest is a flood, which may only use
-  17 KB of the burst. So ordinary talk all arrives, except in a flood of coming and going.
+  17 KB of the burst.
 - Chatter beyond that is skipped, and so is any for a player with 32 KB still to be sent. The player
   is told so once for each gap.
 - Replies, reports and the countdown's last call are never skipped. A player who falls 64 KB behind
