@@ -80,6 +80,7 @@ pub type Game {
 
 pub fn Game.new(seed: u64, countdown: Countdown) -> Game {
   claim is_in_play(result) and result.drivers.is_empty() and result.round == 1
+  claim result.countdown == countdown
   claim every name: Text { result.total_of(name) == 0 }
 
   var rng = random.new(seed)

@@ -144,7 +144,14 @@ spec fn is_last_to_finish(game: Game, name: Str) -> Bool {
 
 // The report that's due for these drivers' plans. Only claims call this.
 fn report_for(game: Game, drivers: [Driver]) -> Report {
-  plans = drivers.map(driver => game.plan_of(driver.name))
+  plans = drivers.map(driver => {
+    if driver.name == house.name {
+      game.house_plan else Plan()
+    } else {
+      game.plans.get(driver.name) else Plan()
+    }
+  })
+
   names = drivers.map(driver => driver.name)
   all_promised = drivers.map(driver => game.promised_by(driver.name))
   Report {

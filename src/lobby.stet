@@ -69,6 +69,7 @@ pub fn Lobby.join(edit self, edit tx: Tx, player: Player, seed: u64, now: Monoto
           }
   }
 
+  claim before Game.new(_, countdown) { countdown == old @countdown }
   claim before Outboxes.send_or_disconnect(_, _, to, text) {
     last Game.join returned output and is_meant_for(to, text, player, output)
   }
